@@ -1,0 +1,83 @@
+// Reads a whole log, in either format.
+import json
+import ./dom
+import ./event { Event, Time, Unreadable }
+import ./plain
+
+pub data Problem { line: Int, reason: Text }
+
+pub data Reading {
+  events: List<Event> = [],
+  problems: List<Problem> = [],
+  retimed: Int = 0,  // How many events were stamped earlier than one that came before them.
+}
+
+// The events keep the log's order, and their times are counted from the first one's.
+pub fn read_log(text: Str) -> Reading {
+  claim is_in_order(result.events)
+
+  source = text.strip_prefix("\u{feff}") else text
+  var reading = if source.trim().starts_with("[") { read_array(source) } else { read_lines(source) }
+  times = times_from_start(reading.events)
+  start = reading.events.first()?.time else 0
+  for index, time in times {
+    if reading.events[index].time - start < time { reading.retimed += 1 }
+    reading.events[index].time = time
+  }
+
+  reading
+}
+
+pub spec fn is_in_order(events: [Event]) -> Bool {
+  every index in 1..events.size { events[index - 1].time <= events[index].time }
+}
+
+// A key is stamped by the hardware and its text by the app, so real logs step back a little. The
+// order of delivery is what the app saw, so that's kept, and the clock is held still instead.
+fn times_from_start(events: [Event]) -> List<Time> {
+  start = events.first()?.time else 0
+  var times = List<Time>(), latest = start
+  for event in events {
+    latest = max(latest, event.time)
+    times.push(latest - start)
+  }
+
+  times
+}
+
+fn read_lines(source: Str) -> Reading {
+  var reading = Reading {}
+  for index, line in source.lines() { reading.add(index + 1, () => read_line(line)) }
+  reading
+}
+
+fn read_line(line: Str) -> Event? {
+  if not line.trim().starts_with("\{") { return plain.read_line(line) }
+  document = json.parse(line) catch _ { fail Unreadable { reason: "It isn't valid JSON." } }
+  dom.read_object(document.root())
+}
+
+// An array's items are numbered as if each were on a line of its own.
+fn read_array(source: Str) -> Reading {
+  broken = Reading {
+    problems: [Problem { line: 1, reason: "It begins with [, but isn't a valid JSON array." }],
+  }
+
+  document = json.parse(source) catch _ { return broken }
+  var reading = Reading {}, number = 0
+  for object in document.root().as_list() else return broken {
+    number += 1
+    reading.add(number, () => dom.read_object(object))
+  }
+
+  reading
+}
+
+fn Reading.add(edit self, line: Int, read_event: fn() -> Event? fails Unreadable) {
+  found = read_event() catch problem {
+    @problems.push(Problem { line, reason: problem.reason })
+    return
+  }
+
+  if found is some(event) { @events.push(Event { ..event, line }) }
+}

@@ -1,0 +1,64 @@
+fn as_plain(text: Str) -> List<Text> {
+  reading = read_log(text)
+  expect reading.problems.is_empty()
+  reading.events.map(plain.write_line)
+}
+
+expect read_log("") == Reading {}
+
+test "a bad line is reported by its number, and the others are kept" {
+  reading = read_log("\u{feff}# a run\r\n5 down A\r\n\r\n6 wiggle\r\n9 up A\r\n\{oops")
+  expect reading.events.map(event => (event.line, event.time)) == [(2, 0), (5, 4)]
+  expect reading.problems == [
+    Problem { line: 4, reason: "“wiggle” isn't a kind of event." },
+    Problem { line: 6, reason: "It isn't valid JSON." },
+  ]
+}
+
+test "events keep their order when their times step back" {
+  text = "100 down A\n90 text a\n130 up A\n129 down B\n130 up B"
+  expect as_plain(text) == ["0 down A", `0 text "a"`, "30 up A", "30 down B", "30 up B"]
+  expect read_log(text).retimed == 2
+}
+
+test "the DOM's events are read from JSON lines or from an array" {
+  objects = [
+    `{"type":"focus","timeStamp":1000.2,"window":"main"}`,
+    `{"type":"keydown","timeStamp":1010,"code":"KeyA","key":"A","repeat":true,"shiftKey":true,"altKey":false}`,
+    `{"type":"keypress"}`,
+    `{"type":"input","timeStamp":1011,"inputType":"insertText","data":"A"}`,
+    `{"type":"keyup","time":1020,"code":"AltRight","key":"AltGraph"}`,
+    `{"type":"compositionstart","timeStamp":1030}`,
+    `{"type":"compositionupdate","timeStamp":1031,"data":"´"}`,
+    `{"type":"input","timeStamp":1032,"inputType":"insertCompositionText","data":"´"}`,
+    `{"type":"shortcut","timeStamp":1033,"name":"Ctrl+S"}`,
+    `{"type":"compositionend","timeStamp":1040,"data":"é"}`,
+    `{"type":"input","timeStamp":1050,"inputType":"deleteContentBackward","data":null}`,
+    `{"type":"input","timeStamp":1051,"inputType":"insertLineBreak"}`,
+    `{"type":"blur","timeStamp":1060}`,
+  ]
+  expect as_plain(each(objects.join("\n"), "[{objects.join(",")}]")) == [
+    "0 focus main", "10 down KeyA repeat mods=shift", `11 text "A"`, "20 up AltGraph",
+    "30 compose-start", `31 compose-update "´"`, "33 shortcut Ctrl+S", `40 compose-end "é"`,
+    "50 delete 1", `51 text "\n"`, "60 blur",
+  ]
+}
+
+test "JSON that can't be replayed says why" {
+  (text, reason) = each(
+    (`{"type":"blur"}`, "It needs a timeStamp in milliseconds."),
+    (`{"type":"blur","time":-4}`, "Its time is out of range."),
+    (`{"type":"keyup","time":4}`, "The key has no name."),
+    (
+      `{"type":"input","time":4,"inputType":"historyUndo"}`,
+      "An edit such as historyUndo can't be replayed.",
+    ),
+    (`[7]`, "It has no type."),
+    (`[{"type"`, "It begins with [, but isn't a valid JSON array."),
+  )
+  expect read_log(text).problems == [Problem { line: 1, reason }]
+}
+
+test "no text makes the reader panic" (text: Text) {
+  _ = read_log(each("", "0 down ", "0 text \"", "\{\"type\":") + text)
+}
