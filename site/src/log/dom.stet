@@ -53,7 +53,11 @@ fn read_stroke(object: json.Node) -> Stroke {
   has_flags = Modifier.all.any(modifier => flag(object, modifier) is not none)
   Stroke {
     key,
-    is_marked_repeat: object.at("repeat").as_bool() == true,
+    mark: match object.at("repeat").as_bool() {
+      some(true) => :repeat
+      some(false) if object.at("type").as_text() == "keydown" => :fresh
+      else => :unmarked
+    },
     flags: if has_flags {
       Modifier.all.filter(modifier => flag(object, modifier) == true)
     } else {

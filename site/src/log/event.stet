@@ -6,9 +6,12 @@ pub type Time = Int where 0 <= it <= 1_000_000_000_000_000
 
 pub type Count = Int where it >= 1
 
+// What the log itself says about whether a key event is an automatic repeat.
+pub type Mark = unmarked | repeat | fresh
+
 pub data Stroke {
   key: Key,
-  is_marked_repeat: Bool = false,
+  mark: Mark = :unmarked,
   flags: List<Modifier>? = none,  // The modifiers that the event says are held, if it says.
 }
 

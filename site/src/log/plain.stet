@@ -46,11 +46,13 @@ fn read_stroke(words: [Text]) -> Stroke {
   var stroke = Stroke { key: Key(name) }
   for word in words[1..] {
     if word == "repeat" {
-      stroke.is_marked_repeat = true
+      stroke.mark = :repeat
+    } else if word == "fresh" {
+      stroke.mark = :fresh
     } else if word.strip_prefix("mods=") is some(names) {
       stroke.flags = read_flags(names)
     } else {
-      fail Unreadable { reason: "Only repeat and mods= can follow a key, and not “{word}”." }
+      fail Unreadable { reason: "Only repeat, fresh and mods= can follow a key, and not “{word}”." }
     }
   }
 
@@ -117,7 +119,7 @@ pub fn write_change(change: Change) -> Text {
 
 fn write_stroke(stroke: Stroke) -> Text {
   var text = write_name(stroke.key.name)
-  if stroke.is_marked_repeat { text.add(" repeat") }
+  if stroke.mark != :unmarked { text.add(" {stroke.mark.name}") }
   if stroke.flags is some(flags) {
     text.add(
       if flags.is_empty() { " mods=none" } else { " mods={flags.map(flag => flag.name).join("+")}" }

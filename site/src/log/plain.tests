@@ -1,3 +1,5 @@
+import ./event { Mark }
+
 fn change_in(line: Str) -> Change? { read_line(line)?.change }
 
 fn reason_for(line: Str) -> Text {
@@ -6,7 +8,7 @@ fn reason_for(line: Str) -> Text {
 }
 
 test "a key's line can mark a repeat and give the modifier flags" {
-  stroke = Stroke { key: Key("KeyA"), is_marked_repeat: true, flags: [:ctrl, :shift] }
+  stroke = Stroke { key: Key("KeyA"), mark: :repeat, flags: [:ctrl, :shift] }
   expect read_line("12.4\tKeyDown  KeyA mods=Control+shift repeat")
     == Event { time: 12, change: :down(stroke) }
 }
@@ -28,7 +30,8 @@ test "a line that can't be read says why" {
   expect reason_for("5 wiggle") == "“wiggle” isn't a kind of event."
   expect reason_for(each("5 down", "5 up mods=alt")) == "The key has no name."
   expect reason_for("5 down A mods=hyper") == "“hyper” isn't a modifier."
-  expect reason_for("5 down A twice") == "Only repeat and mods= can follow a key, and not “twice”."
+  expect reason_for("5 down A twice")
+    == "Only repeat, fresh and mods= can follow a key, and not “twice”."
   expect reason_for("5 delete 0") == "delete takes a count of 1 or more."
   expect reason_for(`5 text "open\"`) == "A quote isn't closed."
   expect reason_for(`5 text "\q"`) == "What's in quotes isn't a JSON string."
@@ -46,12 +49,8 @@ test "any text reads back as it was written" (text: Text) {
   expect change_in("0 {write_change(change)}") == change
 }
 
-test "any stroke reads back as it was written" (
-  name: Text,
-  is_marked_repeat: Bool,
-  flags: List<Modifier>?,
-) {
-  stroke = Stroke { key: Key(each("#", "\"", " ", "K") + name), is_marked_repeat, flags }
+test "any stroke reads back as it was written" (name: Text, mark: Mark, flags: List<Modifier>?) {
+  stroke = Stroke { key: Key(each("#", "\"", " ", "K") + name), mark, flags }
   event = Event { time: 7, change: each(:down(stroke), :up(stroke)) }
   expect read_line(write_line(event)) == event
 }

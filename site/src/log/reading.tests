@@ -44,6 +44,8 @@ test "the DOM's events are read from JSON lines or from an array" {
   ]
 }
 
+expect as_plain(`{"type":"keydown","time":4,"key":"a","repeat":false}`) == ["0 down A fresh"]
+
 test "JSON that can't be replayed says why" {
   (text, reason) = each(
     (`{"type":"blur"}`, "It needs a timeStamp in milliseconds."),
