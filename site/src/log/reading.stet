@@ -1,7 +1,7 @@
 // Reads a whole log, in either format.
 import json
 import ./dom
-import ./event { Event, Time, Unreadable }
+import ./event { Event, Unreadable }
 import ./plain
 
 pub data Problem { line: Int, reason: Text }
@@ -12,37 +12,28 @@ pub data Reading {
   retimed: Int = 0,  // How many events were stamped earlier than one that came before them.
 }
 
+const day = 24 * 60 * 60 * 1000
+
 // The events keep the log's order, and their times are counted from the first one's.
 pub fn read_log(text: Str) -> Reading {
-  claim is_in_order(result.events)
-
   source = text.strip_prefix("\u{feff}") else text
   var reading = if source.trim().starts_with("[") { read_array(source) } else { read_lines(source) }
-  times = times_from_start(reading.events)
-  start = reading.events.first()?.time else 0
-  for index, time in times {
-    if reading.events[index].time - start < time { reading.retimed += 1 }
-    reading.events[index].time = time
-  }
-
+  reading.count_from_start()
   reading
-}
-
-pub spec fn is_in_order(events: [Event]) -> Bool {
-  every index in 1..events.size { events[index - 1].time <= events[index].time }
 }
 
 // A key is stamped by the hardware and its text by the app, so real logs step back a little. The
 // order of delivery is what the app saw, so that's kept, and the clock is held still instead.
-fn times_from_start(events: [Event]) -> List<Time> {
-  start = events.first()?.time else 0
-  var times = List<Time>(), latest = start
-  for event in events {
-    latest = max(latest, event.time)
-    times.push(latest - start)
+fn Reading.count_from_start(edit self) {
+  start = @events.first()?.time else return
+  var latest: Int = start
+  for edit event in @events {
+    has_passed_midnight = start < day and latest - event.time > day / 2
+    time = if has_passed_midnight { event.time % day + day } else { event.time }
+    if time < latest { @retimed += 1 }
+    latest = max(latest, time)
+    event.time = latest - start
   }
-
-  times
 }
 
 fn read_lines(source: Str) -> Reading {

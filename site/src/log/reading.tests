@@ -1,3 +1,5 @@
+import ./event { Time }
+
 fn as_plain(text: Str) -> List<Text> {
   reading = read_log(text)
   expect reading.problems.is_empty()
@@ -19,6 +21,15 @@ test "events keep their order when their times step back" {
   text = "100 down A\n90 text a\n130 up A\n129 down B\n130 up B"
   expect as_plain(text) == ["0 down A", `0 text "a"`, "30 up A", "30 down B", "30 up B"]
   expect read_log(text).retimed == 2
+}
+
+test "a run can go on past midnight" {
+  expect as_plain("23:59:59.900 down A\n00:00:00.050 up A") == ["0 down A", "150 up A"]
+}
+
+test "times never step back, whatever the log says" (stamps: List<Time>) {
+  times = read_log(stamps.map(stamp => "{stamp} blur").join("\n")).events.map(event => event.time)
+  expect times.size == stamps.size and times == times.sorted()
 }
 
 test "the DOM's events are read from JSON lines or from an array" {
