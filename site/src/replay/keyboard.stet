@@ -1,0 +1,113 @@
+// Which keys are down, as far as the log can tell.
+import ../log/event { Stroke, Time }
+import ../log/keys { Modifier }
+
+// No system waits longer than this before it repeats a held key.
+pub const longest_repeat_delay = 2000
+
+// No system starts to repeat a key sooner than this.
+pub const shortest_repeat_delay = 150
+
+pub type Status = up | down | unknown
+
+pub data Hold {
+  modifier: Modifier?,
+  status: Status,
+  since: Time,  // When the key was last pressed, or first seen.
+  heard: Time,  // When an event last named the key or settled it.
+}
+
+pub data Keyboard {
+  // A key that's up is here only if it was seen to be up since the focus last moved.
+  holds: Map<Text, Hold> = Map(),
+  presses: Int = 0,
+  repeats: Int = 0,
+  last_typed: Time = 0,  // When a key that isn't a modifier was last pressed.
+}
+
+pub fn Keyboard.status(self, name: Str) -> Status { @holds.get(name)?.status else :up }
+
+// Whether a key-down is an automatic repeat. Many logs don't mark those, and X11 even sends each
+// one as a release and a press at the same instant.
+pub fn Keyboard.is_repeat(self, stroke: Stroke, time: Time) -> Bool {
+  if stroke.mark == :repeat { return true }
+  hold = @holds.get(stroke.key.name) else return false
+  if hold.status == :up {
+    return hold.modifier is none
+      and hold.heard == time
+      and time - hold.since >= shortest_repeat_delay
+  }
+
+  // A held key stops repeating once another is typed.
+  stroke.mark == :unmarked
+    and hold.heard >= @last_typed
+    and time - hold.heard <= longest_repeat_delay
+}
+
+pub fn Keyboard.press(edit self, stroke: Stroke, time: Time) {
+  var since = time
+  if @is_repeat(stroke, time) {
+    @repeats += 1
+    since = @held_since(stroke, time)
+  } else {
+    @presses += 1
+    if stroke.key.modifier is none { @last_typed = time }
+  }
+
+  @follow_flags(stroke, time)
+  @holds[stroke.key.name] = Hold {
+    modifier: stroke.key.modifier,
+    status: :down,
+    since,
+    heard: time,
+  }
+}
+
+pub fn Keyboard.release(edit self, stroke: Stroke, time: Time) {
+  // Qt marks the release in X11's pairs as a repeat too, and the key is still held.
+  status: Status = if stroke.mark == :repeat { :down } else { :up }
+  since = @held_since(stroke, time)
+  @follow_flags(stroke, time)
+  @holds[stroke.key.name] = Hold { modifier: stroke.key.modifier, status, since, heard: time }
+}
+
+fn Keyboard.held_since(self, stroke: Stroke, time: Time) -> Time {
+  @holds.get(stroke.key.name)?.since else time
+}
+
+// Anything can happen to a key while another window has the focus.
+pub fn Keyboard.lose_focus(edit self) {
+  claim every name: Text {
+    @status(name) == if old @status(name) == :up { Status.up } else { Status.unknown }
+  }
+
+  claim @presses == old @presses
+
+  @holds.retain((_, hold) => hold.status != :up)
+  for _, edit hold in @holds { hold.status = :unknown }
+}
+
+// A key event's modifier flags can settle the modifier keys. A key's own flag is left out, since
+// some systems give its value from before the event, and some from after.
+fn Keyboard.follow_flags(edit self, stroke: Stroke, time: Time) {
+  claim identical(self, Keyboard { ..old self, holds: @holds })
+  claim every name, hold in old @holds {
+    if hold.modifier is none or stroke.flags is none { @holds.get(name) == hold }
+  }
+
+  flags = stroke.flags else return
+
+  // If both the left and the right key may be held, a flag that's set doesn't say which is.
+  certain = flags.filter(
+    flag => @holds.count((_, hold) => hold.modifier == flag and hold.status != :up) == 1
+  )
+  for _, edit hold in @holds {
+    modifier = hold.modifier else continue
+    if stroke.key.modifier == modifier or hold.status == :up { continue }
+    if not flags.has(modifier) {
+      hold = Hold { ..hold, status: :up, heard: time }
+    } else if hold.status == :unknown and certain.has(modifier) {
+      hold = Hold { ..hold, status: :down, heard: time }
+    }
+  }
+}

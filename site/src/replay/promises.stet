@@ -1,0 +1,79 @@
+// The rules about repeats and unknown keys, each proved for every state and every event.
+import ../log/event { Event, Stroke, Time }
+import ./keyboard { Status }
+import ./state { State, after }
+
+// Only a key-down can count as a press, and never one that's marked as a repeat.
+pub proof fn marked_repeats_are_not_presses(state: State, event: Event) {
+  spec may_count = event.change is :down(stroke) and stroke.mark != :repeat
+  claim if not may_count {
+    after(state, event).keyboard.presses == state.keyboard.presses
+  }
+}
+
+// Nor does holding a key add presses in a log that doesn't mark its repeats.
+pub proof fn unmarked_repeats_are_not_presses(
+  state: State,
+  stroke: Stroke,
+  first: Time,
+  next: Time,
+) {
+  require stroke.mark == :unmarked and state.keyboard.last_typed <= first and next - first <= 2000
+
+  spec held = after(state, Event { time: first, change: :down(stroke) })
+  claim after(held, Event { time: next, change: :down(stroke) }).keyboard.presses
+    == held.keyboard.presses
+}
+
+// Nor does the release and press that X11 sends for each repeat.
+pub proof fn paired_repeats_are_not_presses(state: State, stroke: Stroke, time: Time) {
+  require stroke.key.modifier is none and stroke.mark != :repeat
+  require state.keyboard.holds.get(stroke.key.name) is some(hold) and time - hold.since >= 150
+
+  spec released = after(state, Event { time, change: :up(stroke) })
+  claim after(released, Event { time, change: :down(stroke) }).keyboard.presses
+    == state.keyboard.presses
+}
+
+// A real press isn't lost to those rules. A key that was up a moment ago counts once.
+pub proof fn real_presses_count(state: State, stroke: Stroke, time: Time) {
+  require stroke.mark != :repeat and state.keyboard.status(stroke.key.name) == :up
+  require state.keyboard.holds.get(stroke.key.name)?.heard != time
+  claim after(state, Event { time, change: :down(stroke) }).keyboard.presses
+    == state.keyboard.presses + 1
+}
+
+// When the focused window is blurred, or another is focused, each key that was down is unknown.
+pub proof fn held_keys_become_unknown(state: State, event: Event, name: Text) {
+  require match event.change {
+    :blur(window) => window == state.window or window == "" or state.window == ""
+    :focus(window) => window != state.window
+    else => false
+  }
+
+  spec was_up = state.keyboard.status(name) == :up
+  claim after(state, event).keyboard.status(name) == if was_up { Status.up } else { Status.unknown }
+}
+
+// It stays unknown through any event that neither names it nor gives its modifier flag.
+pub proof fn unknown_keys_stay_unknown(state: State, event: Event, name: Text) {
+  require state.keyboard.status(name) == :unknown
+
+  spec is_modifier = state.keyboard.holds.get(name) is some(hold) and hold.modifier is not none
+  spec is_evidence = match event.change {
+    :down(stroke) | :up(stroke) =>
+      stroke.key.name == name or (is_modifier and stroke.flags is not none)
+    else => false
+  }
+
+  claim if not is_evidence { after(state, event).keyboard.status(name) == :unknown }
+}
+
+// A key's own event always settles it.
+pub proof fn own_events_settle_keys(state: State, stroke: Stroke, time: Time) {
+  spec pressed = after(state, Event { time, change: :down(stroke) })
+  spec released = after(state, Event { time, change: :up(stroke) })
+  claim pressed.keyboard.status(stroke.key.name) == :down
+  claim released.keyboard.status(stroke.key.name)
+    == if stroke.mark == :repeat { Status.down } else { Status.up }
+}
