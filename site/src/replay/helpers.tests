@@ -8,3 +8,56 @@ pub fn events_in(log: Str) -> List<Event> {
   expect reading.problems.is_empty()
   reading.events
 }
+
+// Generated logs have few keys and windows, so that their events often bear on each other.
+pub table FewKeys | code: Str {
+  a               | "KeyA"
+  b               | "KeyB"
+  left_alt        | "AltLeft"
+  right_alt       | "AltRight"
+  ctrl            | "ControlLeft"
+}
+
+pub table Pause | length: Int {
+  instant       | 0
+  short         | 40
+  long          | 400
+  very_long     | 6000
+}
+
+pub type Move =
+  | down(FewKeys, Mark, flags: List<Modifier>?)
+  | up(FewKeys, Mark, flags: List<Modifier>?)
+  | focus(Bool)
+  | blur(Bool)
+  | text
+  | delete
+  | compose_start
+  | compose_update
+  | compose_end
+  | shortcut
+
+pub fn events_from(moves: [(Pause, Move)]) -> List<Event> {
+  var events = List<Event>(), time = 0
+  for index, (pause, move) in moves {
+    events.push(Event { time, change: change_for(move), line: index + 1 })
+    time += pause.length
+  }
+
+  events
+}
+
+fn change_for(move: Move) -> Change {
+  match move {
+    :down(key, mark, flags) => :down(Stroke { key: Key(key.code), mark, flags })
+    :up(key, mark, flags) => :up(Stroke { key: Key(key.code), mark, flags })
+    :focus(is_main) => :focus(if is_main { "main" } else { "find" })
+    :blur(is_main) => :blur(if is_main { "main" } else { "find" })
+    :text => :text("a")
+    :delete => :delete(1)
+    :compose_start => :compose_start
+    :compose_update => :compose_update("´")
+    :compose_end => :compose_end("é")
+    :shortcut => :shortcut("Alt+A")
+  }
+}

@@ -1,0 +1,74 @@
+// A cursor over a log. A step applies one event, and a jump starts from a saved state.
+import ../log/event { Event }
+import ./state { State, after }
+
+const checkpoint_gap = 128
+
+// The state after the first `count` events, by definition.
+pub spec fn replayed(events: [Event], count: Int) -> State {
+  decreases count
+
+  if count <= 0 or count > events.size { return State {} }
+  after(replayed(events, count - 1), events[count - 1])
+}
+
+pub type Player {
+  pub readonly events: Frozen<List<Event>>,
+  checkpoints: Frozen<List<State>>,
+  pub readonly position: Size,  // How many events have happened.
+  pub readonly state: State,
+}
+  // However the cursor got here, its state is the one that a replay from the start gives.
+  claim @position <= @events.size and identical(@state, replayed(@events, @position))
+  claim @checkpoints.size == @events.size / checkpoint_gap + 1
+  claim every index in 0..@checkpoints.size {
+    identical(@checkpoints[index], replayed(@events, index * checkpoint_gap))
+  }
+
+pub fn Player.new(events: Frozen<List<Event>>) -> Player {
+  claim identical(result.events, events) and result.position == 0
+
+  var state = State {}
+  var checkpoints: List<State> = [state]
+  for index in 0..events.size {
+    invariant identical(state, replayed(events, index))
+    invariant checkpoints.size == index / checkpoint_gap + 1
+    invariant every saved in 0..checkpoints.size {
+      identical(checkpoints[saved], replayed(events, saved * checkpoint_gap))
+    }
+
+    state = after(state, events[index])
+    if (index + 1) % checkpoint_gap == 0 { checkpoints.push(state) }
+  }
+
+  Player { events, checkpoints: Frozen.of(checkpoints), position: 0, state: State {} }
+}
+
+pub fn Player.step(edit self) {
+  claim identical(@events, old @events) and @position == min(old @position + 1, @events.size)
+
+  if @position == @events.size { return }
+  @state = after(replace(edit @state, State {}), @events[@position])
+  @position += 1
+}
+
+pub fn Player.jump_to(edit self, wanted: Int) {
+  claim identical(@events, old @events) and @position == wanted.clamp(0, @events.size)
+
+  position = wanted.clamp(0, @events.size)
+  checkpoint = position / checkpoint_gap
+  var state = copy @checkpoints[checkpoint]
+  for index in checkpoint * checkpoint_gap..position {
+    invariant identical(state, replayed(@events, index))
+
+    state = after(state, @events[index])
+  }
+
+  @state = state
+  @position = position
+}
+
+pub proof fn stepping_and_jumping_agree(one: Player, other: Player) {
+  require identical(one.events, other.events) and one.position == other.position
+  claim identical(one.state, other.state)
+}
