@@ -13,8 +13,9 @@ pub type Status = up | down | unknown
 pub data Hold {
   modifier: Modifier?,
   status: Status,
-  since: Time,  // When the key was last pressed, or first seen.
-  heard: Time,  // When an event last named the key or settled it.
+  since: Time,                 // When the key was last pressed, or first seen.
+  heard: Time,                 // When an event last named the key or settled it.
+  is_overtaken: Bool = false,  // Whether a key that isn't a modifier has been pressed since then.
 }
 
 pub data Keyboard {
@@ -22,7 +23,6 @@ pub data Keyboard {
   holds: Map<Text, Hold> = Map(),
   presses: Int = 0,
   repeats: Int = 0,
-  last_typed: Time = 0,  // When a key that isn't a modifier was last pressed.
 }
 
 pub fn Keyboard.status(self, name: Str) -> Status { @holds.get(name)?.status else :up }
@@ -39,22 +39,17 @@ pub fn Keyboard.is_repeat(self, stroke: Stroke, time: Time) -> Bool {
   }
 
   // A held key stops repeating once another is typed.
-  stroke.mark == :unmarked
-    and hold.heard >= @last_typed
-    and time - hold.heard <= longest_repeat_delay
+  stroke.mark == :unmarked and not hold.is_overtaken and time - hold.heard <= longest_repeat_delay
 }
 
 pub fn Keyboard.press(edit self, stroke: Stroke, time: Time) {
-  var since = time
-  if @is_repeat(stroke, time) {
-    @repeats += 1
-    since = @held_since(stroke, time)
-  } else {
-    @presses += 1
-    if stroke.key.modifier is none { @last_typed = time }
-  }
+  is_repeat = @is_repeat(stroke, time)
+  since = if is_repeat { @held_since(stroke, time) } else { time }
+  if is_repeat { @repeats += 1 } else { @presses += 1 }
 
   @follow_flags(stroke, time)
+  if not is_repeat and stroke.key.modifier is none { @overtake_all() }
+
   @holds[stroke.key.name] = Hold {
     modifier: stroke.key.modifier,
     status: :down,
@@ -69,6 +64,13 @@ pub fn Keyboard.release(edit self, stroke: Stroke, time: Time) {
   since = @held_since(stroke, time)
   @follow_flags(stroke, time)
   @holds[stroke.key.name] = Hold { modifier: stroke.key.modifier, status, since, heard: time }
+}
+
+fn Keyboard.overtake_all(edit self) {
+  claim identical(self, Keyboard { ..old self, holds: @holds })
+  claim every name: Text { @status(name) == old @status(name) }
+
+  for _, edit hold in @holds { hold.is_overtaken = true }
 }
 
 fn Keyboard.held_since(self, stroke: Stroke, time: Time) -> Time {

@@ -18,7 +18,7 @@ pub proof fn unmarked_repeats_are_not_presses(
   first: Time,
   next: Time,
 ) {
-  require stroke.mark == :unmarked and state.keyboard.last_typed <= first and next - first <= 2000
+  require stroke.mark == :unmarked and next - first <= 2000
 
   spec held = after(state, Event { time: first, change: :down(stroke) })
   claim after(held, Event { time: next, change: :down(stroke) }).keyboard.presses

@@ -1,7 +1,7 @@
 // All that's known after some events, and how the next event changes it.
 import unicode
 import ../log/event { Change, Count, Event, Time }
-import ./keyboard { Keyboard, Status, longest_repeat_delay, shortest_repeat_delay }
+import ./keyboard { Keyboard }
 
 pub data Composition { draft: Text = "", since: Time }
 
@@ -13,6 +13,7 @@ pub data State {
   keyboard: Keyboard = Keyboard {},
   window: Text = "",  // The window that has the focus, or else the last one that had it.
   has_focus: Bool = true,
+  focus_left: Time = 0,  // When a window last lost the focus.
   documents: Map<Text, Document> = Map(),
 }
 
@@ -31,6 +32,7 @@ pub fn after(take state: State, event: Event) -> State {
   if state.loses_focus_at(event.change) {
     state.keyboard.lose_focus()
     state.has_focus = false
+    state.focus_left = event.time
   }
 
   match event.change {
