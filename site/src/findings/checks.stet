@@ -1,0 +1,135 @@
+// Finds inconsistencies, by holding each event up against the state just before it.
+import ../log/event { Change, Event, Stroke, Time }
+import ../log/keys { Key, Modifier, modifiers_in }
+import ../replay/keyboard { Hold, Keyboard, longest_repeat_delay }
+import ../replay/state { State, after }
+import ./finding { CompositionFault, Fault, Finding, KeyFault }
+
+data Cause { fault: Fault, since: Time }
+
+pub fn findings_in(events: [Event]) -> List<Finding> {
+  var findings = List<Finding>(), state = State {}, reported = Set<Cause>()
+  for event in events {
+    for cause in check(state, event) {
+      if cause.shows_in_every_stroke() and reported.has(cause) { continue }
+      reported.add(cause)
+      findings.push(cause.exposed_by(event, state.window))
+    }
+
+    state = after(state, event)
+  }
+
+  last = events.last() else return findings
+  findings + left_down(state.keyboard, last.time).map(cause => cause.exposed_by(last, state.window))
+}
+
+fn Cause.shows_in_every_stroke(self) -> Bool {
+  @fault is :of_key(_, :flag_stuck) | :keys_without_focus
+}
+
+fn Cause.exposed_by(self, event: Event, window: Str) -> Finding {
+  Finding { fault: @fault, window, since: @since, time: event.time, line: event.line }
+}
+
+fn check(state: State, event: Event) -> List<Cause> {
+  keyboard = state.keyboard
+  var causes: List<Cause> = match event.change {
+    :down(stroke) => check_flags(keyboard, stroke) + check_press(keyboard, stroke, event.time)
+    :up(stroke) => check_flags(keyboard, stroke) + check_release(keyboard, stroke)
+    :shortcut(name) =>
+      modifiers_in(name).filter_map(modifier => check_shortcut(keyboard, name, modifier))
+    else => []
+  }
+
+  if event.change is :down(_) and not state.has_focus {
+    causes.push(Cause { fault: :keys_without_focus, since: state.focus_left })
+  }
+
+  if check_composition(state, event) is some(cause) { causes.push(cause) }
+  causes
+}
+
+fn blame(name: Str, hold: Hold, fault: KeyFault) -> Cause {
+  Cause { fault: :of_key(Key { name, modifier: hold.modifier }, fault), since: hold.since }
+}
+
+fn check_press(keyboard: Keyboard, stroke: Stroke, time: Time) -> List<Cause> {
+  name = stroke.key.name
+  hold = keyboard.holds.get(name) else return []
+  match hold.status {
+    :down if not keyboard.is_repeat(stroke, time) => [blame(name, hold, :pressed_twice)]
+    :up if stroke.mark == :repeat and hold.heard != time => [
+      blame(name, hold, :repeated_after_release),
+    ]
+    else => []
+  }
+}
+
+// A key that hasn't been seen since the focus moved may have been pressed in another window.
+fn check_release(keyboard: Keyboard, stroke: Stroke) -> List<Cause> {
+  hold = keyboard.holds.get(stroke.key.name) else return []
+  if hold.status == :up { [blame(stroke.key.name, hold, :released_twice)] } else { [] }
+}
+
+fn check_flags(keyboard: Keyboard, stroke: Stroke) -> List<Cause> {
+  flags = stroke.flags else return []
+  Modifier.all.filter_map(modifier => {
+    if stroke.key.modifier == modifier { return none }
+    (name, hold) = try likeliest_key(keyboard, modifier)
+    match hold.status {
+      :down if not flags.has(modifier) => blame(name, hold, :flag_cleared)
+      :up if flags.has(modifier) => blame(name, hold, :flag_stuck)
+      else => none
+    }
+  })
+}
+
+// An app may log a shortcut after its keys have been let go, or after it has moved the focus. So a
+// modifier is only to blame if it was already up or unknown when the shortcut's key was typed.
+fn check_shortcut(keyboard: Keyboard, shortcut: Str, modifier: Modifier) -> Cause? {
+  is_typing = keyboard.holds.any((_, hold) => hold.modifier is none and hold.status == :down)
+  (name, hold) = try likeliest_key(keyboard, modifier)
+  match hold.status {
+    :up if hold.is_overtaken => blame(name, hold, :shortcut_after_release(shortcut))
+    :unknown if is_typing => blame(name, hold, :shortcut_while_unknown(shortcut))
+    else => none
+  }
+}
+
+// Of a modifier's left and right keys, the one that could best account for its being on.
+fn likeliest_key(keyboard: Keyboard, modifier: Modifier) -> (Text, Hold)? {
+  var keys = List<(Text, Hold)>()
+  for name, hold in keyboard.holds {
+    if hold.modifier == modifier { keys.push((name, hold)) }
+  }
+
+  keys.max_by(((_, hold)) => (hold.status == :down, hold.status == :unknown, hold.heard))
+}
+
+fn check_composition(state: State, event: Event) -> Cause? {
+  composition = state.composition() else {
+    (:compose_update(draft) | :compose_end(draft)) = event.change else return none
+    return Cause { fault: :of_composition(draft, :never_started), since: event.time }
+  }
+
+  fault: CompositionFault = match event.change {
+    :shortcut(name) => :shortcut(name)
+    :compose_start => :restarted
+    change if state.has_focus and state.loses_focus_at(change) => :focus_left
+    else => return none
+  }
+
+  Cause { fault: :of_composition(composition.draft, fault), since: composition.since }
+}
+
+// A log may be cut off in the middle of a press, so only a key that has gone quiet counts.
+fn left_down(keyboard: Keyboard, end: Time) -> List<Cause> {
+  var causes = List<Cause>()
+  for name, hold in keyboard.holds {
+    if hold.status == :down and end - hold.heard > longest_repeat_delay {
+      causes.push(blame(name, hold, :never_released))
+    }
+  }
+
+  causes
+}

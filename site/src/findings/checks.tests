@@ -1,0 +1,72 @@
+import ../replay/helpers { events_in }
+
+fn report(log: Str) -> List<Text> {
+  findings_in(events_in(log)).map(found => "{found.line} {found.title()}: {found.explanation()}")
+}
+
+test "ordinary use has no findings" {
+  log = each(
+    "",
+    "0 down Shift; 1 down A mods=shift; 2 up Shift mods=shift; 3 up A mods=none",
+    "0 down Alt; 1 blur; 2 focus; 3 up Alt; 4 up Tab; 5 down F mods=none",
+    "0 down Alt; 1 up Alt; 2 blur; 3 focus; 4 down F mods=alt; 5 up Alt",
+    "0 down Alt; 1 blur; 9000 focus",
+    "0 down Ctrl; 1 down S; 2 up Ctrl; 3 shortcut Ctrl+S",
+    "0 down Ctrl; 0 down S; 0 up Ctrl; 0 shortcut Ctrl+S",
+    "0 down Ctrl; 1 down F; 2 focus find; 3 shortcut Ctrl+F",
+    "0 down LShift; 1 down RShift; 2 up RShift; 3 down A mods=shift",
+    "0 down A; 500 down A; 530 up A; 530 down A repeat; 2530 text a",
+    "0 compose-start; 1 compose-end é; 2 shortcut Ctrl+S; 3 blur",
+  )
+  expect report(log).is_empty()
+}
+
+test "a release that never came" {
+  expect report("0 down Alt; 700 down F mods=none; 800 up F mods=none") == [
+    "2 Stuck modifier: Alt went down, and 700 ms later its flag was clear. No release came between.",
+  ]
+  expect report("0 down Z; 300 down Z fresh")
+    == ["2 Stuck key: Z went down twice, 300 ms apart. No release came between."]
+  expect report("0 down Cmd; 2500 text a")
+    == ["2 Stuck modifier: Cmd is still down when the log ends, 2.5 s after it was pressed."]
+}
+
+test "a flag that outlives its key is reported once" {
+  expect report("0 down Ctrl; 1 up Ctrl; 2 down A mods=ctrl; 3 up A mods=ctrl")
+    == ["3 Stuck modifier: Ctrl is up, but this event still carries its flag."]
+}
+
+test "a shortcut whose modifier isn't known to be held" {
+  left = "0 down Alt; 1 blur; 2 focus"
+  expect report("{left}; 3 down F mods=none; 4 shortcut Alt+F")
+    == ["5 Stuck modifier: Alt+F fired while Alt was up. The app seems to have missed its release."]
+  expect report("{left}; 3 down F; 4 shortcut Alt+F") == [
+    "5 Modifier may be stuck: Alt+F fired, though nothing has shown Alt to be down since the focus left.",
+  ]
+}
+
+test "events from a key that's up" {
+  expect report("0 down A; 1 up A; 2 up A; 3 down A repeat") == [
+    "3 Release without a press: A was released when it was already up.",
+    "4 Repeat without a press: A repeated after it was released.",
+  ]
+}
+
+test "whatever interrupts a composition" {
+  expect report(
+    "0 compose-start; 1 compose-update ´; 2 shortcut Cmd+S; 3 compose-start; 4 blur; 5 focus find; 6 shortcut F3; 7 compose-end é"
+  )
+    == [
+      "3 Shortcut during composition: Cmd+S fired while “´” was still being composed.",
+      "4 Unfinished composition: A new composition began while “´” was still being composed.",
+      "5 Unfinished composition: The focus left while a character was still being composed.",
+      "8 Composition without a start: Composed text arrived in a window where no composition had started.",
+    ]
+}
+
+test "keys that arrive with no focus are reported once each time" {
+  expect report("0 blur; 20 down A; 30 down B") == [
+    "2 Keys without focus: A key was pressed 20 ms after the focus left, while no window had it.",
+  ]
+  expect report("0 blur; 20 down A; 30 focus; 40 blur; 50 down B").size == 2
+}
