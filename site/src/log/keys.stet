@@ -41,3 +41,15 @@ pub fn modifiers_in(shortcut: Str) -> List<Modifier> {
   (held, some(_)) = shortcut.cut_last('+') else return []
   held.split('+').list().filter_map(part => modifier_of(part))
 }
+
+// What would be printed on a key, such as A for KeyA.
+pub fn short_name(name: Str) -> Str {
+  for prefix in ["Key", "Digit", "KEY_", "VK_", "kVK_ANSI_", "kVK_"] {
+    if name.strip_prefix(prefix) is some(rest)
+        and (rest.size == 1 or (rest.size > 1 and prefix.has('_'))) {
+      return rest
+    }
+  }
+
+  name
+}

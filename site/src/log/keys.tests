@@ -13,3 +13,6 @@ expect Key("a") == Key("A")
 expect modifiers_in("Ctrl+Shift+S") == [Modifier.ctrl, Modifier.shift]
 expect modifiers_in("Cmd++") == [Modifier.meta]
 expect modifiers_in("Alt").is_empty()
+
+expect ["KeyA", "Digit7", "VK_TAB", "Keypad1", "VK_"].map(name => Text(short_name(name)))
+  == ["A", "7", "TAB", "Keypad1", "VK_"]
