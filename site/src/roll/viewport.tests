@@ -1,0 +1,32 @@
+fn edges(viewport: Viewport) -> (Int, Int) { (viewport.time_at(0.0), viewport.time_at(1.0)) }
+
+test "zooming keeps what's under the pointer there" {
+  var viewport = Viewport.showing_all(1000)
+  viewport.zoom(4.0, 0.2)
+  expect edges(viewport) == (150, 400)
+}
+
+test "the view can't leave the roll, or shrink to nothing" {
+  var viewport = Viewport.showing_all(1000)
+  viewport.zoom(1e9, 0.5)
+  viewport.pan(1e9)
+  expect edges(viewport) == (980, 1000) and not viewport.can_zoom_in()
+  viewport.zoom(0.0, 0.5)
+  expect edges(viewport) == (0, 1000) and not viewport.can_zoom_out()
+}
+
+test "the view moves only for what's outside it" {
+  var viewport = Viewport.near(0, 100_000)
+  viewport.bring_into_view(9000, 10_000)
+  expect edges(viewport) == (0, 11_000)
+  viewport.bring_into_view(40_000, 60_000)
+  expect edges(viewport) == (37_000, 63_000)
+}
+
+test "the ruler has round times" {
+  expect Viewport.near(60_000, 99_000).ticks().map(tick => tick.label)
+    == ["0:56", "0:58", "1:00", "1:02", "1:04"]
+  expect Viewport.showing_all(170).ticks().map(tick => tick.label)
+    == ["0:00.000", "0:00.050", "0:00.100", "0:00.150"]
+  expect Viewport.showing_all(1_000_000_000_000_000).ticks().size <= 9
+}
