@@ -1,5 +1,4 @@
 import ../replay/helpers { FewKeys, Move, Pause, events_from, events_in }
-import ../replay/keyboard { Status }
 
 fn outline(lane: Lane?) -> List<Text> {
   (lane?.spans else []).map(span => "{span.from}-{span.to} {span.look.name} {span.label}".trim())

@@ -1,0 +1,63 @@
+// One lane of the roll, with its name beside it.
+import ../log/keys { short_name }
+import ../log/times { clock }
+import ../roll/lanes { Lane, Span }
+import ../roll/picture { Bar, columns, columns_of, path_through, picture_of }
+import ../session
+import ../wording { visible, window_name }
+
+pub type Role = focus | shortcuts | composition | text | modifier | white_key | black_key
+
+pub view LaneView(lane: Lane, role: Role, children: view()) {
+  live picture = picture_of(lane.spans, session.viewport)
+
+  <div class="lane lane-{role.name}" data-lane={lane.name}>
+    <span class="name">{short_name(lane.name)}</span>
+    for bar in @picture.bars { <BarView bar={bar} name={lane.name} role={role}/> }
+    <Lines at={@picture.slivers} class="slivers"/>
+    <Lines at={columns_of(lane.repeats, session.viewport)} class="repeats"/>
+    children()
+  </div>
+}
+
+view BarView(bar: Bar, name: Str, role: Role) {
+  <div
+    class="bar"
+    class.unknown={bar.span.look == :unknown}
+    style.left="{bar.extent.left}%"
+    style.width="{bar.extent.width}%"
+    data-tip={tip_for(bar.span, name, role)}
+  >
+    <span>{label_for(bar.span, name, role)}</span>
+  </div>
+}
+
+fn label_for(span: Span, name: Str, role: Role) -> Text {
+  match role {
+    :focus => window_name(span.label)
+    :shortcuts => span.label
+    :composition | :text => visible(span.label)
+    :modifier => if span.look == :unknown { "unknown" } else { "" }
+    :white_key | :black_key => if short_name(name).size == 1 { short_name(name) } else { "" }
+  }
+}
+
+fn tip_for(span: Span, name: Str, role: Role) -> Text {
+  label = label_for(span, name, role)
+  end = if span.to == session.recording.roll.end { "the end" } else { clock(span.to) }
+  stretch = "from {clock(span.from)} to {end}"
+  match role {
+    :focus => "{label} focused {stretch}"
+    :composition => "Composing “{label}” {stretch}"
+    :shortcuts | :text => "{label} at {clock(span.from)}"
+    else => "{name} {if span.look == :unknown { "unknown" } else { "down" }} {stretch}"
+  }
+}
+
+// Any number of upright lines, as a single element.
+pub view Lines(at: [Int], ...svg) {
+  if at.is_empty() { return }
+  <svg viewBox="0 0 {columns} 1" preserveAspectRatio="none" aria-hidden="true" ...>
+    <path d={path_through(at)}/>
+  </svg>
+}

@@ -1,0 +1,14 @@
+.summary { display: flex; flex-wrap: wrap; align-items: baseline; gap: 0.25rem 1rem }
+h2 { margin: 0; font-size: 1.15rem; overflow-wrap: anywhere }
+
+.totals {
+  display: flex;
+  flex-wrap: wrap;
+  margin: 0;
+  padding: 0;
+  list-style: none;
+  color: var(--muted-foreground);
+}
+
+.totals li { margin: 0 }
+.totals li + li::before { content: "·"; margin: 0 0.5em }
