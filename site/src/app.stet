@@ -3,8 +3,13 @@ import widgets/menus
 import widgets/tooltips
 import ./samples/samples { Sample }
 import ./session
+import ./ui/paste_dialog { PasteDialog }
 import ./ui/roll_view { RollView }
 import ./ui/summary { Summary }
+
+type Dialog = paste | record | help
+
+var dialog: Dialog? = none
 
 view Page() {
   <div class="app">
@@ -13,6 +18,7 @@ view Page() {
       <Summary/>
       <RollView/>
     </main>
+    if @dialog == :paste { <PasteDialog on.close={@dialog = none}/> }
     <tooltips.Tooltips/>
   </div>
 }
@@ -28,6 +34,9 @@ view TopBar() {
           <menus.MenuItem on.click={session.open_sample(sample)}>{sample.title}</menus.MenuItem>
         }
       </menus.Menu>
+      <button class="primary" on.click={@dialog = :paste}>
+        <Icon name={icons.clipboard_paste}/>"Paste a log"
+      </button>
     </div>
   </header>
 }

@@ -1,4 +1,5 @@
 import test_tabs { css, open_tab }
+import ./pages { open_log, tips_in }
 
 with test_tabs
 
@@ -9,4 +10,61 @@ test "the page opens on a sample, and offers others" {
   tab.click("Samples")
   tab.click("macOS: Cmd swallows key releases")
   expect tab.texts(css(".lane-modifier .name")) == ["ShiftLeft", "MetaLeft"]
+}
+
+test "a pasted log is counted and drawn" {
+  tab = open_log(
+    "0 focus Mail; 200 down KeyA; 300 down KeyA repeat; 400 blur Mail; 500 focus Mail; 700 up KeyA; 755 down Shift"
+  )
+  expect tab.texts(css(".totals li")) == ["755 ms", "7 events", "2 presses", "1 repeat"]
+  expect tips_in(tab, "KeyA")
+    == ["KeyA down from 0:00.200 to 0:00.400", "KeyA unknown from 0:00.400 to 0:00.700"]
+  expect tips_in(tab, "Focus")
+    == ["Mail focused from 0:00.000 to 0:00.400", "Mail focused from 0:00.500 to the end"]
+
+  // The roll ends at 800 ms.
+  expect tab.attribute(css(".bar.unknown"), "style") == "left: 50%; width: 37.5%;"
+  expect tab.attribute(css(".repeats path"), "d") == "M375 0v1"
+}
+
+test "bad lines are named, and the page goes on saying that they were left out" {
+  tab = open_tab("/")
+  tab.click("Paste a log")
+  expect tab.is_disabled("Open")
+  tab.type("Event log", "5 down A\n6 wiggle\n4 up A")
+  expect tab.texts(css(".verdict p"))
+    == ["2 events read.", "Line 2: “wiggle” isn't a kind of event."]
+  tab.click("Open without those lines")
+  expect tab.texts(css(".summary .badge"))
+    == ["1 unreadable line was left out.", "1 event was moved later to keep the log's order."]
+}
+
+test "canceling keeps both the recording and what was typed" {
+  tab = open_tab("/")
+  tab.click("Paste a log")
+  tab.type("Event log", "5 down A")
+  tab.click("Cancel")
+  expect tab.is_visible("Windows: Alt sticks after Alt+Tab")
+  tab.click("Paste a log")
+  expect tab.value("Event log") == "5 down A"
+}
+
+test "each format's example can be read" {
+  (format, verdict) = each(("Plain lines", "13 events read."), ("JSON", "6 events read."))
+  tab = open_tab("/")
+  tab.click("Paste a log")
+  tab.click(format)
+  tab.click("Use this example")
+  expect tab.texts(css(".verdict p")) == [verdict]
+}
+
+test "a dropped file is read, unless it isn't text" {
+  tab = open_tab("/")
+  tab.add_file("core", "application/octet-stream", [0xff, 0xfe])
+  tab.add_file("run.log", "text/plain", "5 down A".bytes)
+  tab.click("Paste a log")
+  tab.drop_files("Event log", ["core"])
+  expect tab.is_visible("That file isn't UTF-8 text.")
+  tab.drop_files("Event log", ["run.log"])
+  expect tab.is_visible("1 event read.") and not tab.is_visible("That file isn't UTF-8 text.")
 }

@@ -12,6 +12,24 @@ pub data Reading {
   retimed: Int = 0,  // How many events were stamped earlier than one that came before them.
 }
 
+// What someone should know before they trust a picture of these events.
+pub fn Reading.caveats(self) -> List<Text> {
+  var caveats = List<Text>()
+  if not @problems.is_empty() {
+    caveats.push(
+      "{@problems.size.with_noun("unreadable line was", "unreadable lines were")} left out."
+    )
+  }
+
+  if @retimed > 0 {
+    caveats.push(
+      "{@retimed.with_noun("event was", "events were")} moved later to keep the log's order."
+    )
+  }
+
+  caveats
+}
+
 const day = 24 * 60 * 60 * 1000
 
 // The events keep the log's order, and their times are counted from the first one's.

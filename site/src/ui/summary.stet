@@ -14,5 +14,6 @@ pub view Summary() {
       <li>{keyboard.presses.with_noun("press", "presses")}</li>
       <li>{keyboard.repeats.with_noun("repeat", "repeats")}</li>
     </ul>
+    for caveat in recording.caveats { <span class="badge warning">{caveat}</span> }
   </div>
 }

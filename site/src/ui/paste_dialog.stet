@@ -1,0 +1,78 @@
+// Takes a log that's pasted, dropped or chosen, and says what can't be read before it's opened.
+import uploads
+import extra/code_view { CodeField }
+import widgets/dialog
+import ../log/reading { Reading, read_log }
+import ../recording { Recording }
+import ../session
+import ./format_help { FormatHelp }
+
+const problems_shown = 4
+
+// The text outlasts the dialog, so that a log can be corrected, or opened again after a sample.
+var text = ""
+
+pub view PasteDialog(on.close) {
+  var file_error = ""
+  live reading = read_log(@text)
+
+  action load(file: File) {
+    restart if running
+
+    @file_error = ""
+    @text = await Files.read_text(file) else {
+      @file_error = "That file isn't UTF-8 text."
+      return
+    }
+  }
+
+  fn open() {
+    session.open(Recording {
+      ..Recording("Your log", @reading.events),
+      caveats: @reading.caveats(),
+    })
+
+    on.close()
+  }
+
+  <dialog.Dialog class="paste" aria-label="Paste a log" on.close={on.close()}>
+    <h2>"Paste a log"</h2>
+    <div class="halves">
+      <uploads.DropZone class="entry" on.files={for file in value { load(file) }}>
+        <CodeField
+          aria-label="Event log"
+          placeholder="Paste events here, or drop a file."
+          autofocus
+          value={edit @text}
+        />
+        if not @file_error.is_empty() { <p class="alert danger" role="alert">{@file_error}</p> }
+        <Verdict reading={@reading}/>
+      </uploads.DropZone>
+      <FormatHelp can_fill={@text.is_blank()} on.fill={@text = value}/>
+    </div>
+    <footer>
+      <uploads.FileButton multiple={false} on.files={for file in value { load(file) }}>
+        "Choose a file"
+      </uploads.FileButton>
+      <button class="ghost" disabled={@text.is_empty()} on.click={@text = ""}>"Clear"</button>
+      <button class="end" on.click={on.close()}>"Cancel"</button>
+      <button class="primary" disabled={@reading.events.is_empty()} on.click={open()}>
+        if @reading.problems.is_empty() { "Open" } else { "Open without those lines" }
+      </button>
+    </footer>
+  </dialog.Dialog>
+}
+
+view Verdict(reading: Reading) {
+  problems = reading.problems
+
+  <div class="verdict" role="status">
+    <p class="muted">"{reading.events.size.with_noun("event", "events")} read."</p>
+    for problem in problems[..min(problems.size, problems_shown)] key problem.line {
+      <p class="danger">"Line {problem.line}: {problem.reason}"</p>
+    }
+    if problems.size > problems_shown {
+      <p class="danger">"And {(problems.size - problems_shown).with_commas()} more."</p>
+    }
+  </div>
+}
