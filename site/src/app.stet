@@ -1,21 +1,32 @@
 import icons { Icon }
 import widgets/menus
+import widgets/shortcuts
 import widgets/tooltips
 import ./samples/samples { Sample }
 import ./session
+import ./ui/commands
 import ./ui/paste_dialog { PasteDialog }
 import ./ui/roll_view { RollView }
 import ./ui/summary { Summary }
+import ./ui/transport { Transport }
 
 type Dialog = paste | record | help
 
 var dialog: Dialog? = none
 
 view Page() {
-  <div class="app">
+  var listener = shortcuts.Listener()
+
+  <div
+    class="app"
+    on.keydown={
+      if @listener.press(event, commands.with_keys) is some(command) { commands.run(command) }
+    }
+  >
     <TopBar/>
     <main>
       <Summary/>
+      <Transport/>
       <RollView/>
     </main>
     if @dialog == :paste { <PasteDialog on.close={@dialog = none}/> }

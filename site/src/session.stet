@@ -1,14 +1,79 @@
 // The recording that's open, and where the person is in it.
 import ./recording { Recording }
+import ./replay/player { Player }
 import ./roll/viewport { Viewport }
 import ./samples/samples { Sample }
 
-pub var recording = Frozen.of(Recording(Sample.windows.title, Sample.windows.events()))
-pub var viewport = Viewport.near(@recording.findings[0].time, @recording.roll.end)
+pub table Speed | label: Str | rate: F64 {
+  slow          | "¼×"       | 0.25
+  real          | "1×"       | 1.0
+  fast          | "4×"       | 4.0
+}
+
+pub var recording = Frozen.of(Recording("", []))
+pub var player = Player(@recording.events)
+pub var viewport = Viewport.showing_all(0)
+pub var is_playing = false
+pub var speed = Speed.real
+
+// The cursor can rest between two events, and several events can share a time. So it has a time as
+// well as the player's position.
+pub var time = 0
+
+task open_first_sample { open_sample(:windows) }
+
+pub fn open_sample(sample: Sample) { open(Recording(sample.title, sample.events())) }
 
 pub fn open(take opened: Recording) {
   @recording = Frozen.of(opened)
-  @viewport = Viewport.near(@recording.findings.first()?.time else 0, @recording.roll.end)
+  @player = Player(@recording.events)
+  jump_to(@recording.findings.first()?.position_in(@recording.events) else 0)
+  @viewport = Viewport.near(@time, @recording.roll.end)
 }
 
-pub fn open_sample(sample: Sample) { open(Recording(sample.title, sample.events())) }
+pub fn step() {
+  @player.step()
+  rest_on_event()
+}
+
+pub fn jump_to(position: Int) {
+  @player.jump_to(position)
+  rest_on_event()
+}
+
+fn rest_on_event() {
+  @is_playing = false
+  @time = @player.latest_event()?.time else 0
+  @viewport.bring_into_view(@time, @time)
+}
+
+pub fn move_to(wanted: Int) {
+  moment = wanted.clamp(0, @recording.roll.end)
+  @time = moment
+  @player.jump_to(@recording.events.partition_point(event => event.time <= moment))
+}
+
+pub fn play_or_pause() {
+  if not @is_playing and @player.is_at_end() { jump_to(0) }
+  @is_playing = not @is_playing
+}
+
+pub fn set_speed(chosen: Speed) { @speed = chosen }
+
+task play {
+  run while @is_playing
+
+  var last_frame = await Window.next_frame(), owed = 0.0
+  while not @player.is_at_end() {
+    now = await Window.next_frame()
+
+    // A hidden tab gets no frames, and shouldn't skip ahead when it's shown again.
+    owed += min(now - last_frame, 250.0) * @speed.rate
+    last_frame = now
+    move_to(min(@time + owed.floor().to_int_clamped(0, 1000), @recording.duration()))
+    owed -= owed.floor()
+    if not @viewport.shows(@time) { @viewport.pan(@viewport.place_of(@time) - 0.1) }
+  }
+
+  @is_playing = false
+}

@@ -44,6 +44,10 @@ pub fn Player.new(events: Frozen<List<Event>>) -> Player {
   Player { events, checkpoints: Frozen.of(checkpoints), position: 0, state: State {} }
 }
 
+pub fn Player.latest_event(self) -> read Event? { @events.get(@position - 1) }
+
+pub fn Player.is_at_end(self) -> Bool { @position == @events.size }
+
 pub fn Player.step(edit self) {
   claim identical(@events, old @events) and @position == min(old @position + 1, @events.size)
 

@@ -21,3 +21,13 @@
   font: 11px var(--mono);
   pointer-events: none;
 }
+
+.cursor { position: absolute; inset-block: 0; width: 1.5px; margin-left: -1px; background: white; pointer-events: none }
+
+.cursor::before {
+  content: "";
+  position: absolute;
+  left: -5.25px;
+  border: 6px solid transparent;
+  border-top: 7px solid white;
+}

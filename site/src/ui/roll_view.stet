@@ -7,6 +7,7 @@ pub view RollView() {
     <div class="tracks" role="group" aria-label="Piano roll">
       <Ruler/>
       <Lanes/>
+      <Cursor/>
     </div>
   </div>
 }
@@ -19,6 +20,11 @@ view Ruler() {
       </span>
     }
   </div>
+}
+
+view Cursor() {
+  if not session.viewport.shows(session.time) { return }
+  <div class="cursor" style.left="{session.viewport.place_of(session.time) * 100.0}%"></div>
 }
 
 view Lanes() {

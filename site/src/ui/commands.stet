@@ -1,0 +1,49 @@
+// What the toolbar and the keyboard can do. One table feeds both.
+import icons { Icon }
+import widgets/shortcuts
+import ../session
+
+pub table Command | label: Str        | keys: Str | icon: icons.Drawing {
+  first           | "Go to the start" | "home"    | icons.skip_back
+  back            | "Previous event"  | "left"    | icons.chevron_left
+  play            | "Play or pause"   | "p"       | icons.play
+  forward         | "Next event"      | "right"   | icons.chevron_right
+  last            | "Go to the end"   | "end"     | icons.skip_forward
+}
+
+pub const with_keys =
+  Command.all.map(id => shortcuts.Command { id, label: id.label, keys: id.keys })
+
+pub fn run(command: Command) {
+  match command {
+    :first => session.jump_to(0)
+    :back => session.jump_to(session.player.position - 1)
+    :play => session.play_or_pause()
+    :forward => session.step()
+    :last => session.jump_to(session.player.events.size)
+  }
+}
+
+fn can_run(command: Command) -> Bool {
+  match command {
+    :first | :back => session.player.position > 0
+    :play => true
+    :forward | :last => not session.player.is_at_end()
+  }
+}
+
+pub view CommandButton(command: Command) {
+  is_pausing = command == :play and session.is_playing
+
+  <button
+    class="icon"
+    class.ghost={command != :play}
+    aria-label={command.label}
+    data-tip={command.label}
+    data-tip-keys={command.keys}
+    disabled={not can_run(command)}
+    on.click={run(command)}
+  >
+    <Icon name={if is_pausing { icons.pause } else { command.icon }}/>
+  </button>
+}

@@ -1,0 +1,30 @@
+// The toolbar that moves the cursor.
+import ../log/times { clock }
+import ../session { Speed }
+import ./commands { Command, CommandButton }
+
+pub view Transport() {
+  <div class="transport">
+    <Buttons commands={[:first, :back, :play, :forward, :last]}/>
+    <select aria-label="Speed" value={session.speed} on.change={session.set_speed(value)}>
+      for speed in Speed.all { <option value={speed.name}>{speed.label}</option> }
+    </select>
+    <span class="clock">{clock(session.time)}</span>
+    <span class="position">
+      "Event"
+      <input
+        aria-label="Event number"
+        inputmode="numeric"
+        value={Int(session.player.position)}
+        on.change={session.jump_to(value)}
+      />
+      "of {session.player.events.size.with_commas()}"
+    </span>
+  </div>
+}
+
+view Buttons(commands: [Command]) {
+  <div class="buttons">
+    for command in commands { <CommandButton command={command}/> }
+  </div>
+}
