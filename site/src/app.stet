@@ -7,6 +7,7 @@ import ./session
 import ./ui/commands
 import ./ui/paste_dialog { PasteDialog }
 import ./ui/roll_view { RollView }
+import ./ui/state_panel { StatePanel }
 import ./ui/summary { Summary }
 import ./ui/transport { Transport }
 
@@ -28,6 +29,7 @@ view Page() {
       <Summary/>
       <Transport/>
       <RollView/>
+      <StatePanel/>
     </main>
     if @dialog == :paste { <PasteDialog on.close={@dialog = none}/> }
     <tooltips.Tooltips/>

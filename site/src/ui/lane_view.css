@@ -101,6 +101,9 @@
   color: var(--ivory);
 }
 
+.lane .name.pressed { background: var(--key-color); color: var(--ebony) }
+.lane-modifier .name.pressed { background: var(--modifier-color) }
+
 svg { position: absolute; inset: 0; width: 100%; height: 100%; pointer-events: none }
 path { stroke: currentColor; stroke-width: 1.5px; vector-effect: non-scaling-stroke }
 .slivers { top: 15%; height: 70%; opacity: 0.7 }

@@ -10,9 +10,11 @@ pub type Role = focus | shortcuts | composition | text | modifier | white_key | 
 
 pub view LaneView(lane: Lane, role: Role, children: view()) {
   live picture = picture_of(lane.spans, session.viewport)
+  live is_down = role is :white_key | :black_key | :modifier
+    and session.player.state.keyboard.status(lane.name) == :down
 
   <div class="lane lane-{role.name}" data-lane={lane.name}>
-    <span class="name">{short_name(lane.name)}</span>
+    <span class="name" class.pressed={@is_down}>{short_name(lane.name)}</span>
     for bar in @picture.bars { <BarView bar={bar} name={lane.name} role={role}/> }
     <Lines at={@picture.slivers} class="slivers"/>
     <Lines at={columns_of(lane.repeats, session.viewport)} class="repeats"/>

@@ -1,0 +1,50 @@
+// Where the keys are on a small picture of a US keyboard.
+import ./log/keys { Key, short_name }
+import ./replay/keyboard { Keyboard, Status }
+
+// `width` is in quarters of a letter key.
+pub data Cap { key place: Text, label: Text, width: Int, is_modifier: Bool }
+
+// Each key is written as its name, its label and its width, of which the last two can be left out.
+pub const rows = [
+  "Escape:esc 1 2 3 4 5 6 7 8 9 0 Minus:- Equal:= Backspace:⌫:8",
+  "Tab:tab:6 Q W E R T Y U I O P BracketLeft:[ BracketRight:] Backslash:\\:6",
+  "CapsLock:caps:7 A S D F G H J K L Semicolon:; Quote:' Enter:enter:9",
+  "ShiftLeft:shift:9 Z X C V B N M Comma:, Period:. Slash:/ ShiftRight:shift:11",
+  "ControlLeft:ctrl:6 MetaLeft:meta:6 AltLeft:alt:6 Space::24 AltRight:alt:6 MetaRight:meta:6 ControlRight:ctrl:6",
+].map(row => row.words().list().map(word => cap_from(word)))
+
+fn cap_from(word: Str) -> Cap {
+  parts = word.split(':').list()
+  key = Key(parts[0])
+  Cap {
+    place: place_of(key),
+    label: parts.get(1) else parts[0],
+    width: parts.get(2)?.to_int() else 4,
+    is_modifier: key.modifier is not none,
+  }
+}
+
+// The same for each spelling of a key. A modifier that names no side is put on the left.
+fn place_of(key: Key) -> Text {
+  name = short_name(key.name).lower_ascii()
+  modifier = key.modifier else return if name == "return" { "enter" } else { name }
+  is_right = name.contains("right") or name.starts_with("r") or name.ends_with("_r")
+  "{if is_right { "right" } else { "left" }} {modifier.name}"
+}
+
+// The places whose keys are down or unknown.
+pub fn lit_places(keyboard: Keyboard) -> Map<Text, Status> {
+  var lit = Map<Text, Status>()
+  for name, hold in keyboard.holds {
+    if hold.status != :up {
+      lit[place_of(Key { name, modifier: hold.modifier })] = hold.status
+    }
+  }
+
+  lit
+}
+
+expect rows.all(row => row.sum(cap => cap.width) == 60)
+expect place_of(Key("Shift_R")) == place_of(Key("ShiftRight"))
+expect place_of(Key("VK_LMENU")) == place_of(Key("AltLeft"))

@@ -1,0 +1,107 @@
+// The state at the cursor: the keys, the focus, the composition and the text.
+import ../key_caps { lit_places, rows }
+import ../log/times { length }
+import ../replay/keyboard { Status }
+import ../replay/state { Document }
+import ../session
+import ../wording { ending_of, window_name }
+
+const text_shown = 4000
+
+pub view StatePanel() {
+  <section class="state" aria-label="State at the cursor">
+    <KeyboardPicture/>
+    <Facts/>
+    <Documents/>
+  </section>
+}
+
+view KeyboardPicture() {
+  live lit = lit_places(session.player.state.keyboard)
+
+  <div class="keyboard" aria-hidden="true">
+    for index, row in rows key index {
+      for cap in row {
+        status = @lit.get(cap.place) else Status.up
+        <span
+          class="cap is-{status.name}"
+          class.modifier={cap.is_modifier}
+          style.grid-column="span {cap.width}"
+        >
+          {cap.label}
+        </span>
+      }
+    }
+  </div>
+}
+
+view Facts() {
+  state = session.player.state
+
+  <dl class="facts">
+    <dt>"Focus"</dt>
+    <dd class.focused={state.has_focus}>
+      {if state.has_focus { window_name(state.window) } else { "no window" }}
+    </dd>
+    <dt>"Down"</dt>
+    <Keys status={:down}/>
+    <dt>"Unknown"</dt>
+    <Keys status={:unknown}/>
+    <dt>"Composing"</dt>
+    if state.composition() is some(composition) {
+      <dd class="composing">"“{composition.draft}”"</dd>
+    } else {
+      <dd>"nothing"</dd>
+    }
+    <dt>"So far"</dt>
+    <dd>
+      "{state.keyboard.presses.with_noun("press", "presses")}, "
+      {state.keyboard.repeats.with_noun("repeat", "repeats")}
+    </dd>
+  </dl>
+}
+
+view Keys(status: Status) {
+  holds = session.player.state.keyboard.holds
+
+  <dd>
+    for name, hold in holds key name {
+      if hold.status != status { continue }
+      <span class="held" class.modifier={hold.modifier is not none}>
+        {name}
+        if status == :down { <small>" {length(session.time - hold.since)}"</small> }
+      </span>
+      " "
+    }
+    if not holds.any((_, hold) => hold.status == status) { "none" }
+  </dd>
+}
+
+view Documents() {
+  state = session.player.state
+
+  <div class="documents">
+    for window, document in state.documents key window {
+      <DocumentView
+        window={window}
+        document={document}
+        is_focused={state.has_focus and window == state.window}
+      />
+    }
+    if state.documents.is_empty() { <p class="window nothing">"Nothing has been typed yet."</p> }
+  </div>
+}
+
+view DocumentView(window: Str, document: Document, is_focused: Bool) {
+  <div class="window" class.active={is_focused}>
+    <h3>{window_name(window)}</h3>
+    <div class="page">
+      <p>
+        {ending_of(document.text, text_shown)}
+        if document.composition is some(composition) {
+          <u class="composing">{composition.draft}</u>
+        }
+      </p>
+    </div>
+  </div>
+}
