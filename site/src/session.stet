@@ -53,6 +53,22 @@ pub fn move_to(wanted: Int) {
   @player.jump_to(@recording.events.partition_point(event => event.time <= moment))
 }
 
+pub fn pan(share: F64) { @viewport.pan(share) }
+
+pub fn zoom_at(place: F64, scale: F64) { @viewport.zoom(scale, place) }
+
+// Zooms around the cursor, if it's in view.
+pub fn zoom(scale: F64) {
+  zoom_at(if @viewport.shows(@time) { @viewport.place_of(@time) } else { 0.5 }, scale)
+}
+
+pub fn show_all() { @viewport = Viewport.showing_all(@recording.roll.end) }
+
+pub fn center_on(moment: Int) {
+  move_to(moment)
+  @viewport.center_on(moment)
+}
+
 pub fn play_or_pause() {
   if not @is_playing and @player.is_at_end() { jump_to(0) }
   @is_playing = not @is_playing

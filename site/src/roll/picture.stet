@@ -1,4 +1,5 @@
 // What to draw for a lane. However long the log is, a lane has only a few hundred shapes.
+import ../log/event { Event }
 import ./lanes { Span }
 import ./viewport { Viewport }
 
@@ -57,3 +58,11 @@ pub fn columns_of(times: [Int], viewport: Viewport) -> List<Int> {
 
 // An SVG path with an upright line in each of these columns.
 pub fn path_through(marked: [Int]) -> Text { marked.map(column => "M{column} 0v1").join("") }
+
+// How many events are in each equal slice of the time before `end`, as a share of the busiest's.
+pub fn activity(events: [Event], end: Int, slices: Size) -> List<F64> {
+  var counts = List.filled(slices, 0)
+  for event in events { counts[Int(event.time) * slices / end] += 1 }
+  busiest = max(counts.max() else 1, 1)
+  counts.map(count => F64(count) / F64(busiest))
+}

@@ -17,3 +17,8 @@ test "thin spans share a sliver, but an unknown one is still drawn as unknown" {
   picture = picture_of(spans, Viewport.showing_all(1_000_000))
   expect picture.slivers == [0, 500] and picture.bars.map(bar => bar.span) == [spans[2]]
 }
+
+test "the overview's heights follow the number of events" {
+  events = [0, 1, 2, 24, 25, 99].map(time => Event { time, change: :compose_start })
+  expect activity(events, 100, 4) == [1.0, 0.25, 0.0, 0.25]
+}

@@ -3,12 +3,15 @@ import icons { Icon }
 import widgets/shortcuts
 import ../session
 
-pub table Command | label: Str        | keys: Str | icon: icons.Drawing {
-  first           | "Go to the start" | "home"    | icons.skip_back
-  back            | "Previous event"  | "left"    | icons.chevron_left
-  play            | "Play or pause"   | "p"       | icons.play
-  forward         | "Next event"      | "right"   | icons.chevron_right
-  last            | "Go to the end"   | "end"     | icons.skip_forward
+pub table Command | label: Str           | keys: Str | icon: icons.Drawing {
+  first           | "Go to the start"    | "home"    | icons.skip_back
+  back            | "Previous event"     | "left"    | icons.chevron_left
+  play            | "Play or pause"      | "p"       | icons.play
+  forward         | "Next event"         | "right"   | icons.chevron_right
+  last            | "Go to the end"      | "end"     | icons.skip_forward
+  zoom_out        | "Zoom out"           | "-"       | icons.zoom_out
+  zoom_in         | "Zoom in"            | "="       | icons.zoom_in
+  show_all        | "Show the whole log" | "0"       | icons.move_horizontal
 }
 
 pub const with_keys =
@@ -21,6 +24,9 @@ pub fn run(command: Command) {
     :play => session.play_or_pause()
     :forward => session.step()
     :last => session.jump_to(session.player.events.size)
+    :zoom_out => session.zoom(0.5)
+    :zoom_in => session.zoom(2.0)
+    :show_all => session.show_all()
   }
 }
 
@@ -29,6 +35,8 @@ fn can_run(command: Command) -> Bool {
     :first | :back => session.player.position > 0
     :play => true
     :forward | :last => not session.player.is_at_end()
+    :zoom_out | :show_all => session.viewport.can_zoom_out()
+    :zoom_in => session.viewport.can_zoom_in()
   }
 }
 

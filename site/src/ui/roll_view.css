@@ -1,6 +1,7 @@
 .roll {
   display: flex;
   flex: 1 0 auto;
+  flex-direction: column;
   padding-left: var(--gutter);
   overflow: clip;
   isolation: isolate;
@@ -10,6 +11,7 @@
 }
 
 .tracks { position: relative; display: flex; flex: 1; flex-direction: column; user-select: none }
+.surface { display: flex; flex: 1; flex-direction: column; cursor: crosshair; touch-action: pan-y }
 .ruler { flex: none; height: 24px; border-bottom: 1px solid var(--border); background: #ffffff0a }
 
 .tick {

@@ -1,25 +1,62 @@
 // The piano roll itself.
+import extra/gestures
 import ../session
 import ./lane_view { LaneView, Role }
+import ./overview { Overview }
+import ./scrubber { Scrubber }
 
 pub view RollView() {
   <div class="roll">
+    <Overview/>
     <div class="tracks" role="group" aria-label="Piano roll">
       <Ruler/>
-      <Lanes/>
+      <Surface><Lanes/></Surface>
       <Cursor/>
     </div>
   </div>
 }
 
+// A click places the cursor, a drag pans, and a pinch zooms.
+view Surface(children: view()) {
+  var pointers = gestures.Pointers.new()
+
+  <div
+    class="surface"
+    on.pointerdown={@pointers.press(event)}
+    on.pointermove={if @pointers.move(event) is some(motion) { follow(motion, event.width) }}
+    on.pointerup={
+      if @pointers.lift(event) {
+        session.move_to(session.viewport.time_at(event.x / event.width))
+      }
+    }
+    on.pointercancel={@pointers.cancel(event)}
+    on.wheel={turn_wheel(event)}
+  >
+    children()
+  </div>
+}
+
+fn follow(motion: gestures.Motion, width: F64) {
+  session.zoom_at(motion.x / width, motion.scale)
+  session.pan(-motion.dx / width)
+}
+
+// A plain turn of the wheel is left to scroll the page.
+fn turn_wheel(event: PointerEvent) {
+  motion = gestures.wheel(event)
+  if motion.scale == 1.0 and motion.dx.abs() <= motion.dy.abs() { return }
+  event.prevent_default()
+  follow(motion, event.width)
+}
+
 view Ruler() {
-  <div class="ruler">
+  <Scrubber class="ruler" on.scrub={session.move_to(session.viewport.time_at(value))}>
     for tick in session.viewport.ticks() {
       <span class="tick" style.left="{session.viewport.place_of(tick.time) * 100.0}%">
         {tick.label}
       </span>
     }
-  </div>
+  </Scrubber>
 }
 
 view Cursor() {

@@ -20,6 +20,7 @@ pub view Transport() {
       />
       "of {session.player.events.size.with_commas()}"
     </span>
+    <Buttons commands={[:zoom_out, :zoom_in, :show_all]}/>
   </div>
 }
 

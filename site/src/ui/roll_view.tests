@@ -1,0 +1,46 @@
+import test_tabs { BrowserTab, css }
+import ../pages { open_log }
+
+with test_tabs
+
+// Its roll ends at 10 seconds.
+const log = "0 down A; 4000 up A; 6000 down B; 9659 up B"
+
+fn point(tab: BrowserTab, selector: Str, share: F64) {
+  tab.point_at(css(selector), tab.bounding_box(css(selector)).width * share, 10.0)
+}
+
+// To the nearest tenth, since a pointer lands on a whole pixel.
+fn cursor_seconds(tab: BrowserTab) -> Text {
+  (tab.texts(css(".clock"))[0][2..].to_float() else -1.0).to_fixed(1)
+}
+
+test "a click places the cursor between events, and a drag pans without moving it" {
+  tab = open_log(log)
+  point(tab, ".surface", 0.5)
+  tab.pointer_down()
+  tab.pointer_up()
+  expect cursor_seconds(tab) == "5.0" and tab.value("Event number") == "2"
+
+  tab.click("Zoom in")
+  expect tab.texts(css(".tick")) == ["0:03", "0:04", "0:05", "0:06", "0:07"]
+  point(tab, ".surface", 0.7)
+  tab.pointer_down()
+  point(tab, ".surface", 0.3)
+  tab.pointer_up()
+  expect tab.texts(css(".tick")) == ["0:05", "0:06", "0:07", "0:08", "0:09"]
+  expect cursor_seconds(tab) == "5.0" and tab.count(css("[data-lane=A] .bar")) == 0
+
+  tab.click("Show the whole log")
+  expect tab.count(css("[data-lane=A] .bar")) == 1 and tab.is_disabled("Zoom out")
+}
+
+test "the ruler and the overview scrub only while they're held" {
+  (tab, strip) = (open_log(log), each(".ruler", ".overview"))
+  point(tab, strip, 0.2)
+  tab.pointer_down()
+  point(tab, strip, 0.7)
+  tab.pointer_up()
+  point(tab, strip, 0.9)
+  expect cursor_seconds(tab) == "7.0" and tab.value("Event number") == "3"
+}
