@@ -37,8 +37,8 @@ view Surface(children: view()) {
 }
 
 fn follow(motion: gestures.Motion, width: F64) {
-  session.zoom_at(motion.x / width, motion.scale)
   session.pan(-motion.dx / width)
+  session.zoom_at(motion.x / width, motion.scale)
 }
 
 // A plain turn of the wheel is left to scroll the page.
