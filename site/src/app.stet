@@ -1,10 +1,12 @@
 import icons { Icon }
 import widgets/menus
 import widgets/shortcuts
+import widgets/toasts
 import widgets/tooltips
 import ./samples/samples { Sample }
 import ./session
 import ./ui/commands
+import ./ui/finding_list { FindingList }
 import ./ui/paste_dialog { PasteDialog }
 import ./ui/roll_view { RollView }
 import ./ui/state_panel { StatePanel }
@@ -31,8 +33,10 @@ view Page() {
       <RollView/>
       <StatePanel/>
     </main>
+    <aside><FindingList/></aside>
     if @dialog == :paste { <PasteDialog on.close={@dialog = none}/> }
     <tooltips.Tooltips/>
+    <toasts.ToastList/>
   </div>
 }
 

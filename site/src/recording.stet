@@ -17,3 +17,17 @@ pub fn Recording.new(title: Str, take events: List<Event>) -> Recording {
 }
 
 pub fn Recording.duration(self) -> Int { @events.last()?.time else 0 }
+
+pub data Neighbors { previous: Size?, next: Size? }
+
+// One event can expose several findings, so the chosen one decides where the cursor is among those.
+pub fn Recording.findings_around(self, position: Size, chosen: Size?) -> Neighbors {
+  line = @events.get(position - 1)?.line else 0
+  var before: Int = @findings.partition_point(finding => finding.line < line)
+  var beyond: Int = @findings.partition_point(finding => finding.line <= line)
+  if chosen is some(index) and before <= index < beyond { (before, beyond) = (index, index + 1) }
+  Neighbors {
+    previous: Size.of(before - 1),
+    next: if beyond < @findings.size { Size.of(beyond) } else { none },
+  }
+}

@@ -1,4 +1,5 @@
 // The recording that's open, and where the person is in it.
+import ./log/reading { read_log }
 import ./recording { Recording }
 import ./replay/player { Player }
 import ./roll/viewport { Viewport }
@@ -20,15 +21,51 @@ pub var speed = Speed.real
 // well as the player's position.
 pub var time = 0
 
+// The finding whose excerpt is showing.
+pub var chosen: Size? = none
+pub live neighbors = @recording.findings_around(@player.position, @chosen)
+
+// While an excerpt is open, this is the recording and the finding that it came from.
+pub data Excerpted { recording: Frozen<Recording>, index: Size }
+pub var excerpted: Excerpted? = none
+
 task open_first_sample { open_sample(:windows) }
 
 pub fn open_sample(sample: Sample) { open(Recording(sample.title, sample.events())) }
 
 pub fn open(take opened: Recording) {
-  @recording = Frozen.of(opened)
-  @player = Player(@recording.events)
-  jump_to(@recording.findings.first()?.position_in(@recording.events) else 0)
-  @viewport = Viewport.near(@time, @recording.roll.end)
+  @excerpted = none
+  show(Frozen.of(opened), 0)
+}
+
+// The excerpt is read back from its text, so this shows just what pasting it would.
+pub fn open_excerpt(index: Size, text: Str) {
+  fault = copy @recording.findings[index].fault
+  @excerpted = Excerpted { recording: @recording, index }
+  excerpt = Recording("Excerpt for finding {index + 1}", read_log(text).events)
+  same = excerpt.findings.find_last_where(found => found.fault == fault)
+  show(Frozen.of(excerpt), same else 0)
+}
+
+pub fn leave_excerpt() {
+  whole = @excerpted.take() else return
+  show(whole.recording, whole.index)
+}
+
+fn show(shown: Frozen<Recording>, index: Size) {
+  @recording = shown
+  @player = Player(shown.events)
+  @chosen = none
+  jump_to(0)
+  @viewport = Viewport.near(shown.findings.get(index)?.time else 0, shown.roll.end)
+  choose(index)
+}
+
+pub fn choose(index: Size) {
+  finding = copy @recording.findings.get(index) else return
+  @chosen = index
+  jump_to(finding.position_in(@recording.events))
+  @viewport.bring_into_view(finding.since, finding.time)
 }
 
 pub fn step() {

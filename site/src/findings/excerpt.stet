@@ -72,13 +72,14 @@ fn Goal.shrink(self, events: [Event]) -> List<Event> {
   loop {
     invariant is_excerpt(kept, events, @finding)
 
-    run = max(run / 2, 1)
+    run = max(run.ceil_div(2), 1)
     shorter = @without_runs(kept, run)
     if run == 1 and shorter.size == kept.size { return kept }
     kept = shorter
   }
 }
 
+// The runs overlap, since some events can only go together with a neighbor.
 fn Goal.without_runs(self, events: [Event], run: Size) -> List<Event> {
   claim is_excerpt(result, events, @finding)
 
@@ -87,7 +88,7 @@ fn Goal.without_runs(self, events: [Event], run: Size) -> List<Event> {
     invariant is_excerpt(kept, events, @finding)
 
     shorter = kept[..at] + kept[at + run..]
-    if @accepts(shorter) { kept = shorter } else { at += run }
+    if @accepts(shorter) { kept = shorter } else { at += run.ceil_div(2) }
   }
 
   kept
@@ -97,4 +98,9 @@ fn Goal.without_runs(self, events: [Event], run: Size) -> List<Event> {
 pub fn write_excerpt(events: [Event]) -> Text {
   width = events.map(event => write_line(event).char_count()).max() else 0
   events.map(event => "{write_line(event).pad_end(width)} # line {event.line}").join("\n")
+}
+
+// A finding and its excerpt as Markdown, for an issue tracker.
+pub fn write_report(finding: Finding, excerpt: Str) -> Text {
+  "**{finding.title()}**\n\n{finding.explanation()}\n\n```\n{excerpt}\n```\n"
 }

@@ -3,15 +3,17 @@ import icons { Icon }
 import widgets/shortcuts
 import ../session
 
-pub table Command | label: Str           | keys: Str | icon: icons.Drawing {
-  first           | "Go to the start"    | "home"    | icons.skip_back
-  back            | "Previous event"     | "left"    | icons.chevron_left
-  play            | "Play or pause"      | "p"       | icons.play
-  forward         | "Next event"         | "right"   | icons.chevron_right
-  last            | "Go to the end"      | "end"     | icons.skip_forward
-  zoom_out        | "Zoom out"           | "-"       | icons.zoom_out
-  zoom_in         | "Zoom in"            | "="       | icons.zoom_in
-  show_all        | "Show the whole log" | "0"       | icons.move_horizontal
+pub table Command  | label: Str           | keys: Str | icon: icons.Drawing {
+  first            | "Go to the start"    | "home"    | icons.skip_back
+  back             | "Previous event"     | "left"    | icons.chevron_left
+  play             | "Play or pause"      | "p"       | icons.play
+  forward          | "Next event"         | "right"   | icons.chevron_right
+  last             | "Go to the end"      | "end"     | icons.skip_forward
+  previous_finding | "Previous finding"   | "["       | icons.arrow_left_to_line
+  next_finding     | "Next finding"       | "]"       | icons.arrow_right_to_line
+  zoom_out         | "Zoom out"           | "-"       | icons.zoom_out
+  zoom_in          | "Zoom in"            | "="       | icons.zoom_in
+  show_all         | "Show the whole log" | "0"       | icons.move_horizontal
 }
 
 pub const with_keys =
@@ -24,6 +26,8 @@ pub fn run(command: Command) {
     :play => session.play_or_pause()
     :forward => session.step()
     :last => session.jump_to(session.player.events.size)
+    :previous_finding => session.choose(session.neighbors.previous else return)
+    :next_finding => session.choose(session.neighbors.next else return)
     :zoom_out => session.zoom(0.5)
     :zoom_in => session.zoom(2.0)
     :show_all => session.show_all()
@@ -35,6 +39,8 @@ fn can_run(command: Command) -> Bool {
     :first | :back => session.player.position > 0
     :play => true
     :forward | :last => not session.player.is_at_end()
+    :previous_finding => session.neighbors.previous is not none
+    :next_finding => session.neighbors.next is not none
     :zoom_out | :show_all => session.viewport.can_zoom_out()
     :zoom_in => session.viewport.can_zoom_in()
   }

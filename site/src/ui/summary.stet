@@ -1,4 +1,5 @@
 // The open recording's name and totals.
+import icons { Icon }
 import ../log/times { length }
 import ../session
 
@@ -7,6 +8,11 @@ pub view Summary() {
   keyboard = recording.roll.last_state.keyboard
 
   <div class="summary">
+    if session.excerpted is not none {
+      <button class="small" on.click={session.leave_excerpt()}>
+        <Icon name={icons.arrow_left}/>"Back to the whole log"
+      </button>
+    }
     <h2>{recording.title}</h2>
     <ul class="totals">
       <li>{length(recording.duration())}</li>

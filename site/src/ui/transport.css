@@ -1,5 +1,6 @@
 .transport { display: flex; flex-wrap: wrap; align-items: center; gap: 0.4rem 0.75rem }
 .buttons { display: flex; gap: 2px }
+.to-findings :global(button) { color: var(--fault-color) }
 select { width: auto }
 .clock { font: 600 1.1rem var(--mono) }
 .position { display: flex; align-items: center; gap: 0.4rem; margin-right: auto; color: var(--muted-foreground) }

@@ -6,6 +6,7 @@ import ./commands { Command, CommandButton }
 pub view Transport() {
   <div class="transport">
     <Buttons commands={[:first, :back, :play, :forward, :last]}/>
+    <div class="to-findings"><Buttons commands={[:previous_finding, :next_finding]}/></div>
     <select aria-label="Speed" value={session.speed} on.change={session.set_speed(value)}>
       for speed in Speed.all { <option value={speed.name}>{speed.label}</option> }
     </select>

@@ -1,0 +1,81 @@
+// The findings, and the excerpt of the one that's chosen.
+import icons { Icon }
+import extra/code_view
+import widgets/toasts
+import ../findings/excerpt { excerpt_of, write_excerpt, write_report }
+import ../findings/finding { Finding }
+import ../log/times { clock }
+import ../session
+
+pub view FindingList() {
+  task follow_choice {
+    restart on session.chosen
+
+    if session.chosen is some(index) { Window.reveal_row("findings", "{index}") }
+  }
+
+  if session.recording.findings.is_empty() {
+    <div class="all-clear">
+      <Icon name={icons.circle_check}/>
+      <strong>"No inconsistencies found"</strong>
+      <p class="muted">
+        "A hatched bar isn't a fault. It only means that the log can't say whether the key is still down."
+      </p>
+    </div>
+  }
+  <ol id="findings">
+    for index, finding in session.recording.findings key index row_height 96 {
+      <Card index={index} finding={finding}/>
+    }
+  </ol>
+}
+
+view Card(index: Size, finding: Finding) {
+  live is_chosen = session.chosen == index
+
+  <li class="finding" class.chosen={@is_chosen}>
+    <button class="plain heading" aria-expanded={@is_chosen} on.click={session.choose(index)}>
+      <span class="ordinal">"{index + 1}"</span>
+      <strong>{finding.title()}</strong>
+      <span class="when">{clock(finding.time)}</span>
+      <span class="explanation">{finding.explanation()}</span>
+    </button>
+    if @is_chosen { <Excerpt index={index} finding={finding}/> }
+  </li>
+}
+
+view Excerpt(index: Size, finding: Finding) {
+  live events = excerpt_of(session.recording.events, finding, Set.of(session.recording.findings))
+  live text = write_excerpt(@events)
+  live marked = @events.count(event => event.line <= finding.line)
+
+  action copy_report() {
+    skip if running
+
+    if await Clipboard.write(write_report(finding, @text)) {
+      toasts.show("Copied as Markdown.", kind: :success)
+    } else {
+      toasts.show("This browser wouldn't copy it.", kind: :error)
+    }
+  }
+
+  <div class="excerpt">
+    <code_view.Code
+      text={@text}
+      title="Reproduced in {@events.size.with_noun("event", "events")}"
+      language="shell"
+      line_numbers={false}
+      marked={(Int(@marked), Int(@marked))}
+    />
+    <div class="row">
+      if session.excerpted is none {
+        <button class="small" on.click={session.open_excerpt(index, @text)}>
+          <Icon name={icons.scissors}/>"Replay the excerpt"
+        </button>
+      }
+      <button class="small ghost" on.click={copy_report()}>
+        <Icon name={icons.bug}/>"Copy a bug report"
+      </button>
+    </div>
+  </div>
+}

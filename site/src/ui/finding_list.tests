@@ -1,0 +1,54 @@
+import test_tabs { css }
+import ../pages { open_log }
+
+with test_tabs
+
+// Its last event exposes two findings.
+const log = "0 down Q; 10 up Q; 20 up Q; 1000 compose-start; 1001 compose-update ´;"
+  + "1100 down Ctrl; 1200 up Ctrl; 2000 down S; 2001 shortcut Ctrl+S"
+
+test "the findings are listed, and each can be reached in turn" {
+  tab = open_log(log)
+  titles: List<Text> = ["Release without a press", "Stuck modifier", "Shortcut during composition"]
+  expect tab.texts(css(".finding strong")) == titles
+  expect tab.texts(css(".when")) == ["0:00.020", "0:02.001", "0:02.001"]
+  expect tab.value("Event number") == "3" and tab.is_disabled("Previous finding")
+  for (key, index) in [("]", 1), ("]", 2), ("]", 2), ("[", 1)] {
+    tab.press(key)
+    expect tab.texts(css(".chosen strong")) == [titles[index]] and tab.value("Event number") == "9"
+  }
+}
+
+test "an excerpt can be copied, replayed by itself, and left again" {
+  tab = open_log(log)
+  tab.click("Next finding")
+  tab.click("Copy a bug report")
+  expect tab.copied() == """
+    **Stuck modifier**
+
+    Ctrl+S fired while Ctrl was up. The app seems to have missed its release.
+
+    ```
+    1100 down Ctrl       # line 6
+    1200 up Ctrl         # line 7
+    2000 down S          # line 8
+    2001 shortcut Ctrl+S # line 9
+    ```
+
+    """
+
+  tab.click("Replay the excerpt")
+  expect tab.texts(css(".totals li")) == ["901 ms", "4 events", "2 presses", "0 repeats"]
+  expect tab.texts(css(".finding strong")) == ["Stuck modifier"]
+  tab.click("Back to the whole log")
+  expect tab.count(css(".finding")) == 3 and tab.texts(css(".chosen strong")) == ["Stuck modifier"]
+}
+
+test "opening a healthy log from an excerpt leaves nothing of either behind" {
+  tab = open_log(log)
+  tab.click("Replay the excerpt")
+  tab.click("Samples")
+  tab.click("A healthy run, for comparison")
+  expect tab.is_visible("No inconsistencies found") and tab.is_disabled("Next finding")
+  expect not tab.is_visible("Back to the whole log") and tab.value("Event number") == "0"
+}
