@@ -1,6 +1,7 @@
 // The piano roll itself.
 import extra/gestures
 import ../session
+import ./finding_marks { Outlines, Pins }
 import ./lane_view { LaneView, Role }
 import ./overview { Overview }
 import ./scrubber { Scrubber }
@@ -11,6 +12,7 @@ pub view RollView() {
     <div class="tracks" role="group" aria-label="Piano roll">
       <Ruler/>
       <Surface><Lanes/></Surface>
+      <Pins/>
       <Cursor/>
     </div>
   </div>
@@ -70,11 +72,13 @@ view Lanes() {
 
   <LaneView lane={roll.focus} role={:focus}/>
   <LaneView lane={roll.text} role={:text}/>
-  <LaneView lane={roll.composition} role={:composition}/>
+  <LaneView lane={roll.composition} role={:composition}><Outlines key_name={none}/></LaneView>
   <LaneView lane={roll.shortcuts} role={:shortcuts}/>
   for index, name in roll.key_names() key name {
     lane = roll.keys.get(name) else continue
-    <LaneView lane={lane} role={key_role(index - modifier_count)}/>
+    <LaneView lane={lane} role={key_role(index - modifier_count)}>
+      <Outlines key_name={name}/>
+    </LaneView>
   }
 }
 

@@ -44,3 +44,17 @@ test "the ruler and the overview scrub only while they're held" {
   point(tab, strip, 0.9)
   expect cursor_seconds(tab) == "7.0" and tab.value("Event number") == "3"
 }
+
+test "a finding is outlined in its own lane, and its pin leads to it" {
+  tab = open_log(
+    "0 up B; 100 down Alt; 200 compose-start; 400 up A mods=none; 600 shortcut F5; 755 text a"
+  )
+
+  // The roll ends at 800 ms.
+  expect tab.count(css(".outline")) == 2
+  expect tab.attribute(css("[data-lane=Alt] .outline"), "style") == "left: 12.5%; width: 37.5%;"
+  expect tab.attribute(css("[data-lane=Composing] .outline"), "style") == "left: 25%; width: 50%;"
+  expect tab.attribute(css(".faults path"), "d") == "M500 0v1M750 0v1"
+  tab.click("Go to finding 2")
+  expect tab.value("Event number") == "5" and tab.attribute(css(".cursor"), "style") == "left: 75%;"
+}
