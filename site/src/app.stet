@@ -6,9 +6,9 @@ import widgets/tooltips
 import ./samples/samples { Sample }
 import ./session
 import ./ui/commands
-import ./ui/finding_list { FindingList }
 import ./ui/paste_dialog { PasteDialog }
 import ./ui/roll_view { RollView }
+import ./ui/side_panel { SidePanel }
 import ./ui/state_panel { StatePanel }
 import ./ui/summary { Summary }
 import ./ui/transport { Transport }
@@ -33,7 +33,7 @@ view Page() {
       <RollView/>
       <StatePanel/>
     </main>
-    <aside><FindingList/></aside>
+    <SidePanel/>
     if @dialog == :paste { <PasteDialog on.close={@dialog = none}/> }
     <tooltips.Tooltips/>
     <toasts.ToastList/>

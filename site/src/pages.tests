@@ -5,7 +5,7 @@ import test_tabs { BrowserTab, css, open_tab }
 pub fn open_log(log: Str) -> BrowserTab {
   tab = open_tab("/")
   tab.click("Paste a log")
-  tab.type("Event log", log.replace(";", "\n"))
+  tab.paste("Event log", log.replace(";", "\n"))
   tab.click("Open")
   tab
 }

@@ -21,8 +21,19 @@ live pinned = {
 pub view Pins() {
   for index in @pinned {
     finding = session.recording.findings.get(index) else continue
-    <div class="mark" class.current={session.chosen == index} style.left="{session.viewport.place_of(finding.time) * 100.0}%">
-      <button class="plain" aria-label="Go to finding {index + 1}" data-tip={finding.title()} on.click={session.choose(index)}>"{index + 1}"</button>
+    <div
+      class="mark"
+      class.current={session.chosen == index}
+      style.left="{session.viewport.place_of(finding.time) * 100.0}%"
+    >
+      <button
+        class="plain"
+        aria-label="Go to finding {index + 1}"
+        data-tip={finding.title()}
+        on.click={session.choose(index)}
+      >
+        "{index + 1}"
+      </button>
     </div>
   }
 }
@@ -30,7 +41,8 @@ pub view Pins() {
 // The chosen finding's cause can be in view while its pin isn't.
 live outlined = Set.of(if session.chosen is some(index) { @pinned + [index] } else { @pinned })
 
-// Outlines each finding from its cause to where it's exposed, in a key's lane or else the composition's.
+// Outlines each finding from its cause to where it's exposed, in a key's lane or else the
+// composition's.
 pub view Outlines(key_name: Text?) {
   for index in @outlined {
     finding = session.recording.findings.get(index) else continue

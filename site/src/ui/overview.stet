@@ -15,7 +15,10 @@ pub view Overview() {
   <Scrubber class="overview" on.scrub={session.center_on(@whole.time_at(value))}>
     <span class="caption">"Whole log"</span>
     for index, height in @heights key index { <i style.height="{height * 80.0}%"></i> }
-    <Lines class="faults" at={columns_of(session.recording.findings.map(found => Int(found.time)), @whole)}/>
+    <Lines
+      class="faults"
+      at={columns_of(session.recording.findings.map(found => Int(found.time)), @whole)}
+    />
     <div class="frame" style.left="{@frame.left}%" style.width="{@frame.width}%"></div>
     <div class="needle" style.left="{@whole.place_of(session.time) * 100.0}%"></div>
   </Scrubber>
