@@ -23,6 +23,8 @@ pub view LaneView(lane: Lane, role: Role, children: view()) {
 }
 
 view BarView(bar: Bar, name: Str, role: Role) {
+  // A label that marks an instant would be in the wrong place if it stuck to the edge.
+  if role is :shortcuts | :text and not session.viewport.shows(bar.span.from) { return }
   <div
     class="bar"
     class.unknown={bar.span.look == :unknown}

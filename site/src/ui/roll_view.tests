@@ -58,3 +58,11 @@ test "a finding is outlined in its own lane, and its pin leads to it" {
   tab.click("Go to finding 2")
   expect tab.value("Event number") == "5" and tab.attribute(css(".cursor"), "style") == "left: 75%;"
 }
+
+test "a shortcut that's out of view isn't drawn at the edge" {
+  tab = open_log("0 shortcut F1; 9000 shortcut F2")
+  expect tab.texts(css(".lane-shortcuts .bar")) == ["F1", "F2"]
+  tab.click("Go to the end")
+  tab.click("Zoom in")
+  expect tab.texts(css(".lane-shortcuts .bar")) == ["F2"]
+}
