@@ -7,6 +7,7 @@ import ./samples/samples { Sample }
 import ./session
 import ./ui/commands
 import ./ui/paste_dialog { PasteDialog }
+import ./ui/record_dialog { RecordDialog }
 import ./ui/roll_view { RollView }
 import ./ui/side_panel { SidePanel }
 import ./ui/state_panel { StatePanel }
@@ -35,6 +36,7 @@ view Page() {
     </main>
     <SidePanel/>
     if @dialog == :paste { <PasteDialog on.close={@dialog = none}/> }
+    if @dialog == :record { <RecordDialog on.close={@dialog = none}/> }
     <tooltips.Tooltips/>
     <toasts.ToastList/>
   </div>
@@ -51,6 +53,7 @@ view TopBar() {
           <menus.MenuItem on.click={session.open_sample(sample)}>{sample.title}</menus.MenuItem>
         }
       </menus.Menu>
+      <button on.click={@dialog = :record}><Icon name={icons.circle_dot}/>"Record"</button>
       <button class="primary" on.click={@dialog = :paste}>
         <Icon name={icons.clipboard_paste}/>"Paste a log"
       </button>

@@ -1,4 +1,4 @@
-.summary { display: flex; flex-wrap: wrap; align-items: baseline; gap: 0.25rem 1rem }
+.summary { display: flex; flex-wrap: wrap; align-items: center; gap: 0.25rem 1rem }
 h2 { margin: 0; font-size: 1.15rem; overflow-wrap: anywhere }
 
 .totals {

@@ -1,5 +1,7 @@
 // The open recording's name and totals.
+import browser
 import icons { Icon }
+import ../log/plain { write_log }
 import ../log/times { length }
 import ../session
 
@@ -21,5 +23,17 @@ pub view Summary() {
       <li>{keyboard.repeats.with_noun("repeat", "repeats")}</li>
     </ul>
     for caveat in recording.caveats { <span class="badge warning">{caveat}</span> }
+    <button
+      class="ghost icon small end"
+      aria-label="Download this log"
+      data-tip="Download this log"
+      on.click={download()}
+    >
+      <Icon name={icons.download}/>
+    </button>
   </div>
+}
+
+fn download() {
+  Files.download(File([write_log(session.recording.events) + "\n"], "keyboard-events.log"))
 }

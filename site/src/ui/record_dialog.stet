@@ -1,0 +1,92 @@
+// Records the person's own keyboard, as this browser reports it.
+import browser
+import widgets/dialog
+import ../log/capture { Capture }
+import ../log/dom { key_from }
+import ../log/event { Change, Mark, Stroke, Time }
+import ../log/keys { Key, Modifier }
+import ../log/plain { write_change, write_log }
+import ../log/reading { read_log }
+import ../log/times { rounded }
+import ../recording { Recording }
+import ../session
+
+pub view RecordDialog(on.close) {
+  var capture = Capture()
+
+  // The markup's own key handlers don't hear the keys that an input method takes.
+  fn listen(field: HTMLTextAreaElement) {
+    field.on_keydown(event => {
+      if would_interrupt(event) { event.prevent_default() }
+      @capture.add(now(), :down(stroke_of(event, if event.repeat { :repeat } else { :fresh })))
+    })
+
+    field.on_keyup(event => @capture.add(now(), :up(stroke_of(event, :unmarked))))
+    field.on_focus(_ => @capture.add(now(), :focus("Recorder")))
+    field.on_blur(_ => @capture.add(now(), :blur("Recorder")))
+    field.on_input(_ => @capture.catch_up(now(), field.value))
+    field.on_compositionstart(_ => @capture.add(now(), :compose_start))
+    field.on_compositionupdate(event => @capture.add(now(), :compose_update(event.data)))
+    field.on_compositionend(event => {
+      @capture.add(now(), :compose_end(event.data))
+      @capture.catch_up(now(), field.value)
+    })
+
+    @capture.add(now(), :focus("Recorder"))
+  }
+
+  fn finish() {
+    session.open(Recording("Your keyboard", read_log(write_log(@capture.events)).events))
+    on.close()
+  }
+
+  <dialog.AlertDialog aria-label="Record your keyboard" on.close={on.close()}>
+    <h2>"Record your keyboard"</h2>
+    <p class="muted">
+      "Type something. Hold a key until it repeats, switch windows with Shift held, or press Ctrl+S halfway through an accent."
+    </p>
+    <textarea
+      aria-label="Type here"
+      style.min-height="8rem"
+      style.width="100%"
+      spellcheck="false"
+      autofocus
+      on.mount={listen(element)}
+    ></textarea>
+    <p class="muted">
+      if @capture.events.last() is some(latest) {
+        "Event {@capture.events.size}: " <code>{write_change(latest.change)}</code>
+      }
+    </p>
+    <footer>
+      <button on.click={on.close()}>"Cancel"</button>
+      <button
+        class="primary"
+        disabled={@capture.events.all(event => event.change is :focus(_) | :blur(_))}
+        on.click={finish()}
+      >
+        "Draw it"
+      </button>
+    </footer>
+  </dialog.AlertDialog>
+}
+
+fn now() -> Time {
+  rounded(window.performance.now()) else panic("the page's clock starts at zero")
+}
+
+// Escape would close the dialog, and Ctrl+S would offer to save the page.
+fn would_interrupt(event: KeyboardEvent) -> Bool {
+  event.key == "Escape" or (event.key == "s" and (event.ctrl_key or event.meta_key))
+}
+
+fn stroke_of(event: KeyboardEvent, mark: Mark) -> Stroke {
+  flags = Modifier.all.filter(modifier => match modifier {
+    :ctrl => event.ctrl_key
+    :alt => event.alt_key
+    :shift => event.shift_key
+    :meta => event.meta_key
+  })
+
+  Stroke { key: key_from(event.code, event.key), mark, flags }
+}
