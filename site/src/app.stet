@@ -6,6 +6,7 @@ import widgets/tooltips
 import ./samples/samples { Sample }
 import ./session
 import ./ui/commands
+import ./ui/legend { HelpDialog }
 import ./ui/paste_dialog { PasteDialog }
 import ./ui/record_dialog { RecordDialog }
 import ./ui/roll_view { RollView }
@@ -37,6 +38,7 @@ view Page() {
     <SidePanel/>
     if @dialog == :paste { <PasteDialog on.close={@dialog = none}/> }
     if @dialog == :record { <RecordDialog on.close={@dialog = none}/> }
+    if @dialog == :help { <HelpDialog on.close={@dialog = none}/> }
     <tooltips.Tooltips/>
     <toasts.ToastList/>
   </div>
@@ -47,6 +49,14 @@ view TopBar() {
     <h1><Icon name={icons.piano}/>"Keyboard Event Piano Roll"</h1>
     <p class="muted tagline">"See which key stuck, when, and how to make it happen again."</p>
     <div class="row">
+      <button
+        class="ghost icon wide-only"
+        aria-label="Help"
+        data-tip="Help"
+        on.click={@dialog = :help}
+      >
+        <Icon name={icons.circle_question_mark}/>
+      </button>
       <menus.Menu>
         view label() { "Samples" <Icon name={icons.chevron_down}/> }
         for sample in Sample.all {

@@ -68,3 +68,22 @@ test "a dropped file is read, unless it isn't text" {
   tab.drop_files("Event log", ["run.log"])
   expect tab.is_visible("1 event read.") and not tab.is_visible("That file isn't UTF-8 text.")
 }
+
+test "the help lists the keys" {
+  tab = open_tab("/")
+  tab.click("Help")
+  expect tab.has_text(css("dialog"), "Next finding")
+  tab.click("Close")
+  expect tab.count(css("dialog")) == 0
+}
+
+test "the page fits a phone" {
+  tab = open_tab("/")
+  tab.resize(390, 800)
+  expect not tab.overflows_horizontally(css("html"))
+}
+
+test "clicking about at random breaks nothing" {
+  set_time_limit(3m)
+  open_tab("/").run_random_steps(60)
+}

@@ -3,6 +3,7 @@ import widgets/tabs
 import ../session
 import ./event_table { EventTable }
 import ./finding_list { FindingList }
+import ./legend { Legend }
 
 type Side = findings | events
 
@@ -31,5 +32,6 @@ pub view SidePanel() {
         :events => <EventTable/>
       }
     </tabs.Panel>
+    <Legend/>
   </aside>
 }

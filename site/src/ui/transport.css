@@ -3,5 +3,6 @@
 .to-findings :global(button) { color: var(--fault-color) }
 select { width: auto }
 .clock { font: 600 1.1rem var(--mono) }
-.position { display: flex; align-items: center; gap: 0.4rem; margin-right: auto; color: var(--muted-foreground) }
+.position { display: flex; align-items: center; gap: 0.4rem; color: var(--muted-foreground) }
+.latest { flex: 1 1 0; min-width: 0; overflow: hidden; font: 12px var(--mono); text-overflow: ellipsis; white-space: nowrap }
 input { width: 4.5rem; text-align: right }

@@ -1,4 +1,5 @@
 // The toolbar that moves the cursor.
+import ../log/plain { write_change }
 import ../log/times { clock }
 import ../session { Speed }
 import ./commands { Command, CommandButton }
@@ -20,6 +21,9 @@ pub view Transport() {
         on.change={session.jump_to(value)}
       />
       "of {session.player.events.size.with_commas()}"
+    </span>
+    <span class="latest">
+      if session.player.latest_event() is some(latest) { {write_change(latest.change)} }
     </span>
     <Buttons commands={[:zoom_out, :zoom_in, :show_all]}/>
   </div>

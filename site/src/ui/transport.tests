@@ -15,7 +15,7 @@ test "buttons and keys step through events, even those that share a time" {
   tab.click("Next event")
   expect cursor(tab) == "1 at 0:00.000"
   tab.press("right")
-  expect cursor(tab) == "2 at 0:00.000"
+  expect cursor(tab) == "2 at 0:00.000" and tab.texts(css(".latest")) == [`text "a"`]
   tab.press("end")
   tab.press("right")
   expect cursor(tab) == "4 at 0:03.000" and tab.is_disabled("Next event")
