@@ -1,6 +1,6 @@
 .app {
   display: grid;
-  grid-template: auto 1fr / minmax(0, 1fr) clamp(21rem, 28vw, 30rem);
+  grid-template: auto 1fr / minmax(0, 1fr) clamp(23rem, 29vw, 32rem);
   height: 100dvh;
 }
 
@@ -28,7 +28,7 @@ main {
   overflow-y: auto;
 }
 
-@media (max-width: 66rem) {
+@media (max-width: 70rem) {
   .app { display: block; height: auto }
   .tagline { display: none }
 }

@@ -45,6 +45,25 @@ pub fn lit_places(keyboard: Keyboard) -> Map<Text, Status> {
   lit
 }
 
+// The longest names wouldn't fit on the roll's piano keys.
+pub fn lane_label(name: Str) -> Str {
+  match name {
+    "Backspace" => "Bksp"
+    "CapsLock" => "Caps"
+    "ArrowLeft" => "←"
+    "ArrowRight" => "→"
+    "ArrowUp" => "↑"
+    "ArrowDown" => "↓"
+    "BracketLeft" => "["
+    "BracketRight" => "]"
+    "Backslash" => "\\"
+    "Backquote" => "`"
+    "Semicolon" => ";"
+    else => short_name(name)
+  }
+}
+
 expect rows.all(row => row.sum(cap => cap.width) == 60)
 expect place_of(Key("Shift_R")) == place_of(Key("ShiftRight"))
 expect place_of(Key("VK_LMENU")) == place_of(Key("AltLeft"))
+expect lane_label("ArrowLeft") == "←" and lane_label("KeyA") == "A"

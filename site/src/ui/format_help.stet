@@ -56,7 +56,7 @@ pub view FormatHelp(can_fill: Bool, on.fill: Text) {
             <code>"fresh"</code>
             " a real press."
           }
-          :json => "An object on each line, or one array, with the DOM's own names for key, focus, input and composition events."
+          :json => "An object on each line, or one array, with the DOM's own names for key, focus, input and composition events. An array's items are numbered as lines."
         }
       </p>
       <code_view.Lines

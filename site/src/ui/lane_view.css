@@ -49,6 +49,11 @@
   .lane-text .bar span { color: transparent; box-shadow: inset 1px 0 #e9e6dc90 }
 }
 
+@container (width < 42px) {
+  .lane-focus .bar span { display: none }
+  .lane-shortcuts .bar span { background: none; color: transparent; box-shadow: inset 2px 0 var(--ivory) }
+}
+
 @container (width < 60px) {
   .lane-modifier .bar span { display: none }
 }
@@ -57,9 +62,13 @@
 .lane-white_key, .lane-black_key {
   flex: 1 0 8px;
   height: 8px;
-  max-height: 22px;
+  max-height: 28px;
   border: 0;
   color: var(--key-color);
+}
+
+@media (max-width: 70rem) {
+  .lane-white_key, .lane-black_key { min-height: 11px }
 }
 
 .lane-white_key { background: #ffffff07 }
@@ -106,5 +115,5 @@
 
 svg { position: absolute; inset: 0; width: 100%; height: 100%; pointer-events: none }
 path { stroke: currentColor; stroke-width: 1.5px; vector-effect: non-scaling-stroke }
-.slivers { top: 15%; height: 70%; opacity: 0.7 }
+.slivers { top: 22%; height: 56%; opacity: 0.6 }
 .repeats { top: 40%; height: 60%; color: var(--ebony) }

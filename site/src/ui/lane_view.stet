@@ -1,4 +1,5 @@
 // One lane of the roll, with its name beside it.
+import ../key_caps { lane_label }
 import ../log/keys { short_name }
 import ../log/times { clock }
 import ../roll/lanes { Lane, Span }
@@ -14,7 +15,7 @@ pub view LaneView(lane: Lane, role: Role, children: view()) {
     and session.player.state.keyboard.status(lane.name) == :down
 
   <div class="lane lane-{role.name}" data-lane={lane.name}>
-    <span class="name" class.pressed={@is_down}>{short_name(lane.name)}</span>
+    <span class="name" class.pressed={@is_down}>{lane_label(lane.name)}</span>
     for bar in @picture.bars { <BarView bar={bar} name={lane.name} role={role}/> }
     <Lines at={@picture.slivers} class="slivers"/>
     <Lines at={columns_of(lane.repeats, session.viewport)} class="repeats"/>

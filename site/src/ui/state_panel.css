@@ -1,5 +1,6 @@
 /* Its height is fixed, so that the roll holds still while the cursor moves. */
 .state { display: flex; flex: none; flex-wrap: wrap; gap: 0.75rem 1rem }
+.state * { scrollbar-width: thin }
 .state > * { height: 8rem }
 
 .keyboard { display: grid; flex: 1 1 17rem; max-width: 24rem; grid-template: repeat(5, 1fr) / repeat(60, minmax(0, 1fr)) }

@@ -22,7 +22,7 @@ pub view Transport() {
       />
       "of {session.player.events.size.with_commas()}"
     </span>
-    <span class="latest">
+    <span class="latest wide-only">
       if session.player.latest_event() is some(latest) { {write_change(latest.change)} }
     </span>
     <Buttons commands={[:zoom_out, :zoom_in, :show_all]}/>
