@@ -69,6 +69,16 @@ test "a dropped file is read, unless it isn't text" {
   expect tab.is_visible("1 event read.") and not tab.is_visible("That file isn't UTF-8 text.")
 }
 
+test "a very long paste skips the editor, and is opened whole" {
+  set_time_limit(2m)
+  tab = open_tab("/")
+  tab.click("Paste a log")
+  tab.paste("Event log", "0 down KeyA\n0 up KeyA\n".repeat(30_000))
+  expect tab.is_visible("This log is too long to edit here, but it can be opened.")
+  tab.click("Open")
+  expect tab.texts(css(".totals li")) == ["0 ms", "60,000 events", "30,000 presses", "0 repeats"]
+}
+
 test "the help lists the keys" {
   tab = open_tab("/")
   tab.click("Help")

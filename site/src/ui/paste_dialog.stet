@@ -9,6 +9,9 @@ import ./format_help { FormatHelp }
 
 const problems_shown = 4
 
+// A browser takes seconds to lay out a text field with many more bytes than this.
+const longest_editable = 200_000
+
 // The text outlasts the dialog, so that a log can be corrected, or opened again after a sample.
 var text = ""
 
@@ -39,12 +42,7 @@ pub view PasteDialog(on.close) {
     <h2>"Paste a log"</h2>
     <div class="halves">
       <uploads.DropZone class="entry" on.files={for file in value { load(file) }}>
-        <CodeField
-          aria-label="Event log"
-          placeholder="Paste events here, or drop a file."
-          autofocus
-          value={edit @text}
-        />
+        <LogField/>
         if not @file_error.is_empty() { <p class="alert danger" role="alert">{@file_error}</p> }
         <Verdict reading={@reading}/>
       </uploads.DropZone>
@@ -61,6 +59,26 @@ pub view PasteDialog(on.close) {
       </button>
     </footer>
   </dialog.Dialog>
+}
+
+view LogField() {
+  if @text.size > longest_editable {
+    <p class="empty">"This log is too long to edit here, but it can be opened."</p>
+    return
+  }
+
+  <CodeField
+    aria-label="Event log"
+    placeholder="Paste events here, or drop a file."
+    autofocus
+    value={edit @text}
+    on.paste={
+      if @text.is_empty() and event.text.size > longest_editable {
+        event.prevent_default()
+        @text = event.text
+      }
+    }
+  />
 }
 
 view Verdict(reading: Reading) {
