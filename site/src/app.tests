@@ -1,4 +1,4 @@
-import test_tabs { css, open_tab }
+import test_tabs { css, open_blank_tab, open_tab, wait }
 import ./pages { open_log, tips_in }
 
 with test_tabs
@@ -87,10 +87,14 @@ test "the help lists the keys" {
   expect tab.count(css("dialog")) == 0
 }
 
-test "the page fits a phone" {
-  tab = open_tab("/")
+test "the page fits a phone, and a finding doesn't scroll the roll away" {
+  tab = open_blank_tab()
   tab.resize(390, 800)
+  tab.visit("/")
   expect not tab.overflows_horizontally(css("html"))
+  tab.click("Next finding")
+  wait(1s)
+  expect tab.bounding_box(css("h1")).y >= 0.0
 }
 
 test "clicking about at random breaks nothing" {

@@ -90,7 +90,11 @@ pub fn move_to(wanted: Int) {
   @player.jump_to(@recording.events.partition_point(event => event.time <= moment))
 }
 
-pub fn pan(share: F64) { @viewport.pan(share) }
+// Playing would pull the view straight back to the cursor.
+pub fn pan(share: F64) {
+  if share != 0.0 { pause() }
+  @viewport.pan(share)
+}
 
 pub fn zoom_at(place: F64, scale: F64) { @viewport.zoom(scale, place) }
 
@@ -110,6 +114,8 @@ pub fn play_or_pause() {
   if not @is_playing and @player.is_at_end() { jump_to(0) }
   @is_playing = not @is_playing
 }
+
+pub fn pause() { @is_playing = false }
 
 pub fn set_speed(chosen: Speed) { @speed = chosen }
 

@@ -2,6 +2,7 @@
 import extra/data_table
 import ../event_rows { EventRow, rows_of }
 import ../session
+import ./following { follow_row }
 
 const columns = [
   data_table.column("line", "Line", sortable: false, width: 54, numeric: true),
@@ -18,7 +19,7 @@ pub view EventTable() {
   task follow_cursor {
     restart on session.player.position
 
-    Window.reveal_row("events", "{max(session.player.position, 1)}")
+    follow_row("events", "{max(session.player.position, 1)}")
   }
 
   <div class="events">

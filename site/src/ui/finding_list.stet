@@ -6,12 +6,13 @@ import ../findings/excerpt { excerpt_of, write_excerpt, write_report }
 import ../findings/finding { Finding }
 import ../log/times { clock }
 import ../session
+import ./following { follow_row }
 
 pub view FindingList() {
   task follow_choice {
     restart on session.chosen
 
-    if session.chosen is some(index) { Window.reveal_row("findings", "{index}") }
+    if session.chosen is some(index) { follow_row("findings", "{index}") }
   }
 
   if session.recording.findings.is_empty() {

@@ -18,6 +18,7 @@ pub view Transport() {
         aria-label="Event number"
         inputmode="numeric"
         value={Int(session.player.position)}
+        on.focus={session.pause()}
         on.change={session.jump_to(value)}
       />
       "of {session.player.events.size.with_commas()}"

@@ -51,3 +51,11 @@ test "playing follows the clock, stops for a step, and starts over from the end"
   wait(100ms)
   expect tab.value("Event number") == "2"
 }
+
+test "playing stops for someone who starts to type an event number" {
+  tab = open_log(log)
+  tab.click("Play or pause")
+  tab.type("Event number", "1")
+  wait(2s)
+  expect tab.value("Event number") == "1" and tab.texts(css(".clock"))[0] < "0:00.500"
+}
