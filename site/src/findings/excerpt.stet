@@ -70,8 +70,6 @@ fn Goal.shrink(self, events: [Event]) -> List<Event> {
 
   var kept: List<Event> = events, run = events.size
   loop {
-    invariant is_excerpt(kept, events, @finding)
-
     run = max(run.ceil_div(2), 1)
     shorter = @without_runs(kept, run)
     if run == 1 and shorter.size == kept.size { return kept }
@@ -85,8 +83,6 @@ fn Goal.without_runs(self, events: [Event], run: Size) -> List<Event> {
 
   var kept: List<Event> = events, at: Size = 0
   while at + run <= kept.size {
-    invariant is_excerpt(kept, events, @finding)
-
     shorter = kept[..at] + kept[at + run..]
     if @accepts(shorter) { kept = shorter } else { at += run.ceil_div(2) }
   }

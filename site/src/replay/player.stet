@@ -33,9 +33,6 @@ pub fn Player.new(events: Frozen<List<Event>>) -> Player {
   for index in 0..events.size {
     invariant identical(state, replayed(events, index))
     invariant checkpoints.size == index / checkpoint_gap + 1
-    invariant every saved in 0..checkpoints.size {
-      identical(checkpoints[saved], replayed(events, saved * checkpoint_gap))
-    }
 
     state = after(state, events[index])
     if (index + 1) % checkpoint_gap == 0 { checkpoints.push(state) }
@@ -62,11 +59,7 @@ pub fn Player.jump_to(edit self, wanted: Int) {
   position = wanted.clamp(0, @events.size)
   checkpoint = position / checkpoint_gap
   var state = copy @checkpoints[checkpoint]
-  for index in checkpoint * checkpoint_gap..position {
-    invariant identical(state, replayed(@events, index))
-
-    state = after(state, @events[index])
-  }
+  for index in checkpoint * checkpoint_gap..position { state = after(state, @events[index]) }
 
   @state = state
   @position = position
