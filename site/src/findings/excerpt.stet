@@ -7,6 +7,9 @@ import ./finding { Finding }
 const lead_up = 3
 const short_enough = 12
 
+// Avoiding new findings can take a try for each event, so that search only looks this far back.
+const nearby_lines = 64
+
 // `context` has events to keep in any case. If there's a `known`, no other findings are allowed.
 data Goal { finding: Finding, context: List<Event>, known: read Set<Finding>? }
 
@@ -17,9 +20,10 @@ pub fn excerpt_of(events: [Event], finding: Finding, known: Set<Finding>) -> Lis
 
   so_far = events[..finding.position_in(events)]
   context = context_of(so_far, finding)
-  careful = Goal { finding, context, known }
-  if careful.cut(so_far) is some(excerpt) and excerpt.size <= short_enough { return excerpt }
-  Goal { finding, context, known: none }.cut(so_far) else events
+  rough = Goal { finding, context, known: none }.cut(so_far) else return events
+  nearby = so_far.filter(event => finding.line - event.line < nearby_lines or rough.has(event))
+  careful = Goal { finding, context, known }.cut(nearby) else return rough
+  if careful.size <= short_enough { careful } else { rough }
 }
 
 // Dropping a release would make any key look stuck. So an excerpt has to give the very same
@@ -37,16 +41,13 @@ fn Goal.accepts(self, events: [Event]) -> Bool {
   findings.has(@finding) and findings.all(found => @known?.has(found) else true)
 }
 
-// These may not be needed, but they tell the story: where the focus first went after the cause, and
-// what led up to the finding.
+// These may not be needed, but they tell the story: where the focus went first and last after the
+// cause, and what led up to the finding.
 fn context_of(events: [Event], finding: Finding) -> List<Event> {
-  var context: List<Event> = events[max(events.size - lead_up, 0)..]
   since_cause = events[events.partition_point(event => event.time < finding.since)..]
-  if since_cause.first_where(event => event.change is :focus(_) | :blur(_)) is some(moved) {
-    context.push(moved)
-  }
-
-  context
+  var moves = since_cause.filter(event => event.change is :focus(_) | :blur(_))
+  if moves.size > 2 { moves.remove_range(1, moves.size - 1) }
+  moves + events[max(events.size - lead_up, 0)..]
 }
 
 // Looks twice as far back each time, so that a long log seldom costs more than a short one.

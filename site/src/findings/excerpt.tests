@@ -40,6 +40,13 @@ test "an excerpt is short even if every cut changes some other finding" {
   expect findings.all(finding => excerpt_of(events, finding, Set.of(findings)).size <= 12)
 }
 
+test "a long log with no releases at all is still cut quickly" {
+  events =
+    events_in("0 focus main;" + List.filled_by(5000, time => "{time} down K{time % 7}").join(";"))
+  findings = findings_in(events)
+  expect excerpt_of(events, findings[4900], Set.of(findings)).size == 5
+}
+
 test "every excerpt is short, in order, and shows its fault when pasted back" (
   moves: List<(Pause, Move)>,
 ) {
