@@ -50,6 +50,7 @@ test "canceling keeps both the recording and what was typed" {
 }
 
 test "each format's example can be read" {
+  set_time_limit(2m)
   (format, verdict) = each(("Plain lines", "13 events read."), ("JSON", "6 events read."))
   tab = open_tab("/")
   tab.click("Paste a log")

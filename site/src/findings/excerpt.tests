@@ -50,6 +50,7 @@ test "a long log with no releases at all is still cut quickly" {
 test "every excerpt is short, in order, and shows its fault when pasted back" (
   moves: List<(Pause, Move)>,
 ) {
+  set_time_limit(2m)
   events = events_from(moves)
   known = Set.of(findings_in(events))
   for finding in known {

@@ -66,3 +66,19 @@ test "a shortcut that's out of view isn't drawn at the edge" {
   tab.click("Zoom in")
   expect tab.texts(css(".lane-shortcuts .bar")) == ["F2"]
 }
+
+fn frame(tab: BrowserTab) -> List<Text> {
+  style = tab.attribute(css(".frame"), "style") else ""
+  style.split(';').list().map(part => Text(part.trim())).filter(part => part != "").sorted()
+}
+
+test "the overview frames what's in view, and places the cursor in the whole log" {
+  tab = open_log("0 up A; 200 up A; 755 text a")
+  tab.click("Zoom in")
+
+  // The roll ends at 800 ms, and zooming around the finding at 200 shows 100 to 500.
+  expect frame(tab) == ["left: 12.5%", "width: 50%"]
+  tab.click("Go to the end")
+  expect frame(tab) == ["left: 50%", "width: 50%"]
+  expect tab.attribute(css(".needle"), "style") == "left: 94.375%;"
+}

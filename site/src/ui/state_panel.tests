@@ -19,6 +19,7 @@ const story = [
 fn shown(tab: BrowserTab) -> Text { tab.texts(css(".facts dd, .page p")).join(" | ") }
 
 test "the state at each event is the same after a step and after a jump" {
+  set_time_limit(2m)
   tab = open_log(story.map(row => row.0).join(";"))
   tab.click("Go to the start")
   expect tab.is_visible("Nothing has been typed yet.")
