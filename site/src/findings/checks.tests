@@ -45,6 +45,57 @@ test "a shortcut whose modifier isn't known to be held" {
   ]
 }
 
+// Alt is let go before the focus leaves, and F is typed with these flags after it's back.
+fn after_a_visit(flags: Str) -> Text {
+  "0 focus Editor; 100 down AltLeft mods=alt; 200 up AltLeft mods=none; 300 blur Editor;"
+    + "2000 focus Editor; 2500 down KeyF {flags}; 2501 shortcut Alt+F; 2560 up KeyF {flags}"
+}
+
+fn stuck(line: Int, shortcut: Str, key: Str) -> Text {
+  "{line} Stuck modifier: {shortcut} fired while {key} was up. The app seems to have missed its release."
+}
+
+test "a stuck modifier is reported after the focus has been away" {
+  expect report(after_a_visit("mods=none")) == [stuck(7, "Alt+F", "AltLeft")]
+}
+
+test "a modifier that stays stuck is reported after each visit to another window" {
+  log = "0 focus Editor; 100 down AltLeft mods=alt; 300 blur Editor; 2000 focus Editor;"
+    + "2500 down KeyC mods=none; 2501 shortcut Alt+C; 2560 up KeyC mods=none; 3000 blur Editor;"
+    + "5000 focus Editor; 5500 down KeyF mods=none; 5501 shortcut Alt+F; 5560 up KeyF mods=none"
+  expect report(log) == [stuck(6, "Alt+C", "AltLeft"), stuck(11, "Alt+F", "AltLeft")]
+}
+
+test "a stuck modifier whose key isn't in the log goes by its plain name" {
+  expect report("0 down KeyS mods=shift; 1 shortcut Ctrl+Shift+S; 60 up KeyS mods=shift")
+    == [stuck(2, "Ctrl+Shift+S", "Ctrl")]
+}
+
+test "a shortcut blames each of its modifiers once" {
+  expect report("0 down Ctrl; 1 up Ctrl; 2 down S mods=none; 3 shortcut Ctrl+Alt+Control+S")
+    == [stuck(4, "Ctrl+Alt+Control+S", "Ctrl"), stuck(4, "Ctrl+Alt+Control+S", "Alt")]
+}
+
+test "a shortcut isn't blamed on a modifier that may have been on" {
+  log = each(
+    after_a_visit("mods=alt"),
+    after_a_visit(""),
+    "0 down KeyS mods=ctrl; 40 up KeyS mods=none; 41 shortcut Ctrl+S",
+    "0 down KeyA mods=none; 50 up KeyA mods=none; 100 down ControlLeft mods=ctrl; 150 shortcut Ctrl+S; 200 up ControlLeft mods=none",
+    "0 down A mods=none; 1 up A mods=ctrl; 2 shortcut Ctrl+S",
+    "0 down A mods=none; 1 up Ctrl; 2 shortcut Ctrl+S",
+    "0 down A mods=none; 1 down S; 2 shortcut Ctrl+S",
+    "0 down A mods=none; 1 blur; 2 focus; 3 shortcut Ctrl+S",
+    "0 down A mods=none; 1 focus find; 2 shortcut Ctrl+S",
+  )
+  expect report(log).is_empty()
+}
+
+test "a late blur or a second focus doesn't excuse a shortcut" {
+  log = "0 focus one; 1 focus two; 2 down S mods=none; 3 {each("blur one", "focus two")}; 4 shortcut Cmd+S"
+  expect report(log) == [stuck(5, "Cmd+S", "Meta")]
+}
+
 test "events from a key that's up" {
   expect report("0 down A; 1 up A; 2 up A; 3 down A repeat") == [
     "3 Release without a press: A was released when it was already up.",
