@@ -96,6 +96,24 @@ fn check_shortcut(keyboard: Keyboard, shortcut: Str, modifier: Modifier) -> Caus
   }
 }
 
+// Whatever came before a keystroke, its shortcut can't use a modifier that its flags say is off.
+pub proof fn stuck_modifiers_are_reported(
+  state: State,
+  keystroke: Event,
+  shortcut: Event,
+  modifier: Modifier,
+) {
+  require keystroke.change is :down(stroke)
+    and stroke.key.modifier is none
+    and stroke.flags is some(flags)
+    and not flags.has(modifier)
+  require shortcut.change is :shortcut(name) and modifiers_in(name).has(modifier)
+
+  claim any cause in check(after(state, keystroke), shortcut) {
+    cause.fault is :of_key(key, :shortcut_after_release(_)) and key.modifier == modifier
+  }
+}
+
 // Of a modifier's left and right keys, the one that could best account for its being on.
 fn likeliest_key(keyboard: Keyboard, modifier: Modifier) -> (Text, Hold)? {
   var keys = List<(Text, Hold)>()

@@ -1,4 +1,4 @@
-import ../replay/helpers { events_in }
+import ../replay/helpers { Move, Pause, events_from, events_in }
 
 fn report(log: Str) -> List<Text> {
   findings_in(events_in(log)).map(found => "{found.line} {found.title()}: {found.explanation()}")
@@ -94,6 +94,54 @@ test "a shortcut isn't blamed on a modifier that may have been on" {
 test "a late blur or a second focus doesn't excuse a shortcut" {
   log = "0 focus one; 1 focus two; 2 down S mods=none; 3 {each("blur one", "focus two")}; 4 shortcut Cmd+S"
   expect report(log) == [stuck(5, "Cmd+S", "Meta")]
+}
+
+// The window that has the focus after these events. Generated logs name all of their windows.
+fn focused_after(events: [Event]) -> Text? {
+  var focused: Text? = ""
+  for event in events {
+    if event.change is :focus(window) { focused = window }
+    if event.change is :blur(window) and (focused == window or focused == "") { focused = none }
+  }
+
+  focused
+}
+
+// A slow model, which reads back from a shortcut to its keystroke and keeps no state.
+fn was_typed_without(modifier: Modifier, before: [Event]) -> Bool {
+  for index, event in reverse before {
+    if focused_after(before[..index]) != focused_after(before) { return false }
+    stroke = event.stroke() else continue
+    if stroke.key.modifier == modifier or (stroke.flags else []).has(modifier) { return false }
+    if event.change is :down(_) and stroke.key.modifier is none { return stroke.flags is not none }
+  }
+
+  false
+}
+
+test "a shortcut is reported once for each modifier that its keystroke says was off" (
+  moves: List<(Pause, Move)>,
+) {
+  // Any moment of the log may be the one at which the app fires.
+  for count in 0..=moves.size {
+    events = events_from(moves[..count] + [(Pause.instant, Move.shortcut(Modifier.all))])
+    findings = findings_in(events).filter(found => found.line == events.size)
+    for modifier in Modifier.all {
+      titles = findings.filter_map(found => match found.fault {
+        :of_key(key, :shortcut_after_release(_) | :shortcut_while_unknown(_))
+          if key.modifier == modifier => found.title()
+        else => none
+      })
+
+      if was_typed_without(modifier, events) {
+        expect titles == ["Stuck modifier"]
+      } else {
+        // Only the modifier's own keys can give another reason to blame it.
+        has_key = events.any(event => event.stroke()?.key.modifier == modifier)
+        expect titles.size <= if has_key { 1 } else { 0 }
+      }
+    }
+  }
 }
 
 test "events from a key that's up" {

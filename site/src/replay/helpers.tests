@@ -35,7 +35,7 @@ pub type Move =
   | compose_start
   | compose_update
   | compose_end
-  | shortcut
+  | shortcut(needs: List<Modifier>)
 
 pub fn events_from(moves: [(Pause, Move)]) -> List<Event> {
   var events = List<Event>(), time = 0
@@ -58,6 +58,6 @@ fn change_for(move: Move) -> Change {
     :compose_start => :compose_start
     :compose_update => :compose_update("´")
     :compose_end => :compose_end("é")
-    :shortcut => :shortcut("Alt+A")
+    :shortcut(needs) => :shortcut(needs.map(modifier => "{modifier.label}+").join("") + "A")
   }
 }
