@@ -53,6 +53,13 @@ so one that's stamped too early is moved later. The page says so, as it does if 
   shortcut, a change of focus or a new start in the middle of a composition; composed text with no
   start; and keys while no window has the focus. An unknown key isn't one by itself, and nor is the
   release of a key that may have been pressed in another window.
+- **A shortcut and its keystroke.** The keystroke is the last `down` of an ordinary key. If its flags
+  lack a modifier that the shortcut needs, that modifier is stuck, whatever the focus did earlier.
+  That's so unless the focus moved between the two, or an event between them names a key of that
+  modifier or carries its flag. A shortcut blames each modifier once, by its key that was seen last,
+  or by a plain name such as Ctrl if the log has shown none. If the keystroke has no flags, the
+  modifier may have been pressed in another window. Then it's only blamed if its key is unknown, or
+  has been seen to be up since the focus moved.
 - **Text** is only ever edited at its end, since a log has no caret or selection.
 
 ## The rules, and how they're checked

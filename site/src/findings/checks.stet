@@ -37,7 +37,7 @@ fn check(state: State, event: Event) -> List<Cause> {
     :down(stroke) => check_flags(keyboard, stroke) + check_press(keyboard, stroke, event.time)
     :up(stroke) => check_flags(keyboard, stroke) + check_release(keyboard, stroke)
     :shortcut(name) =>
-      modifiers_in(name).filter_map(modifier => check_shortcut(keyboard, name, modifier))
+      modifiers_in(name).filter_map(modifier => check_shortcut(state, name, modifier))
     else => []
   }
 
@@ -51,6 +51,17 @@ fn check(state: State, event: Event) -> List<Cause> {
 
 fn blame(name: Str, hold: Hold, fault: KeyFault) -> Cause {
   Cause { fault: :of_key(Key { name, modifier: hold.modifier }, fault), since: hold.since }
+}
+
+// If the log has shown no key of this modifier, all that there is to go on is the last keystroke.
+fn blame_modifier(state: State, modifier: Modifier, fault: KeyFault) -> Cause {
+  keyboard = state.keyboard
+  seen = likeliest_key(keyboard.holds, modifier) else likeliest_key(keyboard.earlier, modifier)
+  if seen is some((name, hold)) { return blame(name, hold, fault) }
+  Cause {
+    fault: :of_key(Key { name: modifier.label, modifier }, fault),
+    since: state.keystroke.time,
+  }
 }
 
 fn check_press(keyboard: Keyboard, stroke: Stroke, time: Time) -> List<Cause> {
@@ -75,7 +86,7 @@ fn check_flags(keyboard: Keyboard, stroke: Stroke) -> List<Cause> {
   flags = stroke.flags else return []
   Modifier.all.filter_map(modifier => {
     if stroke.key.modifier == modifier { return none }
-    (name, hold) = try likeliest_key(keyboard, modifier)
+    (name, hold) = try likeliest_key(keyboard.holds, modifier)
     match hold.status {
       :down if not flags.has(modifier) => blame(name, hold, :flag_cleared)
       :up if flags.has(modifier) => blame(name, hold, :flag_stuck)
@@ -86,9 +97,14 @@ fn check_flags(keyboard: Keyboard, stroke: Stroke) -> List<Cause> {
 
 // An app may log a shortcut after its keys have been let go, or after it has moved the focus. So a
 // modifier is only to blame if it was already up or unknown when the shortcut's key was typed.
-fn check_shortcut(keyboard: Keyboard, shortcut: Str, modifier: Modifier) -> Cause? {
-  is_typing = keyboard.holds.any((_, hold) => hold.modifier is none and hold.status == :down)
-  (name, hold) = try likeliest_key(keyboard, modifier)
+fn check_shortcut(state: State, shortcut: Str, modifier: Modifier) -> Cause? {
+  if state.keystroke.lacks.has(modifier) {
+    return blame_modifier(state, modifier, :shortcut_after_release(shortcut))
+  }
+
+  holds = state.keyboard.holds
+  is_typing = holds.any((_, hold) => hold.modifier is none and hold.status == :down)
+  (name, hold) = try likeliest_key(holds, modifier)
   match hold.status {
     :up if hold.is_overtaken => blame(name, hold, :shortcut_after_release(shortcut))
     :unknown if is_typing => blame(name, hold, :shortcut_while_unknown(shortcut))
@@ -112,12 +128,16 @@ pub proof fn stuck_modifiers_are_reported(
   claim any cause in check(after(state, keystroke), shortcut) {
     cause.fault is :of_key(key, :shortcut_after_release(_)) and key.modifier == modifier
   }
+
+  prove after(state, keystroke).keystroke.lacks.has(modifier)
 }
 
 // Of a modifier's left and right keys, the one that could best account for its being on.
-fn likeliest_key(keyboard: Keyboard, modifier: Modifier) -> (Text, Hold)? {
+fn likeliest_key(holds: Map<Text, Hold>, modifier: Modifier) -> (Text, Hold)? {
+  claim if result is some((_, hold)) { hold.modifier == modifier }
+
   var keys = List<(Text, Hold)>()
-  for name, hold in keyboard.holds {
+  for name, hold in holds {
     if hold.modifier == modifier { keys.push((name, hold)) }
   }
 

@@ -21,6 +21,8 @@ pub data Hold {
 pub data Keyboard {
   // A key that's up is here only if it was seen to be up since the focus last moved.
   holds: Map<Text, Hold> = Map(),
+  // The keys that a move of the focus took out of `holds`, as they were then.
+  earlier: Map<Text, Hold> = Map(),
   presses: Int = 0,
   repeats: Int = 0,
 }
@@ -84,6 +86,10 @@ pub fn Keyboard.lose_focus(edit self) {
   }
 
   claim @presses == old @presses
+
+  for name, hold in @holds {
+    if hold.status == :up { @earlier[name] = hold }
+  }
 
   @holds.retain((_, hold) => hold.status != :up)
   for _, edit hold in @holds { hold.status = :unknown }

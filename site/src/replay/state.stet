@@ -1,6 +1,7 @@
 // All that's known after some events, and how the next event changes it.
 import unicode
 import ../log/event { Change, Count, Event, Time }
+import ../log/keys { Modifier }
 import ./keyboard { Keyboard }
 
 pub data Composition { draft: Text = "", since: Time }
@@ -8,9 +9,14 @@ pub data Composition { draft: Text = "", since: Time }
 // What has been typed in one window. The caret is always at the end.
 pub data Document { text: Text = "", composition: Composition? = none }
 
+// The last key-down of an ordinary key. `lacks` has the modifiers that its flags say were off,
+// until the focus moves or an event suggests that one may have come on.
+pub data Keystroke { time: Time = 0, lacks: List<Modifier> = [] }
+
 // Until a log says otherwise, a window with no name has the focus.
 pub data State {
   keyboard: Keyboard = Keyboard {},
+  keystroke: Keystroke = Keystroke {},
   window: Text = "",  // The window that has the focus, or else the last one that had it.
   has_focus: Bool = true,
   focus_left: Time = 0,  // When a window last lost the focus.
@@ -28,7 +34,15 @@ pub fn State.loses_focus_at(self, change: Change) -> Bool {
   }
 }
 
+// Unlike a loss, this includes the focus coming back, and leaves out a second blur.
+fn State.moves_focus_at(self, change: Change) -> Bool {
+  if @has_focus { @loses_focus_at(change) } else { change is :focus(_) }
+}
+
 pub fn after(take state: State, event: Event) -> State {
+  if state.moves_focus_at(event.change) { state.keystroke.lacks.clear() }
+  state.keystroke.follow(event)
+
   if state.loses_focus_at(event.change) {
     state.keyboard.lose_focus()
     state.has_focus = false
@@ -47,6 +61,17 @@ pub fn after(take state: State, event: Event) -> State {
   }
 
   state
+}
+
+fn Keystroke.follow(edit self, event: Event) {
+  stroke = event.stroke() else return
+  if event.change is :down(_) and stroke.key.modifier is none {
+    @time = event.time
+    @lacks = if stroke.flags is none { [] } else { Modifier.all }
+  }
+
+  if stroke.flags is some(flags) { @lacks.retain(modifier => not flags.has(modifier)) }
+  @lacks.retain(modifier => stroke.key.modifier != modifier)
 }
 
 fn Document.apply(edit self, event: Event) {

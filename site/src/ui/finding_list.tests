@@ -52,3 +52,18 @@ test "opening a healthy log from an excerpt leaves nothing of either behind" {
   expect tab.is_visible("No inconsistencies found") and tab.is_disabled("Next finding")
   expect not tab.is_visible("Back to the whole log") and tab.value("Event number") == "0"
 }
+
+test "a modifier that's stuck after a change of focus is marked, and its excerpt pastes back" {
+  tab = open_log(
+    "0 focus Editor; 100 down AltLeft mods=alt; 200 up AltLeft mods=none; 300 blur Editor;"
+      + "2000 focus Editor; 2500 down KeyF mods=none; 2501 shortcut Alt+F; 2560 up KeyF mods=none"
+  )
+  expect tab.texts(css(".finding strong")) == ["Stuck modifier"]
+  expect tab.texts(css(".when")) == ["0:02.501"]
+  expect tab.is_visible("Go to finding 1") and tab.count(css("[data-lane=AltLeft] .outline")) == 1
+
+  tab.click("Copy code")
+  pasted = open_log(tab.copied() else "")
+  expect pasted.texts(css(".finding strong")) == ["Stuck modifier"]
+  expect pasted.texts(css(".explanation")) == tab.texts(css(".explanation"))
+}

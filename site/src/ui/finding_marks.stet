@@ -1,4 +1,6 @@
 // Where the findings are on the roll.
+import ../findings/finding { Fault }
+import ../roll/lanes { Roll }
 import ../roll/picture { column_of, extent_of }
 import ../session
 
@@ -41,16 +43,26 @@ pub view Pins() {
 // The chosen finding's cause can be in view while its pin isn't.
 live outlined = Set.of(if session.chosen is some(index) { @pinned + [index] } else { @pinned })
 
-// Outlines each finding from its cause to where it's exposed, in a key's lane or else the
-// composition's.
-pub view Outlines(key_name: Text?) {
+pub type Place = of_key(name: Text) | shortcuts | composition
+
+// A modifier that only a shortcut names has no lane of its own.
+fn place_of(fault: Fault, roll: Roll) -> Place? {
+  match fault {
+    :of_key(key, _) => if roll.keys.has(key.name) {
+      Place.of_key(key.name)
+    } else {
+      Place.shortcuts
+    }
+    :of_composition(_, _) => Place.composition
+    :keys_without_focus => none
+  }
+}
+
+// Outlines each finding that belongs in this lane, from its cause to where it's exposed.
+pub view Outlines(place: Place) {
   for index in @outlined {
     finding = session.recording.findings.get(index) else continue
-    is_here = match finding.fault {
-      :of_key(key, _) => key_name == key.name
-      :of_composition(_, _) => key_name is none
-      :keys_without_focus => false
-    }
+    is_here = place_of(finding.fault, session.recording.roll) == place
     extent = extent_of(finding.since, finding.time, session.viewport)
     if is_here and extent.width > 0.0 {
       <span class="outline" style.left="{extent.left}%" style.width="{extent.width}%"></span>

@@ -72,12 +72,12 @@ view Lanes() {
 
   <LaneView lane={roll.focus} role={:focus}/>
   <LaneView lane={roll.text} role={:text}/>
-  <LaneView lane={roll.composition} role={:composition}><Outlines key_name={none}/></LaneView>
-  <LaneView lane={roll.shortcuts} role={:shortcuts}/>
+  <LaneView lane={roll.composition} role={:composition}><Outlines place={:composition}/></LaneView>
+  <LaneView lane={roll.shortcuts} role={:shortcuts}><Outlines place={:shortcuts}/></LaneView>
   for index, name in roll.key_names() key name {
     lane = roll.keys.get(name) else continue
     <LaneView lane={lane} role={key_role(index - modifier_count)}>
-      <Outlines key_name={name}/>
+      <Outlines place={:of_key(name)}/>
     </LaneView>
   }
 }

@@ -59,6 +59,14 @@ test "a finding is outlined in its own lane, and its pin leads to it" {
   expect tab.value("Event number") == "5" and tab.attribute(css(".cursor"), "style") == "left: 75%;"
 }
 
+test "a stuck modifier that has no lane is outlined among the shortcuts" {
+  tab = open_log("0 text a; 200 down KeyS mods=shift; 400 shortcut Ctrl+Shift+S; 755 up KeyS")
+
+  // The roll ends at 800 ms.
+  expect tab.count(css(".outline")) == 1 and tab.is_visible("Go to finding 1")
+  expect tab.attribute(css("[data-lane=Shortcuts] .outline"), "style") == "left: 25%; width: 25%;"
+}
+
 test "a shortcut that's out of view isn't drawn at the edge" {
   tab = open_log("0 shortcut F1; 9000 shortcut F2")
   expect tab.texts(css(".lane-shortcuts .bar")) == ["F1", "F2"]
