@@ -27,6 +27,26 @@ test "a pasted log is counted and drawn" {
   expect tab.attribute(css(".repeats path"), "d") == "M375 0v1"
 }
 
+test "a key that X11 is already repeating when the focus comes is one bar, and no press" {
+  pairs = List.filled_by(60, index => "{20 + 33 * index} up w; {20 + 33 * index} down w")
+  tab = open_log("0 focus Game; {pairs.join(";")}; 2010 up w")
+  expect tab.texts(css(".totals li"))[1..] == ["122 events", "0 presses", "60 repeats"]
+  expect tips_in(tab, "W") == ["W down from 0:00.020 to 0:02.010"]
+  expect tab.is_visible("No inconsistencies found")
+}
+
+test "a key that was pressed again in another window repeats, and then is unknown" {
+  tab = open_log(
+    "0 down w; 80 up w; 100 blur; 900 focus; 910 up w; 910 down w; 943 up w; 943 down w; 960 blur"
+  )
+  expect tab.texts(css(".totals li"))[2..] == ["1 press", "2 repeats"]
+  expect tips_in(tab, "W") == [
+    "W down from 0:00.000 to 0:00.080",
+    "W down from 0:00.910 to 0:00.960",
+    "W unknown from 0:00.960 to the end",
+  ]
+}
+
 test "bad lines are named, and the page goes on saying that they were left out" {
   tab = open_tab("/")
   tab.click("Paste a log")

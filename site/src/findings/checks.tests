@@ -91,6 +91,13 @@ test "a shortcut isn't blamed on a modifier that may have been on" {
   expect report(log).is_empty()
 }
 
+test "a key that X11 repeats with no press in the log still exposes what's stuck" {
+  expect report("0 down Ctrl; 10 up Ctrl; 20 up w; 20 down w; 21 shortcut Ctrl+W")
+    == [stuck(5, "Ctrl+W", "Ctrl")]
+  expect report("0 down A; 100 up w; 100 down w; 200 down A")
+    == ["4 Stuck key: A went down twice, 200 ms apart. No release came between."]
+}
+
 test "a late blur or a second focus doesn't excuse a shortcut" {
   log = "0 focus one; 1 focus two; 2 down S mods=none; 3 {each("blur one", "focus two")}; 4 shortcut Cmd+S"
   expect report(log) == [stuck(5, "Cmd+S", "Meta")]

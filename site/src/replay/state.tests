@@ -25,7 +25,21 @@ test "a repeat isn't a press, however the system reports it" {
   expect counts(log) == (1, 2)
 }
 
+test "X11's pairs are repeats, even if the press isn't in the log" {
+  pairs = "20 up w; 20 down w; 53 up w; 53 down w"
+  expect counts("0 focus Game; {pairs}") == (0, 2)
+  expect counts("0 down w repeat; {pairs}") == (0, 3)
+  expect counts("0 down w; 5 up w; 10 blur; 15 focus; {pairs}") == (1, 2)
+}
+
+test "a change of focus in the middle of X11's pair doesn't make it a press" {
+  expect counts("0 down w; 500 up w; 500 focus find; 500 down w; 533 up w; 533 down w") == (1, 2)
+}
+
 test "a real second press counts" {
+  expect counts("0 down l; 50 up l; 50 down l; 100 up l") == (2, 0)
+  expect counts("0 down l; 149 up l; 149 down l; 299 up l; 299 down l") == (2, 1)
+  expect counts("0 focus Game; 20 up w; 300 down w; 380 up w") == (1, 0)
   expect counts("0 down A; 500 up A; 501 down A") == (2, 0)
   expect counts("0 down A; 0 up A; 0 down A") == (2, 0)
   expect counts("0 down A; 2001 down A") == (2, 0)
