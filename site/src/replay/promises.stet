@@ -1,5 +1,5 @@
 // The rules about repeats and unknown keys, each proved for every state and every event.
-import ../log/event { Event, Stroke, Time }
+import ../log/event { Change, Event, Stroke, Time }
 import ./keyboard { Status }
 import ./state { State, after }
 
@@ -33,6 +33,41 @@ pub proof fn paired_repeats_are_not_presses(state: State, stroke: Stroke, time: 
   spec released = after(state, Event { time, change: :up(stroke) })
   claim after(released, Event { time, change: :down(stroke) }).keyboard.presses
     == state.keyboard.presses
+}
+
+// That holds with no press in the log too, whatever the focus does between the pair's halves.
+pub proof fn pairs_need_no_press(state: State, stroke: Stroke, time: Time, between: Change) {
+  require stroke.key.modifier is none and state.keyboard.status(stroke.key.name) == :up
+  require between is not :down(_) | :up(_)
+
+  spec released = after(state, Event { time, change: :up(stroke) })
+  spec moved = after(released, Event { time, change: between })
+  claim after(moved, Event { time, change: :down(stroke) }).keyboard.presses
+    == state.keyboard.presses
+}
+
+// Once a pair has been a repeat, so is the next, however soon it comes.
+pub proof fn pairs_go_on_repeating(state: State, stroke: Stroke, first: Time, next: Time) {
+  require stroke.key.modifier is none and first <= next
+
+  spec once = after_pair(state, stroke, first)
+  claim if once.keyboard.presses == state.keyboard.presses {
+    after_pair(once, stroke, next).keyboard.presses == state.keyboard.presses
+  }
+}
+
+// But a script's double letter is two presses.
+pub proof fn double_letters_count(state: State, stroke: Stroke, first: Time, next: Time) {
+  require stroke.mark != :repeat and next - first < 150
+
+  spec once = after(state, Event { time: first, change: :down(stroke) })
+  claim if once.keyboard.presses > state.keyboard.presses {
+    after_pair(once, stroke, next).keyboard.presses == state.keyboard.presses + 2
+  }
+}
+
+spec fn after_pair(state: State, stroke: Stroke, time: Time) -> State {
+  after(after(state, Event { time, change: :up(stroke) }), Event { time, change: :down(stroke) })
 }
 
 // A real press isn't lost to those rules. A key that was up a moment ago counts once.

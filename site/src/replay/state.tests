@@ -1,4 +1,4 @@
-import ./helpers { events_in }
+import ./helpers { Move, Pause, events_from, events_in }
 import ./keyboard { Status }
 
 fn state_after(log: Str) -> State {
@@ -45,6 +45,43 @@ test "a real second press counts" {
   expect counts("0 down A; 2001 down A") == (2, 0)
   expect counts("0 down A; 300 down A fresh") == (2, 0)
   expect counts("0 down A; 100 down B; 300 down A") == (3, 0)
+}
+
+test "an up and a down at one instant are a repeat, unless the up ends a quick press" (
+  steps: List<(Pause, Move, Bool)>,
+) {
+  // Chance alone would seldom make a pair, so some key-downs are given their release.
+  var moves = List<(Pause, Move)>()
+  for (pause, move, is_paired) in steps {
+    if is_paired and move is :down(key, _, flags) {
+      moves.push((:instant, :up(key, :unmarked, flags)))
+    }
+
+    moves.push((pause, move))
+  }
+
+  // `pressed` has the presses that haven't ended, and `released` each last release that no key-down
+  // has followed, with whether it ended a quick press.
+  var state = State {}, pressed = Map<Text, Int>(), released = Map<Text, (Int, Bool)>()
+  for event in events_from(moves) {
+    presses = state.keyboard.presses
+    state = after(state, event)
+    is_press = state.keyboard.presses > presses
+    stroke = event.stroke() else continue
+    name = stroke.key.name
+    if event.change is :up(_) {
+      began = if stroke.mark == :repeat { none } else { pressed.swap_remove(name) }
+      released[name] = (event.time, began is some(time) and event.time - time < 150)
+    } else {
+      if released.swap_remove(name) is some((time, was_quick)) and time == event.time {
+        is_pair = stroke.key.modifier is none and not was_quick
+        if is_pair { expect not is_press }
+        if was_quick { expect is_press == (stroke.mark != :repeat) }
+      }
+
+      if is_press { pressed[name] = event.time }
+    }
+  }
 }
 
 test "a held key is unknown from when focus leaves until its own event" {
