@@ -42,9 +42,16 @@ so one that's stamped too early is moved later. The page says so, as it does if 
 ## Where the brief was silent
 
 - **Repeats that aren't marked.** A `down` of a key that's down or unknown is a repeat if it comes
-  within 2 s of that key's last event, with no ordinary key pressed between. So is X11's `up` and
-  `down` in the same millisecond, once a key has been held for 150 ms. A quick real press after a
-  lost release looks like the first kind, and is only counted if it's marked `fresh`.
+  within 2 s of that key's last event, with no ordinary key pressed between. A quick real press
+  after a lost release looks just the same, and is only counted if it's marked `fresh`.
+- **X11's repeats.** An `up` and a `down` of the same ordinary key in the same millisecond are a
+  repeat, even if the key was pressed before the log began or in another window. The exception is an
+  `up` that ends a press which the log shows beginning less than 150 ms earlier, since a script may
+  type a double letter that way. So if a log's first event for a repeating key is a pair's unmarked
+  `down`, that looks like a press, and so does each pair that follows within 150 ms of the last. And
+  a script that holds a letter for longer, and then doubles it with no gap, gets a repeat. Where the
+  log has no press, the pairs stand in for it in the rules about what was typed when, though they
+  aren't counted as presses.
 - **What settles an unknown key.** Its own next event does. So do another key's flags, for a
   modifier, unless they leave open whether the left or the right key is held. Getting the focus back
   doesn't.
@@ -68,9 +75,15 @@ so one that's stamped too early is moved later. The page says so, as it does if 
 sequence of moves over any log (`replay/player.stet`).
 
 **Automatic repeats never count as new presses.** Proved for a repeat that's marked, for an unmarked
-one straight after the key's last `down`, and for X11's pair. It's also proved that pressing a key
-that was up a moment ago counts once (`replay/promises.stet`). Unmarked repeats with other events
-between them are only tested.
+one straight after the key's last `down`, and for X11's pair if the key has been held for 150 ms,
+was up or never seen, or has just repeated that way. It's also proved that pressing a key that was
+up a moment ago counts once, and a quick double letter twice (`replay/promises.stet`). Unmarked
+repeats with other events between them, and the other cases of X11's pair, are only tested.
+
+**A shortcut that uses a modifier which its keystroke says was off is reported.** Proved of the
+check on a shortcut that comes straight after its keystroke, whatever came before that
+(`findings/checks.stet`). Reading the modifiers from a shortcut's name and gathering the findings
+are only tested. So are shortcuts with other events in between, against a slow model.
 
 **A key that's down when the focus leaves is unknown until another event settles it.** Proved of the
 state: the key becomes unknown, its own next event settles it, and nothing else does, except that
@@ -82,7 +95,7 @@ log's own events, and that checking it gives the very same finding (`findings/ex
 it's in order, has at most 12 events, and still works when pasted back is tested on generated logs.
 In a tangled log, an excerpt may show other findings too.
 
-The proofs are about calls that return. Reading logs, deciding what's an inconsistency, the typed
+The proofs are about calls that return. Reading logs, the other checks for inconsistencies, the typed
 text and all that's on the screen are only tested. The recorder's composition listeners were tried
 once with Chromium's simulated input method, and not with a real one.
 

@@ -13,9 +13,11 @@ pub type Status = up | down | unknown
 pub data Hold {
   modifier: Modifier?,
   status: Status,
-  since: Time,                 // When the key was last pressed, or first seen.
-  heard: Time,                 // When an event last named the key or settled it.
-  is_overtaken: Bool = false,  // Whether a key that isn't a modifier has been pressed since then.
+  since: Time,  // When the key was last pressed, or first seen.
+  heard: Time,  // When an event last named the key or settled it.
+  is_overtaken: Bool = false,  // Whether a key that isn't a modifier has been typed since then.
+  has_press: Bool = false,  // Whether the log shows the press that began this hold, at `since`.
+  may_pair: Bool = false,  // Whether the last event was a release that X11 may send for a repeat.
 }
 
 pub data Keyboard {
@@ -29,34 +31,40 @@ pub data Keyboard {
 
 pub fn Keyboard.status(self, name: Str) -> Status { @holds.get(name)?.status else :up }
 
-// Whether a key-down is an automatic repeat. Many logs don't mark those, and X11 even sends each
-// one as a release and a press at the same instant.
+// Whether a key-down is an automatic repeat. Many logs don't mark those.
 pub fn Keyboard.is_repeat(self, stroke: Stroke, time: Time) -> Bool {
-  if stroke.mark == :repeat { return true }
+  if stroke.mark == :repeat or @completes_pair(stroke, time) { return true }
   hold = @holds.get(stroke.key.name) else return false
-  if hold.status == :up {
-    return hold.modifier is none
-      and hold.heard == time
-      and time - hold.since >= shortest_repeat_delay
-  }
+  if hold.status == :up { return false }
 
   // A held key stops repeating once another is typed.
   stroke.mark == :unmarked and not hold.is_overtaken and time - hold.heard <= longest_repeat_delay
 }
 
+// X11 sends each repeat as a release and a press at the same instant.
+fn Keyboard.completes_pair(self, stroke: Stroke, time: Time) -> Bool {
+  hold = @holds.get(stroke.key.name) else @earlier.get(stroke.key.name) else return false
+  hold.may_pair and hold.heard == time
+}
+
 pub fn Keyboard.press(edit self, stroke: Stroke, time: Time) {
   is_repeat = @is_repeat(stroke, time)
   since = if is_repeat { @held_since(stroke, time) } else { time }
+  is_pair = @completes_pair(stroke, time)
+  has_press = not is_repeat or @continues_press(stroke, time)
   if is_repeat { @repeats += 1 } else { @presses += 1 }
 
+  // With no press in the log, X11's pairs are all that shows a key being typed.
+  is_typed = not is_repeat or (is_pair and not has_press and stroke.mark != :repeat)
   @follow_flags(stroke, time)
-  if not is_repeat and stroke.key.modifier is none { @overtake_all() }
+  if is_typed and stroke.key.modifier is none { @overtake_all() }
 
   @holds[stroke.key.name] = Hold {
     modifier: stroke.key.modifier,
     status: :down,
     since,
     heard: time,
+    has_press,
   }
 }
 
@@ -64,8 +72,27 @@ pub fn Keyboard.release(edit self, stroke: Stroke, time: Time) {
   // Qt marks the release in X11's pairs as a repeat too, and the key is still held.
   status: Status = if stroke.mark == :repeat { :down } else { :up }
   since = @held_since(stroke, time)
+  has_press = @status(stroke.key.name) != :up and @continues_press(stroke, time)
+
+  // A script may type a double letter with no time between, but it doesn't hold the first for long.
+  ends_quick_press = status == :up and has_press and time - since < shortest_repeat_delay
+  may_pair = stroke.key.modifier is none and not ends_quick_press
+
   @follow_flags(stroke, time)
-  @holds[stroke.key.name] = Hold { modifier: stroke.key.modifier, status, since, heard: time }
+  @holds[stroke.key.name] = Hold {
+    modifier: stroke.key.modifier,
+    status,
+    since,
+    heard: time,
+    has_press,
+    may_pair,
+  }
+}
+
+// Whether the key is still held from a press that the log shows.
+fn Keyboard.continues_press(self, stroke: Stroke, time: Time) -> Bool {
+  hold = @holds.get(stroke.key.name) else return false
+  hold.has_press and (hold.status != :up or @completes_pair(stroke, time))
 }
 
 fn Keyboard.overtake_all(edit self) {
@@ -86,6 +113,9 @@ pub fn Keyboard.lose_focus(edit self) {
   }
 
   claim @presses == old @presses
+  claim every name, hold in old @holds {
+    if hold.status == :up { not @holds.has(name) and @earlier.get(name) == hold }
+  }
 
   for name, hold in @holds {
     if hold.status == :up { @earlier[name] = hold }

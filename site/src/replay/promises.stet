@@ -66,7 +66,7 @@ pub proof fn double_letters_count(state: State, stroke: Stroke, first: Time, nex
   }
 }
 
-spec fn after_pair(state: State, stroke: Stroke, time: Time) -> State {
+fn after_pair(state: State, stroke: Stroke, time: Time) -> State {
   after(after(state, Event { time, change: :up(stroke) }), Event { time, change: :down(stroke) })
 }
 
@@ -74,6 +74,7 @@ spec fn after_pair(state: State, stroke: Stroke, time: Time) -> State {
 pub proof fn real_presses_count(state: State, stroke: Stroke, time: Time) {
   require stroke.mark != :repeat and state.keyboard.status(stroke.key.name) == :up
   require state.keyboard.holds.get(stroke.key.name)?.heard != time
+  require state.keyboard.earlier.get(stroke.key.name)?.heard != time
   claim after(state, Event { time, change: :down(stroke) }).keyboard.presses
     == state.keyboard.presses + 1
 }
