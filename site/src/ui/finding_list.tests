@@ -1,4 +1,4 @@
-import test_tabs { css }
+import test_tabs { BrowserTab, css, open_tab }
 import ../pages { open_log }
 
 with test_tabs
@@ -66,4 +66,37 @@ test "a modifier that's stuck after a change of focus is marked, and its excerpt
   pasted = open_log(tab.copied() else "")
   expect pasted.texts(css(".finding strong")) == ["Stuck modifier"]
   expect pasted.texts(css(".explanation")) == tab.texts(css(".explanation"))
+}
+
+// The open excerpt's line numbers that lie wholly inside it, and aren't broken over two rows.
+fn readable_numbers(tab: BrowserTab) -> List<Text> {
+  expect not tab.overflows_horizontally(css("html"))
+  (frame, numbers) =
+    (tab.bounding_box(css(".excerpt > :first-child")), css(".excerpt .color-comment"))
+  texts = tab.texts(numbers)
+  var readable = List<Text>()
+  for index, box in tab.bounding_boxes(numbers) {
+    if box.x >= frame.x and box.x + box.width <= frame.x + frame.width and box.height < 26.0 {
+      readable.push(texts[index])
+    }
+  }
+
+  readable
+}
+
+test "the hour-long sample's line numbers can be read whole, and its excerpt pastes back" {
+  set_time_limit(2m)
+  tab = open_tab("/")
+  tab.click("Samples")
+  tab.click("An hour-long soak test")
+  for width in [1280, 390] {
+    tab.resize(width, 800)
+    expect readable_numbers(tab)
+      == ["# line 12270", "# line 12272", "# line 12273", "# line 12274", "# line 12275"]
+  }
+
+  tab.click("Copy code")
+  pasted = open_log(tab.copied() else "")
+  expect pasted.texts(css(".totals li"))[1] == "5 events"
+  expect pasted.texts(css(".finding strong")) == ["Stuck modifier"]
 }
