@@ -100,3 +100,25 @@ test "the hour-long sample's line numbers can be read whole, and its excerpt pas
   expect pasted.texts(css(".totals li"))[1] == "5 events"
   expect pasted.texts(css(".finding strong")) == ["Stuck modifier"]
 }
+
+test "line numbers can be read whole, however long an excerpt's lines and narrow the window" {
+  set_time_limit(2m)
+  tab = open_tab("/")
+  for draft in [
+    "",
+    "ab",
+    "abcdef",
+    "to be ".repeat(8),
+    "x".repeat(200),
+    "東京".repeat(9),
+    "it's # 1",
+  ] {
+    tab.click("Paste a log")
+    tab.type("Event log", "0 compose-start\n1 compose-update \"{draft}\"\n2 shortcut F5")
+    tab.click("Open")
+    for width in [320, 390, 1130, 1280, 1920] {
+      tab.resize(width, 800)
+      expect readable_numbers(tab) == ["# line 1", "# line 2", "# line 3"]
+    }
+  }
+}
