@@ -17,7 +17,8 @@ bugs that each system is known for. Nothing is kept after a reload, but any log 
 
 Click the roll, step with ← and →, or press P to play. The panel below shows the keys, the focus, the
 composition and each window's text at the cursor. Drag to pan, and pinch or Ctrl+scroll to zoom.
-`[` and `]` move between findings, whose excerpts can be copied or replayed by themselves.
+`[` and `]` move between findings, whose excerpts can be copied or replayed by themselves. An
+excerpt gives each event's line in the log, beside the event or, where there's no room, below it.
 
 ## The log
 

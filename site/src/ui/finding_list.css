@@ -30,7 +30,9 @@ ol { min-height: 0; margin: 0; padding: 0.75rem; overflow-y: auto; list-style: n
 
 .excerpt { display: grid; grid-template-columns: minmax(0, 1fr); gap: 0.6rem; padding: 0 0.75rem 0.75rem; font-size: 13px }
 
-.excerpt :global(*) { scrollbar-width: thin }
+/* A line number that doesn't fit goes whole below its own event, and not beside the next one. */
+.excerpt :global(.color-comment) { float: right }
+.excerpt :global(:has(> .color-comment)) { display: flow-root }
 
 .all-clear { display: grid; justify-items: center; gap: 0.5rem; padding: 3rem 2rem; text-align: center }
 .all-clear :global(svg) { width: 2.5rem; height: 2.5rem; color: var(--key-color) }

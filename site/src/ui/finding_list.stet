@@ -66,6 +66,7 @@ view Excerpt(index: Size, finding: Finding) {
       title="Reproduced in {@events.size.with_noun("event", "events")}"
       language="shell"
       line_numbers={false}
+      wrap={true}
       marked={(Int(@marked), Int(@marked))}
     />
     <div class="row">

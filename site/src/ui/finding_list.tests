@@ -68,17 +68,18 @@ test "a modifier that's stuck after a change of focus is marked, and its excerpt
   expect pasted.texts(css(".explanation")) == tab.texts(css(".explanation"))
 }
 
-// The open excerpt's line numbers that lie wholly inside it, and aren't broken over two rows.
+// The open excerpt's line numbers that are inside its frame, in one piece, and with their own
+// event.
 fn readable_numbers(tab: BrowserTab) -> List<Text> {
   expect not tab.overflows_horizontally(css("html"))
-  (frame, numbers) =
-    (tab.bounding_box(css(".excerpt > :first-child")), css(".excerpt .color-comment"))
-  texts = tab.texts(numbers)
+  frame = tab.bounding_box(css(".excerpt > :first-child"))
+  lines = tab.bounding_boxes(css(".excerpt :has(> .color-comment)"))
+  numbers = css(".excerpt .color-comment")
   var readable = List<Text>()
   for index, box in tab.bounding_boxes(numbers) {
-    if box.x >= frame.x and box.x + box.width <= frame.x + frame.width and box.height < 26.0 {
-      readable.push(texts[index])
-    }
+    is_in_frame = box.x >= frame.x and box.x + box.width <= frame.x + frame.width
+    is_in_line = 0.0 < box.y + box.height / 2.0 - lines[index].y < lines[index].height
+    if is_in_frame and is_in_line and box.height < 26.0 { readable.push(tab.texts(numbers)[index]) }
   }
 
   readable
