@@ -51,8 +51,8 @@ so one that's stamped too early is moved later. The page says so, as it does if 
   type a double letter that way. So if a log's first event for a repeating key is a pair's unmarked
   `down`, that looks like a press, and so does each pair that follows within 150 ms of the last. And
   a script that holds a letter for longer, and then doubles it with no gap, gets a repeat. Where the
-  log has no press, the pairs stand in for it in the rules about what was typed when, though they
-  aren't counted as presses.
+  log has no press, a run of pairs under 150 ms apart stands in for it in the rules about what was
+  typed when, though it isn't counted as one.
 - **What settles an unknown key.** Its own next event does. So do another key's flags, for a
   modifier, unless they leave open whether the left or the right key is held. Getting the focus back
   doesn't.

@@ -85,6 +85,7 @@ test "a shortcut isn't blamed on a modifier that may have been on" {
     "0 down A mods=none; 1 up A mods=ctrl; 2 shortcut Ctrl+S",
     "0 down A mods=none; 1 up Ctrl; 2 shortcut Ctrl+S",
     "0 down A mods=none; 1 down S; 2 shortcut Ctrl+S",
+    "0 up w; 0 down w; 190 up Ctrl; 200 up w; 200 down w; 201 shortcut Ctrl+W",
     "0 down A mods=none; 1 blur; 2 focus; 3 shortcut Ctrl+S",
     "0 down A mods=none; 1 focus find; 2 shortcut Ctrl+S",
   )

@@ -14,6 +14,7 @@ pub data Hold {
   modifier: Modifier?,
   status: Status,
   since: Time,  // When the key was last pressed, or first seen.
+  typed: Time,  // The same, but a pair that stands in for a press counts too.
   heard: Time,  // When an event last named the key or settled it.
   is_overtaken: Bool = false,  // Whether a key that isn't a modifier has been typed since then.
   has_press: Bool = false,  // Whether the log shows the press that began this hold, at `since`.
@@ -49,13 +50,12 @@ fn Keyboard.completes_pair(self, stroke: Stroke, time: Time) -> Bool {
 
 pub fn Keyboard.press(edit self, stroke: Stroke, time: Time) {
   is_repeat = @is_repeat(stroke, time)
+  is_typed = not is_repeat or @stands_in_for_press(stroke, time)
   since = if is_repeat { @held_since(stroke, time) } else { time }
-  is_pair = @completes_pair(stroke, time)
-  has_press = not is_repeat or @continues_press(stroke, time)
+  typed = if is_typed { time } else { @last_typed(stroke, time) }
+  has_press = not is_repeat or @is_held_from_press(stroke)
   if is_repeat { @repeats += 1 } else { @presses += 1 }
 
-  // With no press in the log, X11's pairs are all that shows a key being typed.
-  is_typed = not is_repeat or (is_pair and not has_press and stroke.mark != :repeat)
   @follow_flags(stroke, time)
   if is_typed and stroke.key.modifier is none { @overtake_all() }
 
@@ -63,36 +63,40 @@ pub fn Keyboard.press(edit self, stroke: Stroke, time: Time) {
     modifier: stroke.key.modifier,
     status: :down,
     since,
+    typed,
     heard: time,
     has_press,
   }
+}
+
+// A pair that comes too soon to be a key's first repeat means that its press is missing from the
+// log. Such pairs are all that shows the key being typed, so they overtake the other keys.
+fn Keyboard.stands_in_for_press(self, stroke: Stroke, time: Time) -> Bool {
+  stroke.mark != :repeat
+    and @status(stroke.key.name) == :up
+    and time - @last_typed(stroke, time) < shortest_repeat_delay
 }
 
 pub fn Keyboard.release(edit self, stroke: Stroke, time: Time) {
   // Qt marks the release in X11's pairs as a repeat too, and the key is still held.
   status: Status = if stroke.mark == :repeat { :down } else { :up }
   since = @held_since(stroke, time)
-  has_press = @status(stroke.key.name) != :up and @continues_press(stroke, time)
+  typed = @last_typed(stroke, time)
+  has_press = @is_held_from_press(stroke)
 
   // A script may type a double letter with no time between, but it doesn't hold the first for long.
   ends_quick_press = status == :up and has_press and time - since < shortest_repeat_delay
-  may_pair = stroke.key.modifier is none and not ends_quick_press
 
   @follow_flags(stroke, time)
   @holds[stroke.key.name] = Hold {
     modifier: stroke.key.modifier,
     status,
     since,
+    typed,
     heard: time,
     has_press,
-    may_pair,
+    may_pair: stroke.key.modifier is none and not ends_quick_press,
   }
-}
-
-// Whether the key is still held from a press that the log shows.
-fn Keyboard.continues_press(self, stroke: Stroke, time: Time) -> Bool {
-  hold = @holds.get(stroke.key.name) else return false
-  hold.has_press and (hold.status != :up or @completes_pair(stroke, time))
 }
 
 fn Keyboard.overtake_all(edit self) {
@@ -104,6 +108,14 @@ fn Keyboard.overtake_all(edit self) {
 
 fn Keyboard.held_since(self, stroke: Stroke, time: Time) -> Time {
   @holds.get(stroke.key.name)?.since else time
+}
+
+fn Keyboard.last_typed(self, stroke: Stroke, time: Time) -> Time {
+  @holds.get(stroke.key.name)?.typed else time
+}
+
+fn Keyboard.is_held_from_press(self, stroke: Stroke) -> Bool {
+  @holds.get(stroke.key.name) is some(hold) and hold.has_press and hold.status != :up
 }
 
 // Anything can happen to a key while another window has the focus.
