@@ -61,13 +61,13 @@ so one that's stamped too early is moved later. The page says so, as it does if 
   shortcut, a change of focus or a new start in the middle of a composition; composed text with no
   start; and keys while no window has the focus. An unknown key isn't one by itself, and nor is the
   release of a key that may have been pressed in another window.
-- **A shortcut and its keystroke.** The keystroke is the last `down` of an ordinary key. If its flags
-  lack a modifier that the shortcut needs, that modifier is stuck, whatever the focus did earlier.
-  That's so unless the focus moved between the two, or an event between them names a key of that
-  modifier or carries its flag. A shortcut blames each modifier once, by its key that was seen last,
-  or by a plain name such as Ctrl if the log has shown none. If the keystroke has no flags, the
-  modifier may have been pressed in another window. Then it's only blamed if its key is unknown, or
-  has been seen to be up since the focus moved.
+- **A shortcut and its keystroke.** The keystroke is the last `down` of an ordinary key. A modifier
+  that the shortcut needs is stuck if the keystroke's flags lack it, the focus hasn't moved since,
+  and no event since has named its key or carried its flag. What the focus did earlier doesn't
+  matter. A shortcut blames each modifier once, by its key that was seen last, or by a plain name
+  such as Ctrl if the log has shown none. If the keystroke has no flags, the modifier may have been
+  pressed in another window. Then it's only blamed if its key is unknown, or was seen to be up after
+  the focus last moved and before the keystroke.
 - **Text** is only ever edited at its end, since a log has no caret or selection.
 
 ## The rules, and how they're checked
@@ -84,7 +84,8 @@ repeats with other events between them, and the other cases of X11's pair, are o
 **A shortcut that uses a modifier which its keystroke says was off is reported.** Proved of the
 check on a shortcut that comes straight after its keystroke, whatever came before that
 (`findings/checks.stet`). Reading the modifiers from a shortcut's name and gathering the findings
-are only tested. So are shortcuts with other events in between, against a slow model.
+are only tested. So are shortcuts with other events in between, against a slow model, and that a
+sound shortcut isn't reported.
 
 **A key that's down when the focus leaves is unknown until another event settles it.** Proved of the
 state: the key becomes unknown, its own next event settles it, and nothing else does, except that
@@ -96,9 +97,9 @@ log's own events, and that checking it gives the very same finding (`findings/ex
 it's in order, has at most 12 events, and still works when pasted back is tested on generated logs.
 In a tangled log, an excerpt may show other findings too.
 
-The proofs are about calls that return. Reading logs, the other checks for inconsistencies, the typed
-text and all that's on the screen are only tested. The recorder's composition listeners were tried
-once with Chromium's simulated input method, and not with a real one.
+The proofs are about calls that return. Reading logs, the other checks for inconsistencies, the
+typed text and all that's on the screen are only tested. The recorder's composition listeners were
+tried once with Chromium's simulated input method, and not with a real one.
 
 ## The code
 
