@@ -68,6 +68,10 @@ so one that's stamped too early is moved later. The page says so, as it does if 
   such as Ctrl if the log has shown none. If the keystroke has no flags, the modifier may have been
   pressed in another window. Then it's only blamed if its key is unknown, or was seen to be up after
   the focus last moved and before the keystroke.
+- **An excerpt of a long hold.** An unmarked repeat is only known by the one before it, so no 12 of
+  the log's lines can show a key still repeating a minute after its press. An excerpt leaves the
+  repeats out if it can. Where the finding needs one, as after a change of focus, the excerpt adds
+  `repeat` to those that it keeps, and the page and the bug report say so.
 - **Text** is only ever edited at its end, since a log has no caret or selection.
 
 ## The rules, and how they're checked
@@ -92,10 +96,12 @@ state: the key becomes unknown, its own next event settles it, and nothing else 
 an event with flags may settle a modifier (`replay/promises.stet`). Which way flags settle it is only
 tested. That the bars match the state is tested on generated logs.
 
-**Each inconsistency has an excerpt that reproduces it.** It's proved that an excerpt has only the
-log's own events, and that checking it gives the very same finding (`findings/excerpt.stet`). That
-it's in order, has at most 12 events, and still works when pasted back is tested on generated logs.
-In a tangled log, an excerpt may show other findings too.
+**Each inconsistency has an excerpt of at most 12 events that reproduces it.** The search checks each
+excerpt, and it's proved that one which it gives has at most 12 events, gives the very same finding,
+and has the log's own events in their order, with no change but a `repeat` on a repeat
+(`findings/excerpt.stet`). That it always finds one is only tested, on generated logs with and
+without long holds. If it ever found none, the page would say so. That an excerpt still works when
+it's pasted back is tested too. In a tangled log, it may show other findings as well.
 
 The proofs are about calls that return. Reading logs, the other checks for inconsistencies, the
 typed text and all that's on the screen are only tested. The recorder's composition listeners were

@@ -4,7 +4,21 @@ import ../replay/helpers { Move, Pause, events_from, events_in }
 fn first_excerpt(log: Str) -> List<Text> {
   events = events_in(log)
   findings = findings_in(events)
-  write_excerpt(excerpt_of(events, findings[0], Set.of(findings))).lines().map(line => Text(line))
+  write_excerpt(checked_excerpt(events, findings[0], Set.of(findings)))
+    .lines()
+    .map(line => Text(line))
+}
+
+// Every finding has an excerpt that's short, is in order, and shows its fault when pasted back.
+fn checked_excerpt(events: [Event], finding: Finding, known: Set<Finding>) -> List<Event> {
+  excerpt = excerpt_of(events, finding, known) else panic("line {finding.line} has no excerpt")
+  expect excerpt.size <= 12
+    and every at in 1..excerpt.size { excerpt[at - 1].line < excerpt[at].line }
+  pasted = read_log(write_excerpt(excerpt))
+  expect pasted.problems.is_empty()
+  expect findings_in(pasted.events)
+    .any(found => found.fault == finding.fault and found.explanation() == finding.explanation())
+  excerpt
 }
 
 test "an excerpt keeps a distant cause, and drops the typing between" {
@@ -37,14 +51,47 @@ test "an excerpt is short even if every cut changes some other finding" {
       + "25600 compose-update ´; 31600 focus find; 32000 compose-start; 32400 compose-start; 32800 up AltLeft"
   )
   findings = findings_in(events)
-  expect findings.all(finding => excerpt_of(events, finding, Set.of(findings)).size <= 12)
+  expect findings.all(finding => checked_excerpt(events, finding, Set.of(findings)).size <= 12)
 }
 
 test "a long log with no releases at all is still cut quickly" {
   events =
     events_in("0 focus main;" + List.filled_by(5000, time => "{time} down K{time % 7}").join(";"))
   findings = findings_in(events)
-  expect excerpt_of(events, findings[4900], Set.of(findings)).size == 5
+  expect checked_excerpt(events, findings[4900], Set.of(findings)).size == 5
+}
+
+// A key that repeats unmarked every 30 ms.
+fn held(key: Str, from: Int, to: Int) -> Text {
+  List.filled_by((to - from) / 30, index => "{from + 30 * index} down {key};").join("")
+}
+
+test "a key that repeats unmarked and is never released needs none of its repeats" {
+  expect first_excerpt(held("A", 0, 30_000) + "33000 text a")
+    == ["0 down A       # line 1", `33000 text "a" # line 1001`]
+  expect first_excerpt(held("A", 0, 600_000) + "603000 text a").size == 2
+}
+
+test "a short run of repeats across a change of focus is kept as the log has it" {
+  excerpt = first_excerpt(held("A", 0, 6000) + "6000 focus find; 6030 down A; 9000 text a")
+  expect not excerpt.any(line => line.contains("repeat"))
+}
+
+// Only a repeat shows that A is still held in the new window, and none is within 2 s of the press.
+test "a long run of repeats across a change of focus is cut short, and what's left is marked" {
+  expect first_excerpt(held("A", 0, 60_000) + "60000 focus find; 60030 down A; 63000 text a") == [
+    "0 down A            # line 1",
+    "60000 focus find    # line 2001",
+    "60030 down A repeat # line 2002",
+    `63000 text "a"      # line 2003`,
+  ]
+}
+
+test "a modifier that only its last repeat makes the one to blame has a short excerpt" {
+  log = held("AltLeft", 0, 60_000)
+    + "60000 down AltRight; 60030 down AltLeft; 60100 blur;"
+    + "60200 focus; 60300 down F mods=alt; 60301 shortcut Alt+F"
+  expect first_excerpt(log).has("60030 down AltLeft repeat # line 2002")
 }
 
 test "every excerpt is short, in order, and shows its fault when pasted back" (
@@ -54,11 +101,33 @@ test "every excerpt is short, in order, and shows its fault when pasted back" (
   events = events_from(moves)
   known = Set.of(findings_in(events))
   for finding in known {
-    excerpt = excerpt_of(events, finding, known)
-    expect excerpt.size <= 12 and excerpt == events.filter(event => excerpt.has(event))
-    pasted = read_log(write_excerpt(excerpt))
-    expect pasted.problems.is_empty()
-    expect findings_in(pasted.events)
-      .any(found => found.fault == finding.fault and found.explanation() == finding.explanation())
+    excerpt = checked_excerpt(events, finding, known)
+
+    // With no long run of repeats, there's no call for a mark.
+    expect excerpt == events.filter(event => excerpt.has(event))
+    expect caveat_for(excerpt, events) is none
+  }
+}
+
+type FewSteps = List<(Pause, Move, Bool)> where it.size <= 12
+
+test "excerpts stay short when keys are held for a long time" (steps: FewSteps) {
+  set_time_limit(2m)
+
+  // Chance alone would never make a long run, so some key-downs are repeated for 30 s.
+  var moves = List<(Pause, Move)>()
+  for (pause, move, is_held) in steps {
+    if is_held and move is :down(key, _, flags) {
+      moves.grow_by(75, (Pause.long, Move.down(key, :unmarked, flags)))
+    }
+
+    moves.push((pause, move))
+  }
+
+  events = events_from(moves)
+  known = Set.of(findings_in(events))
+  for finding in known {
+    excerpt = checked_excerpt(events, finding, known)
+    expect (caveat_for(excerpt, events) is none) == excerpt.all(event => events.has(event))
   }
 }

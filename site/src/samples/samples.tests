@@ -17,7 +17,7 @@ test "each of their excerpts is short, and shows its own finding and no other" {
   events = Sample.all[each(0..Sample.all.size)].events()
   findings = findings_in(events)
   for finding in findings {
-    excerpt = excerpt_of(events, finding, Set.of(findings))
+    excerpt = excerpt_of(events, finding, Set.of(findings)) else []
     expect excerpt.size <= 8 and findings_in(excerpt) == [finding]
   }
 }

@@ -2,8 +2,9 @@
 import icons { Icon }
 import extra/code_view
 import widgets/toasts
-import ../findings/excerpt { excerpt_of, write_excerpt, write_report }
+import ../findings/excerpt { caveat_for, excerpt_of, short_enough, write_excerpt, write_report }
 import ../findings/finding { Finding }
+import ../log/event { Event }
 import ../log/times { clock }
 import ../session
 import ./following { follow_row }
@@ -46,14 +47,24 @@ view Card(index: Size, finding: Finding) {
 }
 
 view Excerpt(index: Size, finding: Finding) {
-  live events = excerpt_of(session.recording.events, finding, Set.of(session.recording.findings))
-  live text = write_excerpt(@events)
-  live marked = @events.count(event => event.line <= finding.line)
+  live found = excerpt_of(session.recording.events, finding, Set.of(session.recording.findings))
+
+  if @found is some(events) {
+    <Listing index={index} finding={finding} events={events}/>
+  } else {
+    <p class="excerpt muted">"No excerpt of {short_enough} events or fewer was found for this."</p>
+  }
+}
+
+view Listing(index: Size, finding: Finding, events: [Event]) {
+  live text = write_excerpt(events)
+  live caveat = caveat_for(events, session.recording.events)
+  live marked = events.count(event => event.line <= finding.line)
 
   action copy_report() {
     skip if running
 
-    if await Clipboard.write(write_report(finding, @text)) {
+    if await Clipboard.write(write_report(finding, @text, @caveat)) {
       toasts.show("Copied as Markdown.", kind: :success)
     } else {
       toasts.show("This browser wouldn't copy it.", kind: :error)
@@ -63,12 +74,13 @@ view Excerpt(index: Size, finding: Finding) {
   <div class="excerpt">
     <code_view.Code
       text={@text}
-      title="Reproduced in {@events.size.with_noun("event", "events")}"
+      title="Reproduced in {events.size.with_noun("event", "events")}"
       language="shell"
       line_numbers={false}
       wrap={true}
       marked={(Int(@marked), Int(@marked))}
     />
+    if @caveat is some(caveat) { <p class="muted">{caveat}</p> }
     <div class="row">
       if session.excerpted is none {
         <button class="small" on.click={session.open_excerpt(index, @text)}>

@@ -68,6 +68,20 @@ test "a modifier that's stuck after a change of focus is marked, and its excerpt
   expect pasted.texts(css(".explanation")) == tab.texts(css(".explanation"))
 }
 
+test "an excerpt says so if it has marked a repeat, and still replays" {
+  repeats = List.filled_by(40, index => "{index * 1500} down A").join(";")
+  tab = open_log("{repeats}; 59000 focus find; 60000 down A; 63000 text a")
+  caveat = "A run of repeats is cut short here, so “repeat” was added to those that remain."
+  explanation = "A is still down when the log ends, 1 min 3 s after it was pressed."
+  expect tab.is_visible(caveat) and tab.is_visible(explanation)
+  tab.click("Copy a bug report")
+  expect (tab.copied() else "").ends_with("```\n\n{caveat}\n")
+
+  tab.click("Replay the excerpt")
+  expect tab.texts(css(".totals li"))[1..] == ["4 events", "1 press", "1 repeat"]
+  expect tab.is_visible(explanation) and not tab.is_visible(caveat)
+}
+
 // The open excerpt's line numbers that are inside its frame, in one piece, and with their own
 // event.
 fn readable_numbers(tab: BrowserTab) -> List<Text> {
