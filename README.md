@@ -92,9 +92,10 @@ are only tested. So are shortcuts with other events in between, against a slow m
 sound shortcut isn't reported.
 
 **A key that's down when the focus leaves is unknown until another event settles it.** Proved of the
-state: the key becomes unknown, its own next event settles it, and nothing else does, except that
-an event with flags may settle a modifier (`replay/promises.stet`). Which way flags settle it is only
-tested. That the bars match the state is tested on generated logs.
+state: the key becomes unknown, its own next event settles it, and nothing else does, except another
+key's flags for a modifier. Those settle it as up if they lack it, and as down if they have it and no
+other key of that modifier is down or unknown (`replay/promises.stet`). That the bars match the
+state is tested on generated logs.
 
 **Each inconsistency has an excerpt of at most 12 events that reproduces it.** The search checks each
 excerpt, and it's proved that one which it gives has at most 12 events, gives the very same finding,

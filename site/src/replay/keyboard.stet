@@ -102,6 +102,8 @@ pub fn Keyboard.release(edit self, stroke: Stroke, time: Time) {
 fn Keyboard.overtake_all(edit self) {
   claim identical(self, Keyboard { ..old self, holds: @holds })
   claim every name: Text { @status(name) == old @status(name) }
+  claim every name: Text { @holds.has(name) == (old @holds).has(name) }
+  claim every name, hold in old @holds { @holds.get(name) == Hold { ..hold, is_overtaken: true } }
 
   for _, edit hold in @holds { hold.is_overtaken = true }
 }
@@ -137,6 +139,22 @@ pub fn Keyboard.lose_focus(edit self) {
   for _, edit hold in @holds { hold.status = :unknown }
 }
 
+// The status that a key event's flags change a key to, if they change it.
+pub spec fn Keyboard.flagged_status(self, name: Text, stroke: Stroke) -> Status? {
+  (hold, flags) = (try @holds.get(name), try stroke.flags)
+  modifier = try hold.modifier
+  if stroke.key.modifier == modifier or hold.status == :up { return none }
+  if not flags.has(modifier) { return :up }
+  if hold.status == :unknown and not @has_rival(name, modifier) { Status.down } else { none }
+}
+
+// Whether another key of the same modifier is down or unknown.
+pub spec fn Keyboard.has_rival(self, name: Text, modifier: Modifier) -> Bool {
+  any other, hold in @holds {
+    other != name and hold.modifier == modifier and hold.status != :up
+  }
+}
+
 // A key event's modifier flags can settle the modifier keys. A key's own flag is left out, since
 // some systems give its value from before the event, and some from after.
 fn Keyboard.follow_flags(edit self, stroke: Stroke, time: Time) {
@@ -145,12 +163,30 @@ fn Keyboard.follow_flags(edit self, stroke: Stroke, time: Time) {
     if hold.modifier is none or stroke.flags is none { @holds.get(name) == hold }
   }
 
+  claim every name: Text { @holds.has(name) == (old @holds).has(name) }
+  claim every name, hold in old @holds {
+    @holds.get(name) == match (old self).flagged_status(name, stroke) {
+      some(status) => Hold { ..hold, status, heard: time }
+      none => hold
+    }
+  }
+
   flags = stroke.flags else return
 
   // If both the left and the right key may be held, a flag that's set doesn't say which is.
   certain = flags.filter(
     flag => @holds.count((_, hold) => hold.modifier == flag and hold.status != :up) == 1
   )
+  prove every name, hold in @holds {
+    if hold.modifier is some(modifier) and hold.status != :up and flags.has(modifier) {
+      certain.has(modifier) == not @has_rival(name, modifier)
+    }
+  } by {
+    if hold.modifier is some(modifier) and hold.status != :up {
+      counts_one_without_rival(self, name, modifier)
+    }
+  }
+
   for _, edit hold in @holds {
     modifier = hold.modifier else continue
     if stroke.key.modifier == modifier or hold.status == :up { continue }
@@ -160,4 +196,12 @@ fn Keyboard.follow_flags(edit self, stroke: Stroke, time: Time) {
       hold = Hold { ..hold, status: :down, heard: time }
     }
   }
+}
+
+proof fn counts_one_without_rival(keyboard: Keyboard, name: Text, modifier: Modifier) {
+  require keyboard.holds.get(name) is some(hold)
+    and hold.modifier == modifier
+    and hold.status != :up
+  claim (keyboard.holds.count((_, hold) => hold.modifier == modifier and hold.status != :up) == 1)
+    == not keyboard.has_rival(name, modifier)
 }

@@ -1,5 +1,6 @@
 // The rules about repeats and unknown keys, each proved for every state and every event.
 import ../log/event { Change, Event, Stroke, Time }
+import ../log/keys { Modifier }
 import ./keyboard { Status }
 import ./state { State, after }
 
@@ -112,4 +113,33 @@ pub proof fn own_events_settle_keys(state: State, stroke: Stroke, time: Time) {
   claim pressed.keyboard.status(stroke.key.name) == :down
   claim released.keyboard.status(stroke.key.name)
     == if stroke.mark == :repeat { Status.down } else { Status.up }
+}
+
+// Flags that lack a modifier settle its unknown key as up. Flags that have it settle the key as
+// down, unless the modifier's other key may be the one that's held.
+pub proof fn flags_settle_modifiers(
+  state: State,
+  event: Event,
+  stroke: Stroke,
+  flags: List<Modifier>,
+  name: Text,
+  modifier: Modifier,
+) {
+  require event.change == :down(stroke) or event.change == :up(stroke)
+  require stroke.flags == flags and stroke.key.name != name
+  require state.keyboard.holds.get(name) is some(hold)
+    and hold.modifier == modifier
+    and hold.status == :unknown
+
+  spec status = after(state, event).keyboard.status(name)
+  spec has_rival = any other, hold in state.keyboard.holds {
+    other != name and hold.modifier == modifier and hold.status != :up
+  }
+
+  // The flag on one of the modifier's own keys may be from before the event or after it.
+  spec is_own = stroke.key.modifier == modifier
+  claim if is_own { status == :unknown }
+  claim if not is_own and not flags.has(modifier) { status == :up }
+  claim if not is_own and flags.has(modifier) and has_rival { status == :unknown }
+  claim if not is_own and flags.has(modifier) and not has_rival { status == :down }
 }
