@@ -79,11 +79,13 @@ so one that's stamped too early is moved later. The page says so, as it does if 
 **The state at an event is the same by stepping as by jumping.** Proved for the cursor, after any
 sequence of moves over any log (`replay/player.stet`).
 
-**Automatic repeats never count as new presses.** Proved for a repeat that's marked, for an unmarked
-one straight after the key's last `down`, and for X11's pair if the key has been held for 150 ms,
-was up or never seen, or has just repeated that way. It's also proved that pressing a key that was
-up a moment ago counts once, and a quick double letter twice (`replay/promises.stet`). Unmarked
-repeats with other events between them, and the other cases of X11's pair, are only tested.
+**Automatic repeats never count as new presses.** Proved for a held key's whole run, however long it
+is, in any mix of marked repeats, unmarked ones and X11's pairs from 150 ms after its first `down`,
+and with other events in between, changes of focus included (`replay/runs.stet`). Also proved for a
+pair whose key was up or never seen, or has just repeated that way (`replay/promises.stet`). Nor are
+real presses lost: unless it's marked as a repeat, a `down` is proved to count once if it's the key's
+first event or follows its release, even in the same millisecond for a modifier, and a quick double
+letter twice. The other cases of X11's pair, and a second press with no release, are only tested.
 
 **A shortcut that uses a modifier which its keystroke says was off is reported.** Proved of the
 check on a shortcut that comes straight after its keystroke, whatever came before that

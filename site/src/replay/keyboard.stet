@@ -18,7 +18,7 @@ pub data Hold {
   heard: Time,  // When an event last named the key or settled it.
   is_overtaken: Bool = false,  // Whether a key that isn't a modifier has been typed since then.
   has_press: Bool = false,  // Whether the log shows the press that began this hold, at `since`.
-  may_pair: Bool = false,  // Whether the last event was a release that X11 may send for a repeat.
+  may_pair: Bool = false,  // Whether the last event was a release that didn't end a quick press.
 }
 
 pub data Keyboard {
@@ -32,6 +32,11 @@ pub data Keyboard {
 
 pub fn Keyboard.status(self, name: Str) -> Status { @holds.get(name)?.status else :up }
 
+// What was last known of a key, even from before the focus moved.
+pub spec fn Keyboard.latest(self, name: Text) -> Hold? {
+  if @holds.has(name) { @holds.get(name) } else { @earlier.get(name) }
+}
+
 // Whether a key-down is an automatic repeat. Many logs don't mark those.
 pub fn Keyboard.is_repeat(self, stroke: Stroke, time: Time) -> Bool {
   if stroke.mark == :repeat or @completes_pair(stroke, time) { return true }
@@ -42,10 +47,10 @@ pub fn Keyboard.is_repeat(self, stroke: Stroke, time: Time) -> Bool {
   stroke.mark == :unmarked and not hold.is_overtaken and time - hold.heard <= longest_repeat_delay
 }
 
-// X11 sends each repeat as a release and a press at the same instant.
+// X11 sends each repeat as a release and a press at the same instant, and repeats no modifier.
 fn Keyboard.completes_pair(self, stroke: Stroke, time: Time) -> Bool {
   hold = @holds.get(stroke.key.name) else @earlier.get(stroke.key.name) else return false
-  hold.may_pair and hold.heard == time
+  stroke.key.modifier is none and hold.may_pair and hold.heard == time
 }
 
 pub fn Keyboard.press(edit self, stroke: Stroke, time: Time) {
@@ -95,7 +100,7 @@ pub fn Keyboard.release(edit self, stroke: Stroke, time: Time) {
     typed,
     heard: time,
     has_press,
-    may_pair: stroke.key.modifier is none and not ends_quick_press,
+    may_pair: not ends_quick_press,
   }
 }
 
@@ -128,10 +133,24 @@ pub fn Keyboard.lose_focus(edit self) {
 
   claim @presses == old @presses
   claim every name, hold in old @holds {
-    if hold.status == :up { not @holds.has(name) and @earlier.get(name) == hold }
+    if hold.status == :up {
+      not @holds.has(name) and @earlier.get(name) == hold
+    } else {
+      @holds.get(name) == Hold { ..hold, status: :unknown }
+    }
+  }
+
+  claim every name: Text {
+    (old @holds).has(name)
+      or (not @holds.has(name) and @earlier.get(name) == (old @earlier).get(name))
   }
 
   for name, hold in @holds {
+    invariant every other: Text {
+      is_moved = not _rest.has(other) and @holds.get(other)?.status == :up
+      @earlier.get(other) == if is_moved { @holds.get(other) } else { (old @earlier).get(other) }
+    }
+
     if hold.status == :up { @earlier[name] = hold }
   }
 

@@ -12,6 +12,11 @@ pub spec fn replayed(events: [Event], count: Int) -> State {
   after(replayed(events, count - 1), events[count - 1])
 }
 
+// Whether a replay gets to the end, as it does unless a count or the memory runs out.
+pub spec fn replays(events: [Event]) -> Bool {
+  every index in 0..events.size { after(replayed(events, index), events[index]) returns _ }
+}
+
 pub type Player {
   pub readonly events: Frozen<List<Event>>,
   checkpoints: Frozen<List<State>>,

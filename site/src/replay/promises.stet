@@ -71,11 +71,11 @@ fn after_pair(state: State, stroke: Stroke, time: Time) -> State {
   after(after(state, Event { time, change: :up(stroke) }), Event { time, change: :down(stroke) })
 }
 
-// A real press isn't lost to those rules. A key that was up a moment ago counts once.
+// A real press isn't lost to those rules. A key that was up a moment ago counts once, and so does
+// a modifier that was let go at this very instant.
 pub proof fn real_presses_count(state: State, stroke: Stroke, time: Time) {
   require stroke.mark != :repeat and state.keyboard.status(stroke.key.name) == :up
-  require state.keyboard.holds.get(stroke.key.name)?.heard != time
-  require state.keyboard.earlier.get(stroke.key.name)?.heard != time
+  require stroke.key.modifier is not none or state.keyboard.latest(stroke.key.name)?.heard != time
   claim after(state, Event { time, change: :down(stroke) }).keyboard.presses
     == state.keyboard.presses + 1
 }

@@ -42,6 +42,7 @@ test "a real second press counts" {
   expect counts("0 focus Game; 20 up w; 300 down w; 380 up w") == (1, 0)
   expect counts("0 down A; 500 up A; 501 down A") == (2, 0)
   expect counts("0 down A; 0 up A; 0 down A") == (2, 0)
+  expect counts("0 down Shift; 500 up Shift; 500 down Shift") == (2, 0)
   expect counts("0 down A; 2001 down A") == (2, 0)
   expect counts("0 down A; 300 down A fresh") == (2, 0)
   expect counts("0 down A; 100 down B; 300 down A") == (3, 0)
