@@ -87,11 +87,15 @@ real presses lost: unless it's marked as a repeat, a `down` is proved to count o
 first event or follows its release, even in the same millisecond for a modifier, and a quick double
 letter twice. The other cases of X11's pair, and a second press with no release, are only tested.
 
-**A shortcut that uses a modifier which its keystroke says was off is reported.** Proved of the
-check on a shortcut that comes straight after its keystroke, whatever came before that
-(`findings/checks.stet`). Reading the modifiers from a shortcut's name and gathering the findings
-are only tested. So are shortcuts with other events in between, against a slow model, and that a
-sound shortcut isn't reported.
+**A shortcut that uses a modifier which its keystroke says was off is reported.** Proved of the list
+of findings that the page shows, for any log, as long as no event between the two is a `focus` or a
+`blur`, or has that modifier's key or flag (`findings/promises.stet`). A late `blur` or a second
+`focus` in between is tested against a slow model. Reading the modifiers from a shortcut's name is
+only tested.
+
+**A shortcut in the middle of a composition is reported.** Proved of the same list, as long as there
+has been no `focus` since the composition's last event. It's also proved that a shortcut is never
+blamed on a composition when none is open, or on a modifier that has a key down.
 
 **A key that's down when the focus leaves is unknown until another event settles it.** Proved of the
 state: the key becomes unknown, its own next event settles it, and nothing else does, except another

@@ -4,16 +4,28 @@ import ./findings/finding { Finding }
 import ./log/event { Event }
 import ./roll/lanes { Roll }
 
-pub data Recording {
-  title: Text,
-  events: Frozen<List<Event>>,
-  findings: List<Finding>,
-  roll: Roll,
-  caveats: List<Text> = [],
+pub type Recording {
+  pub readonly title: Text,
+  pub readonly events: Frozen<List<Event>>,
+  pub readonly findings: List<Finding>,
+  pub readonly roll: Roll,
+  pub readonly caveats: List<Text>,
 }
+  // So what's proved of a log's findings holds of the list that the page shows.
+  claim identical(@findings, findings_in(@events))
 
-pub fn Recording.new(title: Str, take events: List<Event>) -> Recording {
-  Recording { title, findings: findings_in(events), roll: Roll(events), events: Frozen.of(events) }
+pub fn Recording.new(
+  title: Str,
+  take events: List<Event>,
+  take caveats: List<Text> = [],
+) -> Recording {
+  Recording {
+    title,
+    findings: findings_in(events),
+    roll: Roll(events),
+    events: Frozen.of(events),
+    caveats,
+  }
 }
 
 pub fn Recording.duration(self) -> Int { @events.last()?.time else 0 }

@@ -2,15 +2,36 @@
 import ../log/event { Change, Event, Stroke, Time }
 import ../log/keys { Key, Modifier, modifiers_in }
 import ../replay/keyboard { Hold, Keyboard, longest_repeat_delay }
+import ../replay/player { replayed, replays }
 import ../replay/state { State, after }
 import ./finding { CompositionFault, Fault, Finding, KeyFault }
+
+part promises
+part proofs/checks
 
 data Cause { fault: Fault, since: Time }
 
 pub fn findings_in(events: [Event]) -> List<Finding> {
+  // The list has what the checks found at each event, and nothing else but the keys left down.
+  claim replays(events)
+  claim every at in 0..events.size { lists(result, replayed(events, at), events[at]) }
+  claim every finding in result {
+    finding.fault is :of_key(_, :never_released) or is_found(finding, events)
+  }
+
   var findings = List<Finding>(), state = State {}, reported = Set<Cause>()
-  for event in events {
-    for cause in check(state, event) {
+  for index, event in events {
+    invariant identical(state, replayed(events, index))
+    invariant every at in 0..index { after(replayed(events, at), events[at]) returns _ }
+    invariant every at in 0..index { lists(findings, replayed(events, at), events[at]) }
+    invariant every finding in findings { is_found(finding, events) }
+
+    causes = check(state, event)
+    for done, cause in causes {
+      invariant every at in 0..index { lists(findings, replayed(events, at), events[at]) }
+      invariant every finding in findings { is_found(finding, events) }
+      invariant lists_causes(findings, causes[..done], state, event)
+
       if cause.shows_in_every_stroke() and reported.has(cause) { continue }
       reported.add(cause)
       findings.push(cause.exposed_by(event, state.window))
@@ -21,6 +42,25 @@ pub fn findings_in(events: [Event]) -> List<Finding> {
 
   last = events.last() else return findings
   findings + left_down(state.keyboard, last.time).map(cause => cause.exposed_by(last, state.window))
+}
+
+spec fn lists(findings: [Finding], state: State, event: Event) -> Bool {
+  check(state, event) returns _ and lists_causes(findings, check(state, event), state, event)
+}
+
+spec fn lists_causes(findings: [Finding], causes: [Cause], state: State, event: Event) -> Bool {
+  every cause in causes {
+    cause.shows_in_every_stroke() or findings.has(cause.exposed_by(event, state.window))
+  }
+}
+
+spec fn is_found(finding: Finding, events: [Event]) -> Bool {
+  any at in 0..events.size { is_found_at(finding, replayed(events, at), events[at]) }
+}
+
+spec fn is_found_at(finding: Finding, state: State, event: Event) -> Bool {
+  check(state, event) returns _
+    and any cause in check(state, event) { finding == cause.exposed_by(event, state.window) }
 }
 
 fn Cause.shows_in_every_stroke(self) -> Bool {
@@ -112,32 +152,21 @@ fn check_shortcut(state: State, shortcut: Str, modifier: Modifier) -> Cause? {
   }
 }
 
-// Whatever came before a keystroke, its shortcut can't use a modifier that its flags say is off.
-pub proof fn stuck_modifiers_are_reported(
-  state: State,
-  keystroke: Event,
-  shortcut: Event,
-  modifier: Modifier,
-) {
-  require keystroke.change is :down(stroke)
-    and stroke.key.modifier is none
-    and stroke.flags is some(flags)
-    and not flags.has(modifier)
-  require shortcut.change is :shortcut(name) and modifiers_in(name).has(modifier)
-
-  claim any cause in check(after(state, keystroke), shortcut) {
-    cause.fault is :of_key(key, :shortcut_after_release(_)) and key.modifier == modifier
-  }
-
-  prove after(state, keystroke).keystroke.lacks.has(modifier)
-}
-
 // Of a modifier's left and right keys, the one that could best account for its being on.
 fn likeliest_key(holds: Map<Text, Hold>, modifier: Modifier) -> (Text, Hold)? {
   claim if result is some((_, hold)) { hold.modifier == modifier }
+  claim every _, other in holds {
+    if other.modifier == modifier and other.status == :down {
+      result is some((_, hold)) and hold.status == :down
+    }
+  }
 
   var keys = List<(Text, Hold)>()
   for name, hold in holds {
+    invariant every other, held in holds {
+      _rest.has(other) or held.modifier != modifier or keys.has((other, held))
+    }
+
     if hold.modifier == modifier { keys.push((name, hold)) }
   }
 
@@ -162,6 +191,8 @@ fn check_composition(state: State, event: Event) -> Cause? {
 
 // A log may be cut off in the middle of a press, so only a key that has gone quiet counts.
 fn left_down(keyboard: Keyboard, end: Time) -> List<Cause> {
+  claim every cause in result { cause.fault is :of_key(_, :never_released) }
+
   var causes = List<Cause>()
   for name, hold in keyboard.holds {
     if hold.status == :down and end - hold.heard > longest_repeat_delay {

@@ -14,5 +14,25 @@ expect modifiers_in("Ctrl+Shift+S") == [Modifier.ctrl, Modifier.shift]
 expect modifiers_in("Cmd++") == [Modifier.meta]
 expect modifiers_in("Alt").is_empty()
 
+table Spelling | word: Str | modifier: Modifier {
+  ctrl         | "Ctrl"    | :ctrl
+  control      | "control" | :ctrl
+  alt          | "Alt"     | :alt
+  option       | "Option"  | :alt
+  shift        | "SHIFT"   | :shift
+  cmd          | "Cmd"     | :meta
+  win          | "Win"     | :meta
+  super        | "Super"   | :meta
+}
+
+// The claims about shortcuts take this function's word for what a shortcut needs.
+test "a shortcut needs just the modifiers before its last part, once each" (held: List<Spelling>) {
+  plus = each("+", " + ")
+  needed = modifiers_in(held.map(it => "{it.word}{plus}").join("") + each("S", "+", "F5", "Shift"))
+  for modifier in Modifier.all {
+    expect needed.count(it => it == modifier) == Int(held.any(it => it.modifier == modifier))
+  }
+}
+
 expect ["KeyA", "Digit7", "VK_TAB", "Keypad1", "VK_"].map(name => Text(short_name(name)))
   == ["A", "7", "TAB", "Keypad1", "VK_"]

@@ -30,11 +30,7 @@ pub view PasteDialog(on.close) {
   }
 
   fn open() {
-    session.open(Recording {
-      ..Recording("Your log", @reading.events),
-      caveats: @reading.caveats(),
-    })
-
+    session.open(Recording("Your log", @reading.events, caveats: @reading.caveats()))
     on.close()
   }
 
