@@ -77,7 +77,10 @@ so one that's stamped too early is moved later. The page says so, as it does if 
 ## The rules, and how they're checked
 
 **The state at an event is the same by stepping as by jumping.** Proved for the cursor, after any
-sequence of moves over any log (`replay/player.stet`).
+sequence of moves over any log (`replay/player.stet`). So is that its time keeps in step: no event
+that has happened is later than the clock, and none that's to come is earlier. A step or a jump sets
+the clock to its event's time, and a click or playing passes all the events up to the clock. That
+the cursor and the roll have the same log is only tested.
 
 **Automatic repeats never count as new presses.** Proved for a held key's whole run, however long it
 is, in any mix of marked repeats, unmarked ones and X11's pairs from 150 ms after its first `down`,

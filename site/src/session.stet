@@ -17,9 +17,8 @@ pub var viewport = Viewport.showing_all(0)
 pub var is_playing = false
 pub var speed = Speed.real
 
-// The cursor can rest between two events, and several events can share a time. So it has a time as
-// well as the player's position.
-pub var time = 0
+// The roll and the findings are those of the log that the cursor is in.
+tested claim @player.events == @recording.events
 
 // The finding whose excerpt is showing.
 pub var chosen: Size? = none
@@ -70,25 +69,20 @@ pub fn choose(index: Size) {
 
 pub fn step() {
   @player.step()
-  rest_on_event()
+  show_cursor()
 }
 
 pub fn jump_to(position: Int) {
   @player.jump_to(position)
-  rest_on_event()
+  show_cursor()
 }
 
-fn rest_on_event() {
+fn show_cursor() {
   @is_playing = false
-  @time = @player.latest_event()?.time else 0
-  @viewport.bring_into_view(@time, @time)
+  @viewport.bring_into_view(@player.time, @player.time)
 }
 
-pub fn move_to(wanted: Int) {
-  moment = wanted.clamp(0, @recording.roll.end)
-  @time = moment
-  @player.jump_to(@recording.events.partition_point(event => event.time <= moment))
-}
+pub fn move_to(wanted: Int) { @player.move_to(min(wanted, @recording.roll.end)) }
 
 // Playing would pull the view straight back to the cursor.
 pub fn pan(share: F64) {
@@ -100,7 +94,7 @@ pub fn zoom_at(place: F64, scale: F64) { @viewport.zoom(scale, place) }
 
 // Zooms around the cursor, if it's in view.
 pub fn zoom(scale: F64) {
-  zoom_at(if @viewport.shows(@time) { @viewport.place_of(@time) } else { 0.5 }, scale)
+  zoom_at(if @viewport.shows(@player.time) { @viewport.place_of(@player.time) } else { 0.5 }, scale)
 }
 
 pub fn show_all() { @viewport = Viewport.showing_all(@recording.roll.end) }
@@ -129,9 +123,9 @@ task play {
     // A hidden tab gets no frames, and shouldn't skip ahead when it's shown again.
     owed += min(now - last_frame, 250.0) * @speed.rate
     last_frame = now
-    move_to(min(@time + owed.floor().to_int_clamped(0, 1000), @recording.duration()))
+    move_to(min(@player.time + owed.floor().to_int_clamped(0, 1000), @recording.duration()))
     owed -= owed.floor()
-    if not @viewport.shows(@time) { @viewport.pan(@viewport.place_of(@time) - 0.1) }
+    if not @viewport.shows(@player.time) { @viewport.pan(@viewport.place_of(@player.time) - 0.1) }
   }
 
   @is_playing = false

@@ -39,3 +39,10 @@ pub fn Event.stroke(self) -> read Stroke? {
     else => none
   }
 }
+
+// Whether the times never step back.
+pub spec fn is_by_time(events: [Event]) -> Bool {
+  every later in 0..events.size {
+    every earlier in 0..later { events[earlier].time <= events[later].time }
+  }
+}

@@ -1,7 +1,7 @@
 // Reads a whole log, in either format.
 import json
 import ./dom
-import ./event { Event, Unreadable }
+import ./event { Event, Unreadable, is_by_time }
 import ./plain
 
 pub data Problem { line: Int, reason: Text }
@@ -34,6 +34,8 @@ const day = 24 * 60 * 60 * 1000
 
 // The events keep the log's order, and their times are counted from the first one's.
 pub fn read_log(text: Str) -> Reading {
+  claim is_by_time(result.events)
+
   source = text.strip_prefix("\u{feff}") else text
   var reading = if source.trim().starts_with("[") { read_array(source) } else { read_lines(source) }
   reading.count_from_start()
@@ -43,6 +45,8 @@ pub fn read_log(text: Str) -> Reading {
 // A key is stamped by the hardware and its text by the app, so real logs step back a little. The
 // order of delivery is what the app saw, so that's kept, and the clock is held still instead.
 fn Reading.count_from_start(edit self) {
+  claim is_by_time(@events)
+
   start = @events.first()?.time else return
   var latest: Int = start
   for edit event in @events {

@@ -1,5 +1,5 @@
 // A cursor over a log. A step applies one event, and a jump starts from a saved state.
-import ../log/event { Event }
+import ../log/event { Event, is_by_time }
 import ./state { State, after }
 
 const checkpoint_gap = 128
@@ -22,6 +22,7 @@ pub type Player {
   checkpoints: Frozen<List<State>>,
   pub readonly position: Size,  // How many events have happened.
   pub readonly state: State,
+  pub readonly time: Int,  // The cursor can rest between two events, and several can share a time.
 }
   // However the cursor got here, its state is the one that a replay from the start gives.
   claim @position <= @events.size and identical(@state, replayed(@events, @position))
@@ -29,9 +30,15 @@ pub type Player {
   claim every index in 0..@checkpoints.size {
     identical(@checkpoints[index], replayed(@events, index * checkpoint_gap))
   }
+  // No event that has happened is after the cursor's time, and none that's to come is before it.
+  claim is_by_time(@events) and @time >= 0
+  claim every index in 0..@events.size {
+    if index < @position { @events[index].time <= @time } else { @time <= @events[index].time }
+  }
 
 pub fn Player.new(events: Frozen<List<Event>>) -> Player {
-  claim identical(result.events, events) and result.position == 0
+  require events.is_sorted_by(event => event.time)
+  claim identical(result.events, events) and result.position == 0 and result.time == 0
 
   var state = State {}
   var checkpoints: List<State> = [state]
@@ -43,23 +50,31 @@ pub fn Player.new(events: Frozen<List<Event>>) -> Player {
     if (index + 1) % checkpoint_gap == 0 { checkpoints.push(state) }
   }
 
-  Player { events, checkpoints: Frozen.of(checkpoints), position: 0, state: State {} }
+  Player { events, checkpoints: Frozen.of(checkpoints), position: 0, state: State {}, time: 0 }
 }
 
 pub fn Player.latest_event(self) -> read Event? { @events.get(@position - 1) }
 
 pub fn Player.is_at_end(self) -> Bool { @position == @events.size }
 
+// A step or a jump leaves the cursor on the event that it reached.
+spec fn Player.rests_on_event(self) -> Bool {
+  @time == if @position == 0 { 0 } else { @events[@position - 1].time }
+}
+
 pub fn Player.step(edit self) {
   claim identical(@events, old @events) and @position == min(old @position + 1, @events.size)
+  claim @rests_on_event()
 
-  if @position == @events.size { return }
+  if @position == @events.size { return @jump_to(@position) }
   @state = after(replace(edit @state, State {}), @events[@position])
+  @time = @events[@position].time
   @position += 1
 }
 
 pub fn Player.jump_to(edit self, wanted: Int) {
   claim identical(@events, old @events) and @position == wanted.clamp(0, @events.size)
+  claim @rests_on_event()
 
   position = wanted.clamp(0, @events.size)
   checkpoint = position / checkpoint_gap
@@ -68,6 +83,18 @@ pub fn Player.jump_to(edit self, wanted: Int) {
 
   @state = state
   @position = position
+  @time = @events.get(position - 1)?.time else 0
+}
+
+pub fn Player.move_to(edit self, wanted: Int) {
+  claim identical(@events, old @events) and @time == max(wanted, 0)
+
+  // Of the events that share this time, all have happened.
+  claim every index in 0..@events.size { (index < @position) == (@events[index].time <= @time) }
+
+  time = max(wanted, 0)
+  @jump_to(@events.partition_point(event => event.time <= time))
+  @time = time
 }
 
 pub proof fn stepping_and_jumping_agree(one: Player, other: Player) {

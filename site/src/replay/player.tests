@@ -23,6 +23,18 @@ test "a step and a jump reach the same state" (moves: List<(Pause, Move)>) {
   for position in 1..=moves.size {
     stepper.step()
     jumper.jump_to(position)
-    expect stepper.state == jumper.state
+    expect stepper.state == jumper.state and stepper.time == jumper.time
+  }
+}
+
+test "a time passes all the events that share it, and a step from there lands on the next" {
+  var player = Player(Frozen.of(events_in("0 text a; 10 text b; 10 text c; 30 text d")))
+  for (wanted, time, position, next) in [
+    (-5, 0, 1, 10), (9, 9, 1, 10), (10, 10, 3, 30), (99, 99, 4, 30),
+  ] {
+    player.move_to(wanted)
+    expect (player.time, Int(player.position)) == (time, position)
+    player.step()
+    expect player.time == next
   }
 }

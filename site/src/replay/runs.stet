@@ -1,6 +1,6 @@
 // The rule about repeats, proved over the whole run of a held key. What's supposed of the run is
 // all in the log's own terms, and none of it comes from the code that counts presses.
-import ../log/event { Event, Stroke }
+import ../log/event { Event, Stroke, is_by_time }
 import ../log/keys { Key }
 import ./keyboard { Keyboard }
 import ./player { replayed, replays }
@@ -103,10 +103,4 @@ spec fn is_marked(event: Event) -> Bool { event.stroke()?.mark == :repeat }
 
 spec fn is_absent(events: [Event], key: Key, from: Int, end: Int) -> Bool {
   every at in from..end { not names(events[at], key) }
-}
-
-spec fn is_by_time(events: [Event]) -> Bool {
-  every later in 0..events.size {
-    every earlier in 0..later { events[earlier].time <= events[later].time }
-  }
 }

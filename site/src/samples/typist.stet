@@ -1,6 +1,6 @@
 // An imaginary tester, who acts out the sample recordings with a person's uneven timing.
 import random
-import ../log/event { Change, Event, Stroke }
+import ../log/event { Change, Event, Stroke, is_by_time }
 import ../log/keys { Key, Modifier }
 
 pub type Repeats = marked | unmarked | paired
@@ -19,6 +19,8 @@ pub fn Typist.new(seed: Int, repeats: Repeats) -> Typist {
 
 // One key often goes down before the last comes up, so the events have to be put in order.
 pub fn Typist.finish(self) -> List<Event> {
+  claim is_by_time(result)
+
   var events = @events.sorted_by(event => event.time)
   for index, edit event in events { event.line = index + 1 }
   events

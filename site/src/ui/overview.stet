@@ -20,6 +20,6 @@ pub view Overview() {
       at={columns_of(session.recording.findings.map(found => Int(found.time)), @whole)}
     />
     <div class="frame" style.left="{@frame.left}%" style.width="{@frame.width}%"></div>
-    <div class="needle" style.left="{@whole.place_of(session.time) * 100.0}%"></div>
+    <div class="needle" style.left="{@whole.place_of(session.player.time) * 100.0}%"></div>
   </Scrubber>
 }

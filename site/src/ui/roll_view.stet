@@ -62,8 +62,8 @@ view Ruler() {
 }
 
 view Cursor() {
-  if not session.viewport.shows(session.time) { return }
-  <div class="cursor" style.left="{session.viewport.place_of(session.time) * 100.0}%"></div>
+  if not session.viewport.shows(session.player.time) { return }
+  <div class="cursor" style.left="{session.viewport.place_of(session.player.time) * 100.0}%"></div>
 }
 
 view Lanes() {

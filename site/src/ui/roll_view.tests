@@ -45,6 +45,17 @@ test "the ruler and the overview scrub only while they're held" {
   expect cursor_seconds(tab) == "7.0" and tab.value("Event number") == "3"
 }
 
+test "a step from between two events takes the clock and the cursor with it" {
+  (key, position, seconds, left) = each(("right", "3", "6.0", "60%"), ("left", "1", "0.0", "0%"))
+  tab = open_log(log)
+  point(tab, ".ruler", 0.5)
+  tab.pointer_down()
+  tab.pointer_up()
+  tab.press(key)
+  expect tab.value("Event number") == position and cursor_seconds(tab) == seconds
+  expect tab.attribute(css(".cursor"), "style") == "left: {left};"
+}
+
 test "a finding is outlined in its own lane, and its pin leads to it" {
   tab = open_log(
     "0 up B; 100 down Alt; 200 compose-start; 400 up A mods=none; 600 shortcut F5; 755 text a"

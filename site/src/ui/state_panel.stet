@@ -69,7 +69,7 @@ view Keys(status: Status) {
       if hold.status != status { continue }
       <span class="held" class.modifier={hold.modifier is not none}>
         {name}
-        if status == :down { <small>" {length(session.time - hold.since)}"</small> }
+        if status == :down { <small>" {length(session.player.time - hold.since)}"</small> }
       </span>
       " "
     }

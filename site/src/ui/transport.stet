@@ -11,7 +11,7 @@ pub view Transport() {
     <select aria-label="Speed" value={session.speed} on.change={session.set_speed(value)}>
       for speed in Speed.all { <option value={speed.name}>{speed.label}</option> }
     </select>
-    <span class="clock">{clock(session.time)}</span>
+    <span class="clock">{clock(session.player.time)}</span>
     <span class="position">
       "Event"
       <input
