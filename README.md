@@ -67,7 +67,8 @@ so one that's stamped too early is moved later. The page says so, as it does if 
   matter. A shortcut blames each modifier once, by its key that was seen last, or by a plain name
   such as Ctrl if the log has shown none. If the keystroke has no flags, the modifier may have been
   pressed in another window. Then it's only blamed if its key is unknown, or was seen to be up after
-  the focus last moved and before the keystroke.
+  the focus last moved and before the keystroke. An unknown key isn't blamed if the keystroke has
+  its flag.
 - **An excerpt of a long hold.** An unmarked repeat is only known by the one before it, so no 12 of
   the log's lines can show a key still repeating a minute after its press. An excerpt leaves the
   repeats out if it can. Where the finding needs one, as after a change of focus, the excerpt adds

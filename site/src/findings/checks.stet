@@ -147,7 +147,8 @@ fn check_shortcut(state: State, shortcut: Str, modifier: Modifier) -> Cause? {
   (name, hold) = try likeliest_key(holds, modifier)
   match hold.status {
     :up if hold.is_overtaken => blame(name, hold, :shortcut_after_release(shortcut))
-    :unknown if is_typing => blame(name, hold, :shortcut_while_unknown(shortcut))
+    :unknown if is_typing and not state.keystroke.carries.has(modifier) =>
+      blame(name, hold, :shortcut_while_unknown(shortcut))
     else => none
   }
 }

@@ -92,6 +92,17 @@ test "a shortcut isn't blamed on a modifier that may have been on" {
   expect report(log).is_empty()
 }
 
+test "a shortcut's own flag vouches for it, though either of two unknown keys may be held" {
+  left = "0 down AltLeft; 1 down AltRight; 2 focus find"
+  expect report("{left}; 3 down F mods=alt; 4 shortcut Alt+F").is_empty()
+
+  // The flag says nothing of a later keystroke, or once the focus has moved again.
+  then = each("4 down G", "4 focus main; 4 up F repeat")
+  expect report("{left}; 3 down F mods=alt; {then}; 5 shortcut Alt+F")
+      .map(line => line.contains("Modifier may be stuck"))
+    == [true]
+}
+
 test "a key that X11 repeats with no press in the log still exposes what's stuck" {
   expect report("0 down Ctrl; 10 up Ctrl; 20 up w; 20 down w; 21 shortcut Ctrl+W")
     == [stuck(5, "Ctrl+W", "Ctrl")]

@@ -10,8 +10,9 @@ pub data Composition { draft: Text = "", since: Time }
 pub data Document { text: Text = "", composition: Composition? = none }
 
 // The last key-down of an ordinary key. `lacks` has the modifiers that its flags say were off,
-// until the focus moves or an event suggests that one may have come on.
-pub data Keystroke { time: Time = 0, lacks: List<Modifier> = [] }
+// until the focus moves or an event suggests that one may have come on. `carries` has those
+// that they say were on, until the focus moves.
+pub data Keystroke { time: Time = 0, lacks: List<Modifier> = [], carries: List<Modifier> = [] }
 
 // Until a log says otherwise, a window with no name has the focus.
 pub data State {
@@ -40,7 +41,7 @@ fn State.moves_focus_at(self, change: Change) -> Bool {
 }
 
 pub fn after(take state: State, event: Event) -> State {
-  if state.moves_focus_at(event.change) { state.keystroke.lacks.clear() }
+  if state.moves_focus_at(event.change) { state.keystroke = Keystroke { time: state.keystroke.time } }
   state.keystroke.follow(event)
 
   if state.loses_focus_at(event.change) {
@@ -67,6 +68,7 @@ fn Keystroke.follow(edit self, event: Event) {
   stroke = event.stroke() else return
   if event.change is :down(_) and stroke.key.modifier is none {
     @time = event.time
+    @carries = stroke.flags else []
     @lacks = if stroke.flags is none { [] } else { Modifier.all }
   }
 
