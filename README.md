@@ -43,8 +43,9 @@ so one that's stamped too early is moved later. The page says so, as it does if 
 ## Where the brief was silent
 
 - **Repeats that aren't marked.** A `down` of a key that's down or unknown is a repeat if it comes
-  within 2 s of that key's last event, with no ordinary key pressed between. A quick real press
-  after a lost release looks just the same, and is only counted if it's marked `fresh`.
+  within 2 s of that key's last event, or of the flags that settled it as down, with no ordinary key
+  pressed between. A quick real press after a lost release looks just the same, and is only counted
+  if it's marked `fresh`.
 - **X11's repeats.** An `up` and a `down` of the same ordinary key in the same millisecond are a
   repeat, even if the key was pressed before the log began or in another window. The exception is an
   `up` that ends a press which the log shows beginning less than 150 ms earlier, since a script may

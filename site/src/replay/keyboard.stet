@@ -185,7 +185,7 @@ fn Keyboard.follow_flags(edit self, stroke: Stroke, time: Time) {
   claim every name: Text { @holds.has(name) == (old @holds).has(name) }
   claim every name, hold in old @holds {
     @holds.get(name) == match (old self).flagged_status(name, stroke) {
-      some(status) => Hold { ..hold, status, heard: time }
+      some(status) => Hold { ..hold, status, heard: time, is_overtaken: hold.is_overtaken and status == :up }
       none => hold
     }
   }
@@ -212,7 +212,8 @@ fn Keyboard.follow_flags(edit self, stroke: Stroke, time: Time) {
     if not flags.has(modifier) {
       hold = Hold { ..hold, status: :up, heard: time }
     } else if hold.status == :unknown and certain.has(modifier) {
-      hold = Hold { ..hold, status: :down, heard: time }
+      // It may have been pressed again elsewhere, and be repeating.
+      hold = Hold { ..hold, status: :down, heard: time, is_overtaken: false }
     }
   }
 }

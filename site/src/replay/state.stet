@@ -41,7 +41,10 @@ fn State.moves_focus_at(self, change: Change) -> Bool {
 }
 
 pub fn after(take state: State, event: Event) -> State {
-  if state.moves_focus_at(event.change) { state.keystroke = Keystroke { time: state.keystroke.time } }
+  if state.moves_focus_at(event.change) {
+    state.keystroke = Keystroke { time: state.keystroke.time }
+  }
+
   state.keystroke.follow(event)
 
   if state.loses_focus_at(event.change) {

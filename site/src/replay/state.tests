@@ -36,6 +36,12 @@ test "a change of focus in the middle of X11's pair doesn't make it a press" {
   expect counts("0 down w; 500 up w; 500 focus find; 500 down w; 533 up w; 533 down w") == (1, 2)
 }
 
+test "a modifier that flags show to be held again can repeat, whatever was typed before" {
+  back = "0 down Ctrl; 10 down A; 20 blur; 5000 focus"
+  expect counts("{back}; 5010 up A mods=ctrl; 5400 down Ctrl") == (2, 1)
+  expect counts("{back}; 5010 down B mods=ctrl; 5400 down Ctrl") == (4, 0)
+}
+
 test "a real second press counts" {
   expect counts("0 down l; 50 up l; 50 down l; 100 up l") == (2, 0)
   expect counts("0 down l; 149 up l; 149 down l; 299 up l; 299 down l") == (2, 1)
