@@ -108,6 +108,13 @@ key's flags for a modifier. Those settle it as up if they lack it, and as down i
 other key of that modifier is down or unknown (`replay/promises.stet`). That the bars match the
 state is tested on generated logs.
 
+**What counts as an inconsistency** is otherwise only tested, by hand and against a model desktop
+that logs four kinds of repeats, with and without flags (`findings/desktop.tests`). Its healthy runs
+have to give no findings, and with any of 12 faults planted, just that one, at its line and with the
+time of its cause. One healthy run is left out, since the page can't tell it from a fault. If a
+modifier's left key is pressed in another app and brought back, its flag is put down to the right
+key, or the other way round, which may then be called stuck.
+
 **Each inconsistency has an excerpt of at most 12 events that reproduces it.** The search checks each
 excerpt, and it's proved that one which it gives has at most 12 events, gives the very same finding,
 and has the log's own events in their order, with no change but a `repeat` on a repeat
