@@ -87,11 +87,12 @@ test "a long run of repeats across a change of focus is cut short, and what's le
   ]
 }
 
-test "a modifier that only its last repeat makes the one to blame has a short excerpt" {
+test "a modifier that's blamed for its last repeat needs no mark once the other key is dropped" {
   log = held("AltLeft", 0, 60_000)
     + "60000 down AltRight; 60030 down AltLeft; 60100 blur;"
-    + "60200 focus; 60300 down F mods=alt; 60301 shortcut Alt+F"
-  expect first_excerpt(log).has("60030 down AltLeft repeat # line 2002")
+    + "60200 focus; 60300 down F; 60301 shortcut Alt+F"
+  expect first_excerpt(log).map(line => line.cut_last(' ').1 else "")
+    == ["1", "2003", "2004", "2005", "2006"]
 }
 
 test "every excerpt is short, in order, and shows its fault when pasted back" (

@@ -185,7 +185,12 @@ fn Keyboard.follow_flags(edit self, stroke: Stroke, time: Time) {
   claim every name: Text { @holds.has(name) == (old @holds).has(name) }
   claim every name, hold in old @holds {
     @holds.get(name) == match (old self).flagged_status(name, stroke) {
-      some(status) => Hold { ..hold, status, heard: time, is_overtaken: hold.is_overtaken and status == :up }
+      some(status) => Hold {
+        ..hold,
+        status,
+        heard: time,
+        is_overtaken: hold.is_overtaken and status == :up,
+      }
       none => hold
     }
   }
