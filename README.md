@@ -6,9 +6,10 @@ down to a few events that reproduce it. There's no server, and a log never leave
 
 It's written in Stet, whose pages are experimental, and has only been tried in Chromium.
 
-    stet run --watch    # serves the page
-    stet test           # runs the tests, many of which need Chromium
-    stet prove          # proves the claims
+    stet run --watch      # serves the page
+    stet test             # runs the tests, many of which need Chromium
+    stet test --scripts   # also runs test/recorder.py, which needs Python 3.10 too
+    stet prove            # proves the claims
 
 ## Using it
 
@@ -122,9 +123,10 @@ and has the log's own events in their order, with no change but a `repeat` on a 
 without long holds. If it ever found none, the page would say so. That an excerpt still works when
 it's pasted back is tested too. In a tangled log, it may show other findings as well.
 
-The proofs are about calls that return. Reading logs, the other checks for inconsistencies, the
-typed text and all that's on the screen are only tested. The recorder's composition listeners were
-tried once with Chromium's simulated input method, and not with a real one.
+The proofs are about calls that return. A log's times are proved to be in order once it's read. The
+rest of reading logs, the typed text and all that's on the screen are only tested. The recorder's
+composition listeners are tested with Chromium's simulated input method (`test/recorder.py`), and
+not with a real one.
 
 ## The code
 

@@ -31,3 +31,19 @@ test "a recording that's canceled is forgotten" {
   tab.click("Record")
   expect tab.is_disabled("Draw it")
 }
+
+// These events have no text, which test/recorder.py gives them.
+test "a composition is recorded, and the field is read again only when it ends" {
+  tab = open_tab("/")
+  tab.click("Record")
+  tab.fire_event("Type here", "compositionstart")
+  tab.fire_event("Type here", "compositionupdate")
+  tab.press("e")
+  tab.fire_event("Type here", "compositionend")
+  tab.click("Draw it")
+  tab.click("Download this log")
+  expect tab.downloads()[0].text().lines().map(line => Text(line.cut(' ').1 else "")) == [
+    "focus Recorder", "compose-start", `compose-update ""`, "down KeyE fresh mods=none",
+    "up KeyE mods=none", `compose-end ""`, `text "e"`, "blur Recorder",
+  ]
+}
