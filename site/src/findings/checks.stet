@@ -23,13 +23,11 @@ pub fn findings_in(events: [Event]) -> List<Finding> {
   for index, event in events {
     invariant identical(state, replayed(events, index))
     invariant every at in 0..index { after(replayed(events, at), events[at]) returns _ }
-    invariant every at in 0..index { lists(findings, replayed(events, at), events[at]) }
     invariant every finding in findings { is_found(finding, events) }
 
     causes = check(state, event)
     for done, cause in causes {
       invariant every at in 0..index { lists(findings, replayed(events, at), events[at]) }
-      invariant every finding in findings { is_found(finding, events) }
       invariant lists_causes(findings, causes[..done], state, event)
 
       if cause.shows_in_every_stroke() and reported.has(cause) { continue }
