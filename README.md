@@ -82,16 +82,20 @@ so one that's stamped too early is moved later. The page says so, as it does if 
 **The state at an event is the same by stepping as by jumping.** Proved for the cursor, after any
 sequence of moves over any log (`replay/player.stet`). So is that its time keeps in step: no event
 that has happened is later than the clock, and none that's to come is earlier. A step or a jump sets
-the clock to its event's time, and a click or playing passes all the events up to the clock. That
-the cursor and the roll have the same log is only tested.
+the clock to its event's time, and moving to a time passes all the events up to it. That the controls
+ask for the right move, and that the cursor and the roll have the same log, is only tested.
 
 **Automatic repeats never count as new presses.** Proved for a held key's whole run, however long it
-is, in any mix of marked repeats, unmarked ones and X11's pairs from 150 ms after its first `down`,
-and with other events in between, changes of focus included (`replay/runs.stet`). Also proved for a
-pair whose key was up or never seen, or has just repeated that way (`replay/promises.stet`). Nor are
-real presses lost: unless it's marked as a repeat, a `down` is proved to count once if it's the key's
-first event or follows its release, even in the same millisecond for a modifier, and a quick double
-letter twice. The other cases of X11's pair, and a second press with no release, are only tested.
+is, in any mix of marked repeats, unmarked ones at most 2 s apart, and X11's pairs from 150 ms after
+its first `down` (`replay/runs.stet`). Any events may come in between, even a change of focus, except
+that typing another key or clearing the modifier's flag ends a run of unmarked ones. It's also proved
+for a pair whose key was up or never seen, or has just repeated that way (`replay/promises.stet`).
+The other cases of X11's pair are only tested.
+
+**Real presses aren't lost to that rule.** A `down` that isn't marked as a repeat is proved to count
+once if it's the key's first event, or comes after its release: a millisecond or more later for an
+ordinary key, and at any time for a modifier. A quick double letter is proved to count twice. A
+second press with no release is only tested.
 
 **A shortcut that uses a modifier which its keystroke says was off is reported.** Proved of the list
 of findings that the page shows, for any log, as long as no event between the two is a `focus` or a
@@ -106,8 +110,8 @@ blamed on a composition when none is open, or on a modifier that has a key down.
 **A key that's down when the focus leaves is unknown until another event settles it.** Proved of the
 state: the key becomes unknown, its own next event settles it, and nothing else does, except another
 key's flags for a modifier. Those settle it as up if they lack it, and as down if they have it and no
-other key of that modifier is down or unknown (`replay/promises.stet`). That the bars match the
-state is tested on generated logs.
+other key of that modifier is down or unknown. Flags on that other key's own events leave it unknown
+(`replay/promises.stet`). That the bars match the state is tested on generated logs.
 
 **What counts as an inconsistency** is otherwise only tested, by hand and against a model desktop
 that logs four kinds of repeats, with and without flags (`findings/desktop.tests`). Its healthy runs
@@ -116,12 +120,12 @@ time of its cause. One healthy run is left out, since the page can't tell it fro
 modifier's left key is pressed in another app and brought back, its flag is put down to the right
 key, or the other way round, which may then be called stuck.
 
-**Each inconsistency has an excerpt of at most 12 events that reproduces it.** The search checks each
-excerpt, and it's proved that one which it gives has at most 12 events, gives the very same finding,
-and has the log's own events in their order, with no change but a `repeat` on a repeat
-(`findings/excerpt.stet`). That it always finds one is only tested, on generated logs with and
-without long holds. If it ever found none, the page would say so. That an excerpt still works when
-it's pasted back is tested too. In a tangled log, it may show other findings as well.
+**Each inconsistency has an excerpt of at most 12 events that reproduces it.** This is checked on every
+call: it's proved that any excerpt the search gives has at most 12 events, gives the very same
+finding, and has the log's own events in the order of their lines, with no change but a `repeat` on
+a repeat (`findings/excerpt.stet`). That it always finds one is only tested, on generated logs with
+and without long holds. If it ever found none, the page would say so. That an excerpt still works
+when it's pasted back is tested too. In a tangled log, it may show other findings as well.
 
 **A log never leaves the browser, and nothing is kept.** package.stet forbids requests, links and
 storage, which the compiler checks.
@@ -135,7 +139,7 @@ not with a real one.
 
 In site/src, `log/` reads and writes events, `replay/` rebuilds the state, `findings/` checks it,
 `roll/` lays it out and `samples/` acts out the samples. None of those has a var or a view.
-`session.stet` holds what's open, and `ui/` draws it.
+`session.stet` holds what's open, and `ui/` draws it. The `proofs/` folders there hold lemmas.
 
 The page uses Stet's look, data_table, code_view, gestures, uploads, icons, dialogs, menus, tabs,
 toasts, tooltips and shortcuts. It leaves out zoomable, which scales both ways where the roll zooms
