@@ -88,7 +88,9 @@ fn Desktop.revive_key(edit self, scene: Scene) -> Finding {
 
   @log(:down(@stroke(key, mark: :repeat)))
   finding = @exposes(:of_key(key, :repeated_after_release), since)
-  @release(key)
+
+  // This comes at once, since another key's flags in between would expose a second fault.
+  @log(:up(@stroke(key)))
   finding
 }
 
@@ -213,6 +215,12 @@ test "a planted fault is the one finding" (
   key: FewKeys,
 ) {
   expect_found(system, acts, plant, Key(key.code))
+}
+
+test "a stray repeat is the one finding, though another key repeats a millisecond later" {
+  held: List<Act> = [:press_or_release(:a), :go(:find), :go(:main), :go(:elsewhere), :wait(:long)]
+  system = System { repeats: :qt, flags: :before, blurs_late: false }
+  expect_found(system, held + List.filled(7, Act.compose), :stray_repeat, Key("ControlLeft"))
 }
 
 test "each fault is found in a busy run, on each kind of system" (seed: Int, key: FewKeys) {
