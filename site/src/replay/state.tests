@@ -54,6 +54,14 @@ test "a real second press counts" {
   expect counts("0 down A; 100 down B; 300 down A") == (3, 0)
 }
 
+test "text that a busy app stamps late changes neither the presses nor the repeats" {
+  expect counts("0 down L fresh; 300 text l; 80 up L; 160 down L fresh; 301 text l; 240 up L")
+    == (2, 0)
+  expect counts(
+    "0 down B; 1000 text b; 60 up B; 100 down A; 600 up A; 600 down A; 633 up A; 633 down A"
+  ) == (2, 2)
+}
+
 test "an up and a down at one instant are a repeat, unless the up ends a quick press" (
   steps: List<(Pause, Move, Bool)>,
 ) {
