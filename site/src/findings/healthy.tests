@@ -1,8 +1,11 @@
 // Looks for false findings, and for miscounted presses, in the logs of a desktop that has no fault.
+import ../log/event { Event }
+import ../log/plain { write_log }
+import ../log/reading { read_log }
 import ../replay/helpers { events_in }
 import ../replay/player { Player }
 import ./checks { findings_in }
-import ./desktop { Act, Desktop, System, busy_runs }
+import ./desktop { Act, Desktop, System, Wait, busy_runs }
 
 fn expect_healthy(system: System, acts: [Act]) {
   var desktop = Desktop(system)
@@ -12,10 +15,7 @@ fn expect_healthy(system: System, acts: [Act]) {
 
   // Without marks, what was done to a key in another app can only be guessed.
   if system.repeats == :marked or not acts.has(:go(:elsewhere)) {
-    var player = Player(Frozen.of(desktop.events))
-    player.jump_to(desktop.events.size)
-    keyboard = player.state.keyboard
-    expect (keyboard.presses, keyboard.repeats) == (desktop.presses, desktop.repeats)
+    expect counts(desktop.events) == (desktop.presses, desktop.repeats)
   }
 }
 
@@ -29,6 +29,29 @@ test "a healthy run has no findings, and its presses are counted exactly" (
 test "so has a busy one, on each kind of system" (seed: Int) {
   set_time_limit(2m)
   for (system, acts) in busy_runs(seed) { expect_healthy(system, acts) }
+}
+
+fn counts(events: [Event]) -> (Int, Int) {
+  var player = Player(Frozen.of(events))
+  player.jump_to(events.size)
+  (player.state.keyboard.presses, player.state.keyboard.repeats)
+}
+
+test "however late the app stamps its own events, the same presses and repeats are read" (
+  seed: Int,
+  lag: Wait,
+) {
+  set_time_limit(2m)
+  for (system, acts) in busy_runs(seed) {
+    var desktop = Desktop(system)
+    desktop.act_out(acts)
+    late = desktop.events.map(event => {
+      is_prompt = event.stroke() is not none or event.line == 1
+      if is_prompt { event } else { Event { ..event, time: event.time + lag.length } }
+    })
+
+    expect counts(read_log(write_log(late)).events) == counts(desktop.events)
+  }
 }
 
 test "the healthy run that's left out looks just like a stuck flag" {
