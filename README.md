@@ -38,8 +38,9 @@ Each line has a time, in milliseconds or as `14:03:07.250`, and an event.
 JSON with the DOM's own names works too, as an object on each line or as one array. `window` names a
 window, and `{"type":"shortcut","name":"Ctrl+S","timeStamp":9}` is a shortcut.
 
-Times are rounded to the millisecond and counted from the first event. Events keep the log's order,
-so one that's stamped too early is moved later. The page says so, as it does if lines were left out.
+Times are rounded to the millisecond and counted from the first event. Events keep the log's order.
+Where the stamps step back, a key event keeps its time if that's later than every key event's before
+it, and the others are moved to fit. The page says so, as it does if lines were left out.
 
 ## Where the brief was silent
 

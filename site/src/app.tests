@@ -56,7 +56,7 @@ test "bad lines are named, and the page goes on saying that they were left out" 
     == ["2 events read.", "Line 2: “wiggle” isn't a kind of event."]
   tab.click("Open without those lines")
   expect tab.texts(css(".summary .badge"))
-    == ["1 unreadable line was left out.", "1 event was moved later to keep the log's order."]
+    == ["1 unreadable line was left out.", "1 event was moved to keep the log's order."]
 }
 
 test "canceling keeps both the recording and what was typed" {

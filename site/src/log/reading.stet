@@ -2,6 +2,7 @@
 import json
 import ./dom
 import ./event { Event, Unreadable, is_by_time }
+import ./order { count_past_midnight, in_order }
 import ./plain
 
 pub data Problem { line: Int, reason: Text }
@@ -9,7 +10,7 @@ pub data Problem { line: Int, reason: Text }
 pub data Reading {
   events: List<Event> = [],
   problems: List<Problem> = [],
-  retimed: Int = 0,  // How many events were stamped earlier than one that came before them.
+  retimed: Int = 0,  // How many events were moved, since their stamps were out of order.
 }
 
 // What someone should know before they trust a picture of these events.
@@ -22,15 +23,11 @@ pub fn Reading.caveats(self) -> List<Text> {
   }
 
   if @retimed > 0 {
-    caveats.push(
-      "{@retimed.with_noun("event was", "events were")} moved later to keep the log's order."
-    )
+    caveats.push("{@retimed.with_noun("event was", "events were")} moved to keep the log's order.")
   }
 
   caveats
 }
-
-const day = 24 * 60 * 60 * 1000
 
 // The events keep the log's order, and their times are counted from the first one's.
 pub fn read_log(text: Str) -> Reading {
@@ -42,20 +39,17 @@ pub fn read_log(text: Str) -> Reading {
   reading
 }
 
-// A key is stamped by the hardware and its text by the app, so real logs step back a little. The
-// order of delivery is what the app saw, so that's kept, and the clock is held still instead.
 fn Reading.count_from_start(edit self) {
   claim is_by_time(@events)
 
-  start = @events.first()?.time else return
-  var latest: Int = start
-  for edit event in @events {
-    has_passed_midnight = start < day and latest - event.time > day / 2
-    time = if has_passed_midnight { event.time % day + day } else { event.time }
-    if time < latest { @retimed += 1 }
-    latest = max(latest, time)
-    event.time = latest - start
+  count_past_midnight(edit @events)
+  ordered = in_order(@events)
+  for index, event in @events {
+    if ordered[index].time != event.time { @retimed += 1 }
   }
+
+  start = ordered.first()?.time else 0
+  @events = ordered.map(event => Event { ..event, time: event.time - start })
 }
 
 fn read_lines(source: Str) -> Reading {

@@ -23,6 +23,12 @@ test "events keep their order when their times step back" {
   expect read_log(text).retimed == 2
 }
 
+test "what the app stamped late is moved back to the next key, unless that key's stamp is stale" {
+  expect as_plain("0 down A\n300 text a\n80 up A") == ["0 down A", `80 text "a"`, "80 up A"]
+  expect as_plain("100 down Alt\n500 blur\n900 focus\n{each(0, 100)} up Alt")
+    == ["0 down Alt", "400 blur", "800 focus", "800 up Alt"]
+}
+
 test "a run can go on past midnight" {
   expect as_plain("23:59:59.900 down A\n00:00:00.050 up A") == ["0 down A", "150 up A"]
 }

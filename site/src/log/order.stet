@@ -1,0 +1,72 @@
+// Gives a log's events times that never step back.
+import ./event { Event, Time, is_by_time }
+
+const day = 24 * 60 * 60 * 1000
+
+// A time of day starts again at midnight.
+pub fn count_past_midnight(edit events: List<Event>) {
+  start = events.first()?.time else return
+  var latest: Int = start
+  for edit event in events {
+    if start < day and latest - event.time > day / 2 { event.time = event.time % day + day }
+    latest = max(latest, event.time)
+  }
+}
+
+// A key is stamped by the hardware and its text by the app, so real logs step back, and a long way
+// if the app is busy. The order of delivery is what the app saw, so that's kept. So are the keys'
+// times, since they're what tells a repeat from a press.
+pub fn in_order(events: [Event]) -> List<Event> {
+  claim is_by_time(result) and result.size == events.size
+  claim every at in 0..events.size {
+    result[at] == Event { ..events[at], time: result[at].time }
+      and (not is_trusted(events, at) or result[at].time == events[at].time)
+  }
+
+  // A log that's in order already is left as it is.
+  claim if is_by_time(events) {
+    every at in 0..events.size { result[at] == events[at] }
+  }
+
+  var ordered = List<Event>(), trusted = 0
+  for at, event in events {
+    invariant ordered.size == at and is_by_time(ordered) and (trusted == 0 or 0 < trusted < at)
+    invariant trusted == 0 or events[trusted].stroke() is not none
+    invariant at == 0 or ordered[trusted].time == events[trusted].time
+    invariant every index in 0..at {
+      ordered[index] == Event { ..events[index], time: ordered[index].time }
+        and (not is_trusted(events, index)
+          or (index <= trusted and ordered[index].time == events[index].time))
+        and (not is_by_time(events) or ordered[index] == events[index])
+    }
+
+    if event.stroke() is not none and event.time > events[trusted].time {
+      move_back(edit ordered, trusted, event.time)
+      trusted = at
+    }
+
+    ordered.push(Event { ..event, time: max(event.time, ordered.last()?.time else 0) })
+  }
+
+  ordered
+}
+
+fn move_back(edit events: List<Event>, from: Size, latest: Time) {
+  claim events.size == old events.size
+  claim every at in 0..events.size {
+    spec was = (old events)[at]
+    events[at] == if at < from { was } else { Event { ..was, time: min(was.time, latest) } }
+  }
+
+  for at in from..events.size { events[at].time = min(events[at].time, latest) }
+}
+
+// Whether an event is the first, or is a key's that's stamped later than the first and than every
+// key's before it. Toolkits give the key events that they make up an old stamp, or none.
+spec fn is_trusted(events: [Event], at: Int) -> Bool {
+  (at == 0 or events[at].stroke() is not none) and every earlier in 0..at {
+    if earlier == 0 or events[earlier].stroke() is not none {
+      events[earlier].time < events[at].time
+    }
+  }
+}
