@@ -33,6 +33,11 @@ test "a run can go on past midnight" {
   expect as_plain("23:59:59.900 down A\n00:00:00.050 up A") == ["0 down A", "150 up A"]
 }
 
+test "and past a second midnight" {
+  expect as_plain("23:00:00 blur\n10:00:00 focus\n23:59:59.900 down A\n00:00:00.050 up A")[2..]
+    == ["89999900 down A", "90000050 up A"]
+}
+
 test "times never step back, whatever the log says" (stamps: List<Time>) {
   times = read_log(stamps.map(stamp => "{stamp} blur").join("\n")).events.map(event => event.time)
   expect times.size == stamps.size and times == times.sorted()
