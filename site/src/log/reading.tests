@@ -38,6 +38,19 @@ test "and past a second midnight" {
     == ["89999900 down A", "90000050 up A"]
 }
 
+type Minutes = Int where 0 <= it < 22 * 60
+
+test "a run that's stamped by the time of day keeps its length, however many days it lasts" (
+  start: Minutes,
+  gaps: List<Minutes>,
+) {
+  var minutes: List<Int> = [start]
+  for gap in gaps { minutes.push(minutes[minutes.size - 1] + gap) }
+  reading = read_log(minutes.map(at => "{at / 60 % 24}:{at % 60}:00 blur").join("\n"))
+  expect reading.events.map(event => Int(event.time)) == minutes.map(at => (at - start) * 60_000)
+  expect reading.retimed == 0
+}
+
 test "times never step back, whatever the log says" (stamps: List<Time>) {
   times = read_log(stamps.map(stamp => "{stamp} blur").join("\n")).events.map(event => event.time)
   expect times.size == stamps.size and times == times.sorted()
