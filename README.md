@@ -38,7 +38,8 @@ Each line has a time, in milliseconds or as `14:03:07.250`, and an event.
 JSON with the DOM's own names works too, as an object on each line or as one array. `window` names a
 window, and `{"type":"shortcut","name":"Ctrl+S","timeStamp":9}` is a shortcut.
 
-Times are rounded to the millisecond and counted from the first event. Events keep the log's order.
+Times are rounded to the millisecond and counted from the first event. A time of day that steps back
+by over 2 hours is the next day's. Events keep the log's order.
 Where the stamps step back, a key event keeps its time if that's later than every key event's before
 it, and the others are moved to fit. The page says so, as it does if lines were left out.
 

@@ -1,14 +1,16 @@
 // Gives a log's events times that never step back.
 import ./event { Event, Time, is_by_time }
 
-const day = 24 * 60 * 60 * 1000
+const hour = 60 * 60 * 1000
+const day = 24 * hour
 
-// A time of day starts again at midnight.
+// A time of day starts again at each midnight. A small step back is only a late stamp, or the end
+// of summer time.
 pub fn count_past_midnight(edit events: List<Event>) {
-  start = events.first()?.time else return
-  var latest: Int = start
+  var latest = 0
   for edit event in events {
-    if start < day and latest - event.time > day / 2 { event.time = event.time % day + day }
+    days = max(latest - 2 * hour - event.time, 0).ceil_div(day)
+    if Time.of(event.time + days * day) is some(time) { event.time = time }
     latest = max(latest, event.time)
   }
 }

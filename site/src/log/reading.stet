@@ -42,7 +42,6 @@ pub fn read_log(text: Str) -> Reading {
 fn Reading.count_from_start(edit self) {
   claim is_by_time(@events)
 
-  count_past_midnight(edit @events)
   ordered = in_order(@events)
   for index, event in @events {
     if ordered[index].time != event.time { @retimed += 1 }
@@ -53,8 +52,13 @@ fn Reading.count_from_start(edit self) {
 }
 
 fn read_lines(source: Str) -> Reading {
+  lines = source.lines()
   var reading = Reading {}
-  for index, line in source.lines() { reading.add(index + 1, () => read_line(line)) }
+  for index, line in lines { reading.add(index + 1, () => read_line(line)) }
+  if reading.events.all(event => plain.has_time_of_day(lines[event.line - 1])) {
+    count_past_midnight(edit reading.events)
+  }
+
   reading
 }
 

@@ -38,6 +38,16 @@ test "and past a second midnight" {
     == ["89999900 down A", "90000050 up A"]
 }
 
+test "a step back that isn't midnight is owned up to" {
+  expect read_log(
+    each(
+      "02:59:59 blur\n02:00:01 blur",
+      "0 blur\n50000000 blur\n10 blur",
+      "277777777:00:00 blur\n06:00:00 blur",
+    )
+  ).retimed == 1
+}
+
 type Minutes = Int where 0 <= it < 22 * 60
 
 test "a run that's stamped by the time of day keeps its length, however many days it lasts" (
