@@ -45,6 +45,17 @@ test "a shortcut whose modifier isn't known to be held" {
   ]
 }
 
+test "a shortcut that's logged after its key is let go still relies on an unknown modifier" {
+  expect report("0 down Alt; 1 blur; 2 focus; 3 down F; 60 up F; 61 shortcut Alt+F") == [
+    "6 Modifier may be stuck: Alt+F fired, though nothing has shown Alt to be down since the focus left.",
+  ]
+}
+
+test "a sound shortcut isn't blamed for being logged once its dialog has closed" {
+  typed = "0 down Ctrl mods=ctrl; 10 down O mods=ctrl"
+  expect report("{typed}; 20 blur; 3000 focus; 3010 up Enter mods=none; 3020 shortcut Ctrl+O") == []
+}
+
 // Alt is let go before the focus leaves, and F is typed with these flags after it's back.
 fn after_a_visit(flags: Str) -> Text {
   "0 focus Editor; 100 down AltLeft mods=alt; 200 up AltLeft mods=none; 300 blur Editor;"
