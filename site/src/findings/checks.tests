@@ -1,3 +1,4 @@
+import ../log/event { Mark }
 import ../replay/helpers { Move, Pause, events_from, events_in }
 
 fn report(log: Str) -> List<Text> {
@@ -170,6 +171,43 @@ test "a shortcut is reported once for each modifier that its keystroke says was 
         has_key = events.any(event => event.stroke()?.key.modifier == modifier)
         expect titles.size <= if has_key { 1 } else { 0 }
       }
+    }
+  }
+}
+
+// The modifiers that would be blamed, and how, if a shortcut that needs them all came next.
+fn blamed_after(moves: [(Pause, Move)]) -> List<(Modifier?, Text)> {
+  events = events_from(moves + [(Pause.instant, Move.shortcut(Modifier.all))])
+  findings_in(events).filter_map(found => match found.fault {
+    :of_key(key, :shortcut_after_release(_) | :shortcut_while_unknown(_))
+      if found.line == events.size => (key.modifier, found.title())
+    else => none
+  })
+}
+
+test "letting go of the keystroke changes no blame" (
+  before: List<(Pause, Move)>,
+  mark: Mark,
+  flags: List<Modifier>?,
+) {
+  typed = before + [(Pause.short, Move.down(:a, mark, flags))]
+  released = typed
+    + [(Pause.short, Move.up(:a, :unmarked, none)), (Pause.short, Move.up(:b, :unmarked, none))]
+  expect blamed_after(released) == blamed_after(typed)
+}
+
+test "nothing after a sound keystroke makes its shortcut's modifier stuck" (
+  before: List<(Pause, Move)>,
+  flags: List<Modifier>?,
+  later: List<(Pause, Move)>,
+) {
+  var moves = before + [(each(Pause.instant, Pause.short), Move.down(:a, :fresh, flags))]
+  at_once = blamed_after(moves).map(blame => blame.0)
+  for step in later {
+    if step.1 is :down(:a | :b, _, _) { continue }
+    moves.push(step)
+    for (modifier, title) in blamed_after(moves) {
+      if title == "Stuck modifier" { expect at_once.has(modifier) }
     }
   }
 }
