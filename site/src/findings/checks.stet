@@ -140,12 +140,10 @@ fn check_shortcut(state: State, shortcut: Str, modifier: Modifier) -> Cause? {
     return blame_modifier(state, modifier, :shortcut_after_release(shortcut))
   }
 
-  holds = state.keyboard.holds
-  is_typing = holds.any((_, hold) => hold.modifier is none and hold.status == :down)
-  (name, hold) = try likeliest_key(holds, modifier)
+  (name, hold) = try likeliest_key(state.keyboard.holds, modifier)
   match hold.status {
     :up if hold.is_overtaken => blame(name, hold, :shortcut_after_release(shortcut))
-    :unknown if is_typing and not state.keystroke.carries.has(modifier) =>
+    :unknown if state.keystroke.is_here and not state.keystroke.carries.has(modifier) =>
       blame(name, hold, :shortcut_while_unknown(shortcut))
     else => none
   }

@@ -189,7 +189,7 @@ fn Keyboard.follow_flags(edit self, stroke: Stroke, time: Time) {
         ..hold,
         status,
         heard: time,
-        is_overtaken: hold.is_overtaken and status == :up,
+        is_overtaken: false,
       }
       none => hold
     }
@@ -215,9 +215,8 @@ fn Keyboard.follow_flags(edit self, stroke: Stroke, time: Time) {
     modifier = hold.modifier else continue
     if stroke.key.modifier == modifier or hold.status == :up { continue }
     if not flags.has(modifier) {
-      hold = Hold { ..hold, status: :up, heard: time }
+      hold = Hold { ..hold, status: :up, heard: time, is_overtaken: false }
     } else if hold.status == :unknown and certain.has(modifier) {
-      // It may have been pressed again elsewhere, and be repeating.
       hold = Hold { ..hold, status: :down, heard: time, is_overtaken: false }
     }
   }

@@ -12,7 +12,12 @@ pub data Document { text: Text = "", composition: Composition? = none }
 // The last key-down of an ordinary key. `lacks` has the modifiers that its flags say were off,
 // until the focus moves or an event suggests that one may have come on. `carries` has those
 // that they say were on, until the focus moves.
-pub data Keystroke { time: Time = 0, lacks: List<Modifier> = [], carries: List<Modifier> = [] }
+pub data Keystroke {
+  time: Time = 0,
+  lacks: List<Modifier> = [],
+  carries: List<Modifier> = [],
+  is_here: Bool = false,  // Whether an ordinary key has been down since a window last lost the focus.
+}
 
 // Until a log says otherwise, a window with no name has the focus.
 pub data State {
@@ -42,13 +47,14 @@ fn State.moves_focus_at(self, change: Change) -> Bool {
 
 pub fn after(take state: State, event: Event) -> State {
   if state.moves_focus_at(event.change) {
-    state.keystroke = Keystroke { time: state.keystroke.time }
+    state.keystroke = Keystroke { ..state.keystroke, lacks: [], carries: [] }
   }
 
   state.keystroke.follow(event)
 
   if state.loses_focus_at(event.change) {
     state.keyboard.lose_focus()
+    state.keystroke.is_here = false
     state.has_focus = false
     state.focus_left = event.time
   }
@@ -69,6 +75,8 @@ pub fn after(take state: State, event: Event) -> State {
 
 fn Keystroke.follow(edit self, event: Event) {
   stroke = event.stroke() else return
+  is_held = event.change is :down(_) or stroke.mark == :repeat
+  if is_held and stroke.key.modifier is none { @is_here = true }
   if event.change is :down(_) and stroke.key.modifier is none {
     @time = event.time
     @carries = stroke.flags else []
