@@ -57,6 +57,14 @@ test "a sound shortcut isn't blamed for being logged once its dialog has closed"
   expect report("{typed}; 20 blur; 3000 focus; 3010 up Enter mods=none; 3020 shortcut Ctrl+O") == []
 }
 
+test "a shortcut that's typed with one Alt key isn't blamed on the other" {
+  log = each(
+    "0 down AltLeft; 5 blur; 10 focus; 20 down AltRight; 30 down A; 40 up AltRight; 50 shortcut Alt+A",
+    "0 down AltLeft; 0 up AltLeft; 0 down AltRight; 0 down A; 0 up AltRight; 0 shortcut Alt+A",
+  )
+  expect report(log) == []
+}
+
 // Alt is let go before the focus leaves, and F is typed with these flags after it's back.
 fn after_a_visit(flags: Str) -> Text {
   "0 focus Editor; 100 down AltLeft mods=alt; 200 up AltLeft mods=none; 300 blur Editor;"
