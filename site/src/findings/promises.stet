@@ -95,6 +95,27 @@ pub proof fn sound_shortcuts_are_not_listed(events: [Event], finding: Finding) {
   }
 }
 
+// Nor is it blamed on a modifier that had a key down at its keystroke, however late it's logged.
+pub proof fn held_modifiers_are_not_blamed(
+  events: [Event],
+  keystroke: Int,
+  at: Int,
+  modifier: Modifier,
+) {
+  require replays(events) and 0 <= keystroke < at < events.size and is_keystroke(events[keystroke])
+  require is_down(replayed(events, keystroke + 1), modifier)
+  require every between in keystroke + 1..at { not is_keystroke(events[between]) }
+  claim every cause in check(replayed(events, at), events[at]) {
+    if cause.fault is :of_key(key, :shortcut_after_release(_) | :shortcut_while_unknown(_)) {
+      key.modifier != modifier
+    }
+  }
+}
+
+spec fn is_keystroke(event: Event) -> Bool {
+  event.change is :down(stroke) and stroke.key.modifier is none
+}
+
 spec fn is_at(finding: Finding, event: Event) -> Bool {
   finding.line == event.line and finding.time == event.time
 }

@@ -15,9 +15,7 @@ pub fn read_line(line: Str) -> Event? {
 }
 
 // Whether a line begins with a time such as 14:03:07.250.
-pub fn has_time_of_day(line: Str) -> Bool {
-  line.trim().cut(':').0.parse_digits(10) is not none
-}
+pub fn has_time_of_day(line: Str) -> Bool { line.trim().cut(':').0.parse_digits(10) is not none }
 
 fn read_change(verb: Str, words: [Text]) -> Change {
   rest = words.join(" ")

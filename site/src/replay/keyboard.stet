@@ -185,12 +185,7 @@ fn Keyboard.follow_flags(edit self, stroke: Stroke, time: Time) {
   claim every name: Text { @holds.has(name) == (old @holds).has(name) }
   claim every name, hold in old @holds {
     @holds.get(name) == match (old self).flagged_status(name, stroke) {
-      some(status) => Hold {
-        ..hold,
-        status,
-        heard: time,
-        is_overtaken: false,
-      }
+      some(status) => Hold { ..hold, status, heard: time, is_overtaken: false }
       none => hold
     }
   }

@@ -16,7 +16,8 @@ pub data Keystroke {
   time: Time = 0,
   lacks: List<Modifier> = [],
   carries: List<Modifier> = [],
-  is_here: Bool = false,  // Whether an ordinary key has been down since a window last lost the focus.
+  // Whether an ordinary key has been down since a window last lost the focus.
+  is_here: Bool = false,
 }
 
 // Until a log says otherwise, a window with no name has the focus.
