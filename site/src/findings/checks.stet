@@ -140,6 +140,7 @@ fn check_shortcut(state: State, shortcut: Str, modifier: Modifier) -> Cause? {
     return blame_modifier(state, modifier, :shortcut_after_release(shortcut))
   }
 
+  if state.keystroke.held.has(modifier) { return none }
   (name, hold) = try likeliest_key(state.keyboard.holds, modifier)
   match hold.status {
     :up if hold.is_overtaken => blame(name, hold, :shortcut_after_release(shortcut))

@@ -105,10 +105,15 @@ pub proof fn held_modifiers_are_not_blamed(
   require replays(events) and 0 <= keystroke < at < events.size and is_keystroke(events[keystroke])
   require is_down(replayed(events, keystroke + 1), modifier)
   require every between in keystroke + 1..at { not is_keystroke(events[between]) }
-  claim every cause in check(replayed(events, at), events[at]) {
-    if cause.fault is :of_key(key, :shortcut_after_release(_) | :shortcut_while_unknown(_)) {
-      key.modifier != modifier
-    }
+  claim every cause in check(replayed(events, at), events[at]) { spares(cause.fault, modifier) }
+
+  stays_held(events, keystroke, at, modifier)
+  what_was_held_is_spared(replayed(events, at), events[at], modifier)
+}
+
+spec fn spares(fault: Fault, modifier: Modifier) -> Bool {
+  if fault is :of_key(key, :shortcut_after_release(_) | :shortcut_while_unknown(_)) {
+    key.modifier != modifier
   }
 }
 

@@ -32,6 +32,17 @@ pub data Keyboard {
 
 pub fn Keyboard.status(self, name: Str) -> Status { @holds.get(name)?.status else :up }
 
+// The modifiers that have a key down.
+pub fn Keyboard.held_modifiers(self) -> List<Modifier> {
+  claim every _, hold in @holds {
+    if hold.modifier is some(modifier) and hold.status == :down { result.has(modifier) }
+  }
+
+  Modifier.all.filter(
+    modifier => @holds.any((_, hold) => hold.modifier == modifier and hold.status == :down)
+  )
+}
+
 // What was last known of a key, even from before the focus moved.
 pub spec fn Keyboard.latest(self, name: Text) -> Hold? {
   if @holds.has(name) { @holds.get(name) } else { @earlier.get(name) }

@@ -16,6 +16,7 @@ pub data Keystroke {
   time: Time = 0,
   lacks: List<Modifier> = [],
   carries: List<Modifier> = [],
+  held: List<Modifier> = [],  // The modifiers that had a key down.
   // Whether an ordinary key has been down since a window last lost the focus.
   is_here: Bool = false,
 }
@@ -69,6 +70,10 @@ pub fn after(take state: State, event: Event) -> State {
     }
     :blur(_) | :shortcut(_) => {}
     else => state.documents.get_or_insert(state.window, Document {}).apply(event)
+  }
+
+  if event.change is :down(stroke) and stroke.key.modifier is none {
+    state.keystroke.held = state.keyboard.held_modifiers()
   }
 
   state

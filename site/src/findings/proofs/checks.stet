@@ -70,3 +70,26 @@ proof fn blame_agrees(state: State, event: Event) {
   require is_up_if_off(state)
   claim every cause in check(state, event) { agrees(cause.fault, state, event) }
 }
+
+spec fn was_held(state: State, modifier: Modifier) -> Bool {
+  state.keystroke.held.has(modifier) and not state.keystroke.lacks.has(modifier)
+}
+
+proof fn stays_held(events: [Event], keystroke: Int, count: Int, modifier: Modifier) {
+  require replays(events) and 0 <= keystroke < count <= events.size
+  require is_keystroke(events[keystroke]) and is_down(replayed(events, keystroke + 1), modifier)
+  require every between in keystroke + 1..count { not is_keystroke(events[between]) }
+  decreases count
+  claim was_held(replayed(events, count), modifier)
+
+  if count > keystroke + 1 {
+    stays_held(events, keystroke, count - 1, modifier)
+  } else {
+    what_is_off_is_up(events, count)
+  }
+}
+
+proof fn what_was_held_is_spared(state: State, event: Event, modifier: Modifier) {
+  require was_held(state, modifier)
+  claim every cause in check(state, event) { spares(cause.fault, modifier) }
+}
