@@ -32,6 +32,12 @@ test "a release that never came" {
     == ["2 Stuck modifier: Cmd is still down when the log ends, 2.5 s after it was pressed."]
 }
 
+test "leaving by the left Alt and coming back by the right one sticks nothing" {
+  back = "0 down AltLeft mods=alt; 10 blur; 3000 focus; 3010 up Tab mods=alt"
+  held = each("", "3015 down AltRight repeat mods=alt;")
+  expect report("{back}; {held} 3020 up AltRight mods=none; 3500 down A mods=none") == []
+}
+
 test "a flag that outlives its key is reported once" {
   expect report("0 down Ctrl; 1 up Ctrl; 2 down A mods=ctrl; 3 up A mods=ctrl")
     == ["3 Stuck modifier: Ctrl is up, but this event still carries its flag."]
