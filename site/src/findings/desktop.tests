@@ -142,11 +142,15 @@ pub fn Desktop.go(edit self, place: Place) {
   if place == @place { return }
 
   // An Alt key that's pressed elsewhere sets a flag which the log can only put down to the other
-  // Alt key. Nothing tells that from a stuck flag, so this one case is left out.
+  // Alt key. If that one is used meanwhile, nothing tells it from a stuck flag.
   if @place == :elsewhere and @system.flags != :absent {
     for key in @heard.filter(key => key.modifier == :alt) { @release(key) }
   }
 
+  @go_with_keys(place)
+}
+
+pub fn Desktop.go_with_keys(edit self, place: Place) {
   @commit()
   @wait(1)
   left = @place

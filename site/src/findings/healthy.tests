@@ -1,5 +1,6 @@
 // Looks for false findings, and for miscounted presses, in the logs of a desktop that has no fault.
 import ../log/event { Event }
+import ../log/keys { Key }
 import ../log/plain { write_log }
 import ../log/reading { read_log }
 import ../replay/helpers { events_in }
@@ -51,6 +52,31 @@ test "however late the app stamps its own events, the same presses and repeats a
     })
 
     expect counts(read_log(write_log(late)).events) == counts(desktop.events)
+  }
+}
+
+// Alt+Tab comes back with one Alt key, which is let go before the other is touched.
+test "a run is healthy whichever Alt key the focus comes back with" (seed: Int) {
+  set_time_limit(2m)
+  alt = Key(each("AltLeft", "AltRight"))
+  for (system, acts) in busy_runs(seed) {
+    third = acts.size / 3
+    var desktop = Desktop(system)
+    desktop.act_out(acts[..third])
+    desktop.go(:elsewhere)
+    for key in copy desktop.held { desktop.release(key) }
+    desktop.press(alt)
+    desktop.press(Key("KeyB"))
+    desktop.go_with_keys(:main)
+    desktop.act_out(
+      acts[third..2 * third].filter(
+        act => act is not :go(_) | :press_or_release(:left_alt | :right_alt)
+      )
+    )
+    desktop.release(alt)
+    desktop.act_out(acts[2 * third..])
+    desktop.finish()
+    expect findings_in(desktop.events) == []
   }
 }
 
