@@ -59,7 +59,8 @@ it, and the others are moved to fit. The page says so, as it does if lines were 
   typed when, though it isn't counted as one.
 - **What settles an unknown key.** Its own next event does. So do another key's flags, for a
   modifier, unless they leave open whether the left or the right key is held. Getting the focus back
-  doesn't.
+  doesn't. A key that only flags showed to be down is unknown again if its other side's first event
+  is a release or a repeat, since that key may have set them.
 - **What's an inconsistency.** A release that never came; a flag or a shortcut that uses a modifier
   that's up; a shortcut that relies on one that's unknown; a release or repeat of a key that's up; a
   shortcut, a change of focus or a new start in the middle of a composition; composed text with no
@@ -118,9 +119,9 @@ other key of that modifier is down or unknown. Flags on that other key's own eve
 **What counts as an inconsistency** is otherwise only tested, by hand and against a model desktop
 that logs four kinds of repeats, with and without flags (`findings/desktop.tests`). Its healthy runs
 have to give no findings, and with any of 12 faults planted, just that one, at its line and with the
-time of its cause. One healthy run is left out, since the page can't tell it from a fault. If a
-modifier's left key is pressed in another app and brought back, its flag is put down to the right
-key, or the other way round, which may then be called stuck.
+time of its cause. One healthy run is left out, since the page can't tell it from a fault. If one
+key of a modifier is brought back from another app, and the other is used before it's let go, that
+other key may be called stuck.
 
 **Each inconsistency has an excerpt of at most 12 events that reproduces it.** This is checked on every
 call: it's proved that any excerpt the search gives has at most 12 events, gives the very same

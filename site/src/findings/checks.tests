@@ -38,6 +38,13 @@ test "leaving by the left Alt and coming back by the right one sticks nothing" {
   expect report("{back}; {held} 3020 up AltRight mods=none; 3500 down A mods=none") == []
 }
 
+test "but a press of the right one doesn't excuse the left, whose flag it clears" {
+  back = "0 down AltLeft mods=alt; 10 blur; 3000 focus; 3010 up Tab mods=alt"
+  expect report("{back}; 3015 down AltRight; 3020 up AltRight; 3500 down A mods=none") == [
+    "7 Stuck modifier: AltLeft went down, and 3.5 s later its flag was clear. No release came between.",
+  ]
+}
+
 test "a flag that outlives its key is reported once" {
   expect report("0 down Ctrl; 1 up Ctrl; 2 down A mods=ctrl; 3 up A mods=ctrl")
     == ["3 Stuck modifier: Ctrl is up, but this event still carries its flag."]

@@ -1,6 +1,6 @@
 // Which keys are down, as far as the log can tell.
 import ../log/event { Stroke, Time }
-import ../log/keys { Modifier }
+import ../log/keys { Key, Modifier }
 
 // No system waits longer than this before it repeats a held key.
 pub const longest_repeat_delay = 2000
@@ -19,6 +19,7 @@ pub data Hold {
   is_overtaken: Bool = false,  // Whether a key that isn't a modifier has been typed since then.
   has_press: Bool = false,  // Whether the log shows the press that began this hold, at `since`.
   may_pair: Bool = false,  // Whether the last event was a release that didn't end a quick press.
+  is_inferred: Bool = false,  // Whether flags have settled the key as down since its last event.
 }
 
 pub data Keyboard {
@@ -73,6 +74,7 @@ pub fn Keyboard.press(edit self, stroke: Stroke, time: Time) {
   if is_repeat { @repeats += 1 } else { @presses += 1 }
 
   @follow_flags(stroke, time)
+  if is_repeat { @doubt_other_side(stroke.key) }
   if is_typed and stroke.key.modifier is none { @overtake_all() }
 
   @holds[stroke.key.name] = Hold {
@@ -104,6 +106,7 @@ pub fn Keyboard.release(edit self, stroke: Stroke, time: Time) {
   ends_quick_press = status == :up and has_press and time - since < shortest_repeat_delay
 
   @follow_flags(stroke, time)
+  @doubt_other_side(stroke.key)
   @holds[stroke.key.name] = Hold {
     modifier: stroke.key.modifier,
     status,
@@ -119,9 +122,36 @@ fn Keyboard.overtake_all(edit self) {
   claim identical(self, Keyboard { ..old self, holds: @holds })
   claim every name: Text { @status(name) == old @status(name) }
   claim every name: Text { @holds.has(name) == (old @holds).has(name) }
-  claim every name, hold in old @holds { @holds.get(name) == Hold { ..hold, is_overtaken: true } }
+  claim every name: Text {
+    if (old @holds).get(name) is some(hold) {
+      @holds.get(name) == Hold { ..hold, is_overtaken: true }
+    }
+  }
 
   for _, edit hold in @holds { hold.is_overtaken = true }
+}
+
+// A key that first shows by a repeat or a release was held all along. So it may have set the flag
+// that settled its modifier's other key, which is unknown after all.
+fn Keyboard.doubt_other_side(edit self, key: Key) {
+  claim identical(self, Keyboard { ..old self, holds: @holds })
+  claim if key.modifier is none { identical(self, old self) }
+  claim every name: Text {
+    spec was = (old @holds).get(name)
+    @holds.get(name) == was
+      or (was is some(hold)
+        and hold.may_stand_for(key)
+        and @holds.get(name) == Hold { ..hold, status: :unknown })
+  }
+
+  if key.modifier is none or @holds.has(key.name) { return }
+  for _, edit hold in @holds {
+    if hold.may_stand_for(key) { hold.status = :unknown }
+  }
+}
+
+fn Hold.may_stand_for(self, key: Key) -> Bool {
+  @modifier == key.modifier and @status == :down and @is_inferred
 }
 
 fn Keyboard.held_since(self, stroke: Stroke, time: Time) -> Time {
@@ -196,7 +226,13 @@ fn Keyboard.follow_flags(edit self, stroke: Stroke, time: Time) {
   claim every name: Text { @holds.has(name) == (old @holds).has(name) }
   claim every name, hold in old @holds {
     @holds.get(name) == match (old self).flagged_status(name, stroke) {
-      some(status) => Hold { ..hold, status, heard: time, is_overtaken: false }
+      some(status) => Hold {
+        ..hold,
+        status,
+        heard: time,
+        is_overtaken: false,
+        is_inferred: hold.is_inferred or status == :down,
+      }
       none => hold
     }
   }
@@ -223,7 +259,7 @@ fn Keyboard.follow_flags(edit self, stroke: Stroke, time: Time) {
     if not flags.has(modifier) {
       hold = Hold { ..hold, status: :up, heard: time, is_overtaken: false }
     } else if hold.status == :unknown and certain.has(modifier) {
-      hold = Hold { ..hold, status: :down, heard: time, is_overtaken: false }
+      hold = Hold { ..hold, status: :down, heard: time, is_overtaken: false, is_inferred: true }
     }
   }
 }
