@@ -91,6 +91,24 @@ test "the DOM's events are read from JSON lines or from an array" {
 
 expect as_plain(`{"type":"keydown","time":4,"key":"a","repeat":false}`) == ["0 down A fresh"]
 
+test "a window can go by its number, as Electron's do" {
+  expect as_plain(`{"type":"focus","time":0,"window":2}`) == ["0 focus 2"]
+}
+
+test "an input that says it's composing isn't typed as well" {
+  expect as_plain(`{"type":"input","time":0,"data":"´","isComposing":true}`) == []
+}
+
+test "what can't be made out isn't passed over in silence" {
+  line = each(
+    `{"type":"keydown","time":0,"code":"KeyA","repeat":1}`,
+    `{"type":"keydown","time":0,"code":"KeyA","ctrlKey":"true","altKey":false}`,
+    `{"type":"input","time":0,"inputType":"insertFromPaste","data":null}`,
+    "0 text #",
+  )
+  expect read_log(line).problems.size == 1
+}
+
 test "JSON that can't be replayed says why" {
   (text, reason) = each(
     (`{"type":"blur"}`, "It needs a timeStamp in milliseconds."),
