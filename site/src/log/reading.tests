@@ -109,6 +109,24 @@ test "what can't be made out isn't passed over in silence" {
   expect read_log(line).problems.size == 1
 }
 
+test "each field that has a value is either read or complained of" {
+  (others, field) = each(
+    (`"type":"focus"`, "window"),
+    (`"type":"blur"`, "window"),
+    (`"type":"keydown","key":"a"`, "code"),
+    (`"type":"keydown","key":"a"`, "repeat"),
+    (`"type":"keyup","key":"a"`, "shiftKey"),
+    (`"type":"input"`, "data"),
+    (`"type":"input","data":"a"`, "inputType"),
+    (`"type":"input","data":"a"`, "isComposing"),
+    (`"type":"compositionupdate"`, "data"),
+    (`"type":"compositionend"`, "data"),
+  )
+  value = each("true", "1", "2.5", `"true"`, "[1]", `{"id":1}`)
+  reading = read_log("\{\"time\":0,{others},\"{field}\":{value}}")
+  expect not reading.problems.is_empty() or reading != read_log("\{\"time\":0,{others}}")
+}
+
 test "JSON that can't be replayed says why" {
   (text, reason) = each(
     (`{"type":"blur"}`, "It needs a timeStamp in milliseconds."),
