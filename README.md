@@ -35,8 +35,9 @@ Each line has a time, in milliseconds or as `14:03:07.250`, and an event.
 | `compose-start`, `compose-update "´"`, `compose-end "é"` | A composition. Its end types the text, so don't log that again |
 | `shortcut Ctrl+S` | The app ran a shortcut |
 
-JSON with the DOM's own names works too, as an object on each line or as one array. `window` names a
-window, and `{"type":"shortcut","name":"Ctrl+S","timeStamp":9}` is a shortcut.
+JSON with the DOM's own names works too, as an object on each line or as one array. `window` names or
+numbers the window of a `focus` or a `blur`, and `{"type":"shortcut","name":"Ctrl+S","timeStamp":9}`
+is a shortcut.
 
 Times are rounded to the millisecond and counted from the first event. A time of day that steps back
 by over 2 hours is the next day's. Events keep the log's order.

@@ -18,28 +18,35 @@ pub fn read_object(object: json.Node) -> Event? {
 }
 
 fn read_change(object: json.Node) -> Change? {
-  window = object.at("window").as_text() else ""
-  text = object.at("data").as_text() else ""
   match required(object, "type") {
     "keydown" => :down(read_stroke(object))
     "keyup" => :up(read_stroke(object))
-    "focus" => :focus(window)
-    "blur" => :blur(window)
-    "input" => read_input(object.at("inputType").as_text() else "insertText", text)
+    "focus" => :focus(read_window(object))
+    "blur" => :blur(read_window(object))
+    "input" => read_input(object)
     "compositionstart" => :compose_start
-    "compositionupdate" => :compose_update(text)
-    "compositionend" => :compose_end(text)
+    "compositionupdate" => :compose_update(text_in(object, "data") else "")
+    "compositionend" => :compose_end(text_in(object, "data") else "")
     "shortcut" => :shortcut(required(object, "name"))
     "keypress" | "beforeinput" => none
     other => fail Unreadable { reason: "“{other}” isn't a kind of event." }
   }
 }
 
-fn read_input(input_type: Str, text: Str) -> Change? {
+// Electron's windows go by numbers.
+fn read_window(object: json.Node) -> Text {
+  if object.at("window").as_int() is some(number) { return "{number}" }
+  text_in(object, "window") else ""
+}
+
+fn read_input(object: json.Node) -> Change? {
+  input_type = text_in(object, "inputType") else "insertText"
+
   // Composed text is taken from compositionend, and would otherwise be typed twice.
-  if input_type.contains("Composition") { return none }
+  if input_type.contains("Composition") or bool_in(object, "isComposing") == true { return none }
   match input_type {
-    "insertText" | "insertFromPaste" => :text(text)
+    "insertText" | "insertFromPaste" => :text(text_in(object, "data")
+      else fail Unreadable { reason: "It has no data." })
     "insertLineBreak" | "insertParagraph" => :text("\n")
     "deleteContentBackward" => :delete(1)
     else => fail Unreadable { reason: "An edit such as {input_type} can't be replayed." }
@@ -47,13 +54,13 @@ fn read_input(input_type: Str, text: Str) -> Change? {
 }
 
 fn read_stroke(object: json.Node) -> Stroke {
-  key = key_from(object.at("code").as_text() else "", object.at("key").as_text() else "")
+  key = key_from(text_in(object, "code") else "", text_in(object, "key") else "")
   if key.name.is_empty() { fail Unreadable { reason: "The key has no name." } }
 
   has_flags = Modifier.all.any(modifier => flag(object, modifier) is not none)
   Stroke {
     key,
-    mark: match object.at("repeat").as_bool() {
+    mark: match bool_in(object, "repeat") {
       some(true) => :repeat
       some(false) if object.at("type").as_text() == "keydown" => :fresh
       else => :unmarked
@@ -73,11 +80,22 @@ pub fn key_from(code: Str, meaning: Str) -> Key {
 }
 
 fn flag(object: json.Node, modifier: Modifier) -> Bool? {
-  object.at("{modifier.name}Key").as_bool()
+  bool_in(object, "{modifier.name}Key")
+}
+
+// A field may be left out or null, but one of the wrong type mustn't pass for that.
+fn bool_in(object: json.Node, field: Str) -> Bool? {
+  if not object.at(field).has_value() { return none }
+  object.at(field).as_bool() else fail Unreadable { reason: "Its {field} should be true or false." }
+}
+
+fn text_in(object: json.Node, field: Str) -> Text? {
+  if not object.at(field).has_value() { return none }
+  object.at(field).as_text() else fail Unreadable { reason: "Its {field} should be a string." }
 }
 
 fn required(object: json.Node, field: Str) -> Text {
-  text = object.at(field).as_text() else ""
+  text = text_in(object, field) else ""
   if text.is_empty() { fail Unreadable { reason: "It has no {field}." } }
   text
 }

@@ -24,6 +24,9 @@ fn read_change(verb: Str, words: [Text]) -> Change {
     "up" | "keyup" => :up(read_stroke(words))
     "focus" => :focus(rest)
     "blur" => :blur(rest)
+    "text" if words.is_empty() => fail Unreadable {
+      reason: "It has no text. A # or a space needs quotes.",
+    }
     "text" => :text(rest)
     "delete" => :delete(read_count(rest)
       else fail Unreadable { reason: "delete takes a count of 1 or more." })
