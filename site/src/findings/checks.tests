@@ -22,6 +22,11 @@ test "ordinary use has no findings" {
   expect report(log).is_empty()
 }
 
+test "a capital that comes up as a small letter is released, in any alphabet" {
+  (capital, small) = each(("A", "a"), ("É", "é"), ("Ф", "ф"), ("Σ", "σ"))
+  expect report("0 down Shift; 1 down {capital}; 2 up Shift; 3 up {small}; 3000 text a") == []
+}
+
 test "a release that never came" {
   expect report("0 down Alt; 700 down F mods=none; 800 up F mods=none") == [
     "2 Stuck modifier: Alt went down, and 700 ms later its flag was clear. No release came between.",
