@@ -1,5 +1,6 @@
 // The names of keys. Every toolkit spells them its own way, so a log may use any name at all, and
 // only the modifiers have to be recognized.
+import unicode
 
 pub table Modifier | label: Str {
   ctrl             | "Ctrl"
@@ -12,7 +13,8 @@ pub data Key { name: Text, modifier: Modifier? }
 
 // A single letter is put in upper case, since a key can go down as "A" and come up as "a".
 pub fn Key.new(name: Str) -> Key {
-  Key { name: if name.size == 1 { name.upper_ascii() } else { name }, modifier: modifier_of(name) }
+  is_letter = name.char_count() == 1 and unicode.upper(name).char_count() == 1
+  Key { name: if is_letter { unicode.upper(name) } else { name }, modifier: modifier_of(name) }
 }
 
 // Recognizes names such as ShiftLeft, Control_R, VK_LWIN, KEY_LEFTALT and Cmd.

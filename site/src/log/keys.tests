@@ -10,6 +10,7 @@ test "keys that only sound like modifiers aren't" {
 }
 
 expect Key("a") == Key("A")
+expect Key("ß").name == "ß"
 expect modifiers_in("Ctrl+Shift+S") == [Modifier.ctrl, Modifier.shift]
 expect modifiers_in("Cmd++") == [Modifier.meta]
 expect modifiers_in("Alt").is_empty()
