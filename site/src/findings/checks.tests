@@ -27,6 +27,16 @@ test "a capital that comes up as a small letter is released, in any alphabet" {
   expect report("0 down Shift; 1 down {capital}; 2 up Shift; 3 up {small}; 3000 text a") == []
 }
 
+test "Caps Lock can serve as Ctrl" {
+  log = [
+    `{"type":"keyup","time":0,"code":"ControlLeft","key":"Control","ctrlKey":false}`,
+    `{"type":"keydown","time":100,"code":"CapsLock","key":"Control","ctrlKey":true}`,
+    `{"type":"keydown","time":120,"code":"KeyC","key":"c","ctrlKey":true}`,
+    `{"type":"shortcut","time":121,"name":"Ctrl+C"}`,
+  ]
+  expect report(log.join(";")) == []
+}
+
 test "a release that never came" {
   expect report("0 down Alt; 700 down F mods=none; 800 up F mods=none") == [
     "2 Stuck modifier: Alt went down, and 700 ms later its flag was clear. No release came between.",
