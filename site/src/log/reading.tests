@@ -1,4 +1,5 @@
 import ./event { Time }
+import ./keys { Modifier }
 
 fn as_plain(text: Str) -> List<Text> {
   reading = read_log(text)
@@ -90,6 +91,22 @@ test "the DOM's events are read from JSON lines or from an array" {
 }
 
 expect as_plain(`{"type":"keydown","time":4,"key":"a","repeat":false}`) == ["0 down A fresh"]
+
+test "a key that acts as a modifier is one, wherever it sits" {
+  (meaning, modifier) = each(
+    ("Control", Modifier.ctrl),
+    ("Alt", Modifier.alt),
+    ("Shift", Modifier.shift),
+    ("Meta", Modifier.meta),
+  )
+  code = each("", "CapsLock", "ContextMenu", "Space", "IntlBackslash", "{meaning}Right")
+  events =
+    read_log("\{\"type\":\"keydown\",\"time\":0,\"code\":\"{code}\",\"key\":\"{meaning}\"}").events
+  expect events[0].stroke()?.key.modifier == modifier
+}
+
+// X11 calls Alt "Meta" while Shift is held, so it may go down by one name and come up by the other.
+expect as_plain(`{"type":"keyup","time":0,"code":"AltLeft","key":"Meta"}`) == ["0 up AltLeft"]
 
 test "a window can go by its number, as Electron's do" {
   expect as_plain(`{"type":"focus","time":0,"window":2}`) == ["0 focus 2"]
