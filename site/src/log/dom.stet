@@ -1,7 +1,7 @@
 // Events as JSON objects with the DOM's own field names, as Electron or a web view would log them.
 import json
 import ./event { Change, Event, Stroke, Unreadable }
-import ./keys { Key, Modifier }
+import ./keys { Key, Modifier, modifier_of }
 import ./times { rounded }
 
 // Returns none for an event that only says again what another one says, such as keypress.
@@ -74,9 +74,11 @@ fn read_stroke(object: json.Node) -> Stroke {
 }
 
 // A key is named by its place, which doesn't change with Shift. AltGr sits where the right Alt
-// does, but never sets Alt's flag, so it keeps a name of its own.
+// does, but never sets Alt's flag, so it keeps a name of its own. So does an ordinary key that's
+// been made a modifier.
 pub fn key_from(code: Str, meaning: Str) -> Key {
-  Key(if code.is_empty() or meaning == "AltGraph" { meaning } else { code })
+  is_remapped = modifier_of(code) is none and modifier_of(meaning) is not none
+  Key(if code.is_empty() or meaning == "AltGraph" or is_remapped { meaning } else { code })
 }
 
 fn flag(object: json.Node, modifier: Modifier) -> Bool? {
