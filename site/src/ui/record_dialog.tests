@@ -32,6 +32,17 @@ test "a recording that's canceled is forgotten" {
   expect tab.is_disabled("Draw it")
 }
 
+test "a recording outlasts the Tab and the space that press Cancel" {
+  tab = open_tab("/")
+  tab.click("Record")
+  for key in ["a", "tab", "space"] { tab.press(key) }
+  expect tab.count(css("dialog")) == 0
+  tab.click("Record")
+  tab.click("Recording 1")
+  tab.click("Go to the end")
+  expect tab.texts(css(".page p")) == ["a"]
+}
+
 // These events have no text, which test/recorder.py gives them.
 test "a composition is recorded, and the field is read again only when it ends" {
   tab = open_tab("/")
