@@ -43,6 +43,27 @@ test "a recording outlasts the Tab and the space that press Cancel" {
   expect tab.texts(css(".page p")) == ["a"]
 }
 
+test "each recording can be opened again, however it was left and whatever was opened since" {
+  set_time_limit(2m)
+  way_out = each("Cancel", "Draw it", "escape")
+  tab = open_tab("/")
+  for key in ["a", "b"] {
+    tab.click("Record")
+    tab.press(key)
+    if way_out == "escape" { tab.press_in("Cancel", way_out) } else { tab.click(way_out) }
+  }
+
+  tab.click("Samples")
+  tab.click("A healthy run, for comparison")
+  for index, text in ["a", "b"] {
+    tab.click("Record")
+    expect tab.texts(css(".earlier button")) == ["Recording 1", "Recording 2"]
+    tab.click("Recording {index + 1}")
+    tab.click("Go to the end")
+    expect tab.texts(css(".page p")) == [Text(text)]
+  }
+}
+
 // These events have no text, which test/recorder.py gives them.
 test "a composition is recorded, and the field is read again only when it ends" {
   tab = open_tab("/")
