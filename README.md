@@ -14,7 +14,8 @@ It's written in Stet, whose pages are experimental, and has only been tried in C
 ## Using it
 
 Open a sample, paste or drop a log, or record your own keyboard. The samples are made up, and act out
-bugs that each system is known for. Nothing is kept after a reload, but any log can be downloaded.
+bugs that each system is known for. The recorder can open its earlier recordings again, even canceled
+ones. Nothing is kept after a reload, but any log can be downloaded.
 
 Click the roll, step with ← and →, or press P to play. The panel below shows the keys, the focus, the
 composition and each window's text at the cursor. Drag to pan, and pinch or Ctrl+scroll to zoom.

@@ -11,8 +11,12 @@ import ../log/times { rounded }
 import ../recording { Recording }
 import ../session
 
+// A recording can't be made again, and a stray key can press Cancel, so each is kept as a log.
+var earlier: List<Text> = []
+
 pub view RecordDialog(on.close) {
   var capture = Capture()
+  live is_blank = @capture.events.all(event => event.change is :focus(_) | :blur(_))
 
   // The markup's own key handlers don't hear the keys that an input method takes.
   fn listen(field: HTMLTextAreaElement) {
@@ -35,12 +39,17 @@ pub view RecordDialog(on.close) {
     @capture.add(now(), :focus("Recorder"))
   }
 
-  fn finish() {
-    session.open(Recording("Your keyboard", read_log(write_log(@capture.events)).events))
+  fn close() {
+    if not @is_blank { @earlier.push(write_log(@capture.events)) }
     on.close()
   }
 
-  <dialog.AlertDialog aria-label="Record your keyboard" on.close={on.close()}>
+  fn draw(log: Str) {
+    session.open(Recording("Your keyboard", read_log(log).events))
+    close()
+  }
+
+  <dialog.AlertDialog aria-label="Record your keyboard" on.close={close()}>
     <h2>"Record your keyboard"</h2>
     <p class="muted">
       "Type something. Hold a key until it repeats, switch windows with Shift held, or press Ctrl+S halfway through an accent."
@@ -58,13 +67,17 @@ pub view RecordDialog(on.close) {
         "Event {@capture.events.size}: " <code>{write_change(latest.change)}</code>
       }
     </p>
+    if not @earlier.is_empty() {
+      <div class="row earlier">
+        <span class="muted">"Open again"</span>
+        for index, log in @earlier key index {
+          <button class="small" on.click={draw(log)}>"Recording {index + 1}"</button>
+        }
+      </div>
+    }
     <footer>
-      <button on.click={on.close()}>"Cancel"</button>
-      <button
-        class="primary"
-        disabled={@capture.events.all(event => event.change is :focus(_) | :blur(_))}
-        on.click={finish()}
-      >
+      <button on.click={close()}>"Cancel"</button>
+      <button class="primary" disabled={@is_blank} on.click={draw(write_log(@capture.events))}>
         "Draw it"
       </button>
     </footer>

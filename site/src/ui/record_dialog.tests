@@ -22,7 +22,7 @@ test "real keys are recorded, drawn and can be downloaded" {
   expect tab.downloads()[0].text().contains(" down KeyA repeat mods=none\n")
 }
 
-test "a recording that's canceled is forgotten" {
+test "a recording that's canceled is no part of the next" {
   tab = open_tab("/")
   tab.click("Record")
   tab.press("a")
