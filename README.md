@@ -132,8 +132,8 @@ a repeat (`findings/excerpt.stet`). That it always finds one is only tested, on 
 and without long holds. If it ever found none, the page would say so. That an excerpt still works
 when it's pasted back is tested too. In a tangled log, it may show other findings as well.
 
-**A log never leaves the browser, and nothing is kept.** package.stet forbids requests, links and
-storage, which the compiler checks.
+**A log never leaves the browser, and nothing is kept.** package.stet forbids requests, links,
+storage, cookies and messages, which the compiler checks. Copy and Download are the only ways out.
 
 The proofs are about calls that return. A log's times are proved to be in order once it's read. The
 rest of reading logs, the typed text and all that's on the screen are only tested. The recorder's

@@ -5,6 +5,6 @@ limits site
   may connect to self
 
   // A log never leaves the browser, and nothing is kept after a reload.
-  nobody may use Http, Nav, Dom.load, Dom.link, Storage
+  nobody may use Http, Nav, Dom.load, Dom.link, Storage, Cookies, Peers, Messages, Share, ServiceWorker
 
 ui site/
