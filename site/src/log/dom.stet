@@ -45,8 +45,8 @@ fn read_input(object: json.Node) -> Change? {
   // Composed text is taken from compositionend, and would otherwise be typed twice.
   if input_type.contains("Composition") or bool_in(object, "isComposing") == true { return none }
   match input_type {
-    "insertText" | "insertFromPaste" => :text(text_in(object, "data")
-      else fail Unreadable { reason: "It has no data." })
+    "insertText" | "insertFromPaste" =>
+      :text(text_in(object, "data") else fail Unreadable { reason: "It has no data." })
     "insertLineBreak" | "insertParagraph" => :text("\n")
     "deleteContentBackward" => :delete(1)
     else => fail Unreadable { reason: "An edit such as {input_type} can't be replayed." }
@@ -81,9 +81,7 @@ pub fn key_from(code: Str, meaning: Str) -> Key {
   Key(if code.is_empty() or meaning == "AltGraph" or is_remapped { meaning } else { code })
 }
 
-fn flag(object: json.Node, modifier: Modifier) -> Bool? {
-  bool_in(object, "{modifier.name}Key")
-}
+fn flag(object: json.Node, modifier: Modifier) -> Bool? { bool_in(object, "{modifier.name}Key") }
 
 // A field may be left out or null, but one of the wrong type mustn't pass for that.
 fn bool_in(object: json.Node, field: Str) -> Bool? {

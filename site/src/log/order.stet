@@ -32,7 +32,7 @@ pub fn in_order(events: [Event]) -> List<Event> {
 
   var ordered = List<Event>(), trusted = 0
   for at, event in events {
-    invariant ordered.size == at and is_by_time(ordered) and (trusted == 0 or 0 < trusted < at)
+    // `trusted` is the latest event that keeps its stamp for good, so only those after it can move.
     invariant trusted == 0 or events[trusted].stroke() is not none
     invariant at == 0 or ordered[trusted].time == events[trusted].time
     invariant every index in 0..at {

@@ -247,10 +247,6 @@ fn Keyboard.follow_flags(edit self, stroke: Stroke, time: Time) {
     if hold.modifier is some(modifier) and hold.status != :up and flags.has(modifier) {
       certain.has(modifier) == not @has_rival(name, modifier)
     }
-  } by {
-    if hold.modifier is some(modifier) and hold.status != :up {
-      counts_one_without_rival(self, name, modifier)
-    }
   }
 
   for _, edit hold in @holds {
@@ -262,12 +258,4 @@ fn Keyboard.follow_flags(edit self, stroke: Stroke, time: Time) {
       hold = Hold { ..hold, status: :down, heard: time, is_overtaken: false, is_inferred: true }
     }
   }
-}
-
-proof fn counts_one_without_rival(keyboard: Keyboard, name: Text, modifier: Modifier) {
-  require keyboard.holds.get(name) is some(hold)
-    and hold.modifier == modifier
-    and hold.status != :up
-  claim (keyboard.holds.count((_, hold) => hold.modifier == modifier and hold.status != :up) == 1)
-    == not keyboard.has_rival(name, modifier)
 }
