@@ -11,6 +11,33 @@ It's written in Stet, whose pages are experimental, and has only been tried in C
     stet test --scripts   # also runs test/recorder.py, which needs Python 3.10 too
     stet prove            # proves the claims
 
+## Open questions for the owner
+
+In each of these the page can mislead, and the cure has a price or needs a real log to decide.
+
+1. **Should more of X11's repeats be guessed?** These count as presses, though the brief says that
+   repeats never do: a pair that rounds to two milliseconds, such as 500.45 and 500.55; every pair,
+   when a log begins with a `down` of a key that's already repeating; and an unmarked repeat after
+   over 2 s in another app. A wider guess would lose some of a script's double letters.
+2. **Should `fresh` outrank a pair?** Today `200 up A`, `200 down A fresh` after a hold is a repeat,
+   since a toolkit may not know X11's pairs. The other way, its repeats would be presses.
+3. **Which ways of writing a shortcut should be read?** Only `Ctrl+S` is. `Ctrl-S`, `⌘S` and
+   `CmdOrCtrl+S` get no check for a stuck modifier, and no notice. In a chord such as `Ctrl+K S`,
+   the last key is taken to need Ctrl too.
+4. **Should a composition end when the focus leaves?** It stays open, as an input method may resume
+   it. If it's really gone, each later shortcut and blur in that window is one more finding.
+5. **Is a key that has long been quiet stuck, if the focus then leaves?** It only becomes unknown. So
+   a lost release is reported at the end of a log, but not if that ends with a `blur`.
+6. **Should these healthy keyboards get rules of their own?** Each can give a false stuck key.
+   - One key of a modifier is brought back from another app, and either repeats unmarked or is still
+     held when the other is used.
+   - Alt and Meta are swapped, or AltGr sends a Ctrl key without Ctrl's flag.
+   - Keys are named by their characters, so that `!` comes up as `1`.
+   - JSON gives only some of the four flags, since the rest are then taken to be off.
+7. **Should text be rebuilt more closely?** `delete` takes a letter with all its marks, where an app
+   may take one mark. Text always goes to the window that has the focus, whatever a JSON event's
+   `window` says, and text from before the first `focus` stays in an unnamed window.
+
 ## Using it
 
 Open a sample, paste or drop a log, or record your own keyboard. The samples are made up, and act out
@@ -38,12 +65,12 @@ Each line has a time, in milliseconds or as `14:03:07.250`, and an event.
 
 JSON with the DOM's own names works too, as an object on each line or as one array. `window` names or
 numbers the window of a `focus` or a `blur`, and `{"type":"shortcut","name":"Ctrl+S","timeStamp":9}`
-is a shortcut.
+is a shortcut. A key goes by its `code`, unless it's AltGr or an ordinary key that acts as a modifier.
 
 Times are rounded to the millisecond and counted from the first event. A time of day that steps back
-by over 2 hours is the next day's. Events keep the log's order.
-Where the stamps step back, a key event keeps its time if that's later than every key event's before
-it, and the others are moved to fit. The page says so, as it does if lines were left out.
+by over 2 hours is the next day's. Events keep the log's order. Where the stamps step back, a key
+event keeps its time if that's later than the first event's and every earlier key event's, and the
+others are moved to fit. The page says so, as it does if lines were left out.
 
 ## Where the brief was silent
 
@@ -75,7 +102,7 @@ it, and the others are moved to fit. The page says so, as it does if lines were 
   such as Ctrl if the log has shown none. If the keystroke has no flags, the modifier may have been
   pressed in another window. Then it's only blamed if its key is unknown, or was seen to be up after
   the focus last moved and before the keystroke. An unknown key isn't blamed if the keystroke has
-  its flag.
+  its flag, and no key is if one of the modifier's was down at the keystroke.
 - **An excerpt of a long hold.** An unmarked repeat is only known by the one before it, so no 12 of
   the log's lines can show a key still repeating a minute after its press. An excerpt leaves the
   repeats out if it can. Where the finding needs one, as after a change of focus, the excerpt adds
@@ -95,7 +122,8 @@ is, in any mix of marked repeats, unmarked ones at most 2 s apart, and X11's pai
 its first `down` (`replay/runs.stet`). Any events may come in between, even a change of focus, except
 that typing another key or clearing the modifier's flag ends a run of unmarked ones. It's also proved
 for a pair whose key was up or never seen, or has just repeated that way (`replay/promises.stet`).
-The other cases of X11's pair are only tested.
+The other cases of X11's pair are only tested, and the first open question has the repeats that do
+count.
 
 **Real presses aren't lost to that rule.** A `down` that isn't marked as a repeat is proved to count
 once if it's the key's first event, or comes after its release: a millisecond or more later for an
@@ -110,7 +138,8 @@ only tested.
 
 **A shortcut in the middle of a composition is reported.** Proved of the same list, as long as there
 has been no `focus` since the composition's last event. It's also proved that a shortcut is never
-blamed on a composition when none is open, or on a modifier that has a key down.
+blamed on a composition when none is open, or on a modifier that has a key down or had one at its
+keystroke.
 
 **A key that's down when the focus leaves is unknown until another event settles it.** Proved of the
 state: the key becomes unknown, its own next event settles it, and nothing else does, except another
@@ -121,9 +150,7 @@ other key of that modifier is down or unknown. Flags on that other key's own eve
 **What counts as an inconsistency** is otherwise only tested, by hand and against a model desktop
 that logs four kinds of repeats, with and without flags (`findings/desktop.tests`). Its healthy runs
 have to give no findings, and with any of 12 faults planted, just that one, at its line and with the
-time of its cause. One healthy run is left out, since the page can't tell it from a fault. If one
-key of a modifier is brought back from another app, and the other is used before it's let go, that
-other key may be called stuck.
+time of its cause. It leaves out the healthy runs of the sixth open question.
 
 **Each inconsistency has an excerpt of at most 12 events that reproduces it.** This is checked on every
 call: it's proved that any excerpt the search gives has at most 12 events, gives the very same
@@ -135,10 +162,11 @@ when it's pasted back is tested too. In a tangled log, it may show other finding
 **A log never leaves the browser, and nothing is kept.** package.stet forbids requests, links,
 storage, cookies and messages, which the compiler checks. Copy and Download are the only ways out.
 
-The proofs are about calls that return. A log's times are proved to be in order once it's read. The
-rest of reading logs, the typed text and all that's on the screen are only tested. The recorder's
-composition listeners are tested with Chromium's simulated input method (`test/recorder.py`), and
-not with a real one.
+The proofs are about calls that return, and about a log's events as they were read. Their times are
+proved to be in order, and putting them in order is proved to change nothing but times, and none of
+a key event whose stamp is in order (`log/order.stet`). The rest of reading logs, the typed text and
+all that's on the screen are only tested. The recorder's composition listeners are tested with
+Chromium's simulated input method (`test/recorder.py`), and not with a real one.
 
 ## The code
 
