@@ -47,6 +47,34 @@ test "a release that never came" {
     == ["2 Stuck modifier: Cmd is still down when the log ends, 2.5 s after it was pressed."]
 }
 
+test "a lost release is reported when the focus leaves, and only that once" {
+  log =
+    "0 focus Main; 10 down KeyA; 900 down KeyB; 950 up KeyB; 9000 {each("blur Main", "focus Find")}"
+  expect report(log + each("", "; 9500 focus Main; 15000 blur Main"))
+    == ["5 Stuck key: KeyA was still down when the focus left, 8.9 s after it was pressed."]
+}
+
+test "a key may be quiet for 2 s when the focus leaves, and a modifier for 10 s" {
+  expect report("0 down KeyA; 2000 blur") == [] and report("0 down AltLeft; 10000 blur") == []
+  expect report("0 down KeyA; 1500 down KeyA repeat; 3000 blur") == []
+  expect report("0 down KeyA; 2001 blur")
+    == ["2 Stuck key: KeyA was still down when the focus left, 2.0 s after it was pressed."]
+  expect report("0 down AltLeft; 10001 blur") == [
+    "2 Stuck modifier: AltLeft was still down when the focus left, 10.0 s after it was pressed.",
+  ]
+}
+
+test "a modifier is quiet from when flags settled it, whatever flags follow" {
+  back = "0 down Alt; 1 blur; 2 focus; 5000 up Tab mods=alt; 9000 up F mods=alt"
+  expect report("{back}; 15000 blur") == []
+  expect report("{back}; 15001 blur").size == 1
+}
+
+test "a late blur or a second focus isn't the focus leaving" {
+  log = "0 focus one; 1 focus two; 2 down A; 3000 {each("blur one", "focus two")}; 3001 up A"
+  expect report(log) == []
+}
+
 test "leaving by the left Alt and coming back by the right one sticks nothing" {
   back = "0 down AltLeft mods=alt; 10 blur; 3000 focus; 3010 up Tab mods=alt"
   held = each("", "3015 down AltRight repeat mods=alt;")

@@ -68,6 +68,17 @@ test "a modifier that's stuck after a change of focus is marked, and its excerpt
   expect pasted.texts(css(".explanation")) == tab.texts(css(".explanation"))
 }
 
+test "a lost release before a switch is listed and marked, and its key is then unknown" {
+  tab = open_log("0 focus Main; 10 down KeyA; 900 down KeyB; 950 up KeyB; 9000 blur Main")
+  expect tab.texts(css(".finding strong")) == ["Stuck key"]
+  expect tab.texts(css(".when")) == ["0:09.000"]
+  expect tab.count(css("[data-lane=KeyA] .outline")) == 1
+  expect tab.texts(css(".facts dd"))[..3] == ["no window", "none", "KeyA"]
+
+  tab.click("Replay the excerpt")
+  expect tab.texts(css(".finding strong")) == ["Stuck key"]
+}
+
 test "an excerpt says so if it has marked a repeat, and still replays" {
   repeats = List.filled_by(40, index => "{index * 1500} down A").join(";")
   tab = open_log("{repeats}; 59000 focus find; 60000 down A; 63000 text a")
