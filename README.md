@@ -26,8 +26,6 @@ In each of these the page can mislead, and the cure has a price or needs a real 
    the last key is taken to need Ctrl too.
 4. **Should a composition end when the focus leaves?** It stays open, as an input method may resume
    it. If it's really gone, each later shortcut and blur in that window is one more finding.
-5. **Is a key that has long been quiet stuck, if the focus then leaves?** It only becomes unknown. So
-   a lost release is reported at the end of a log, but not if that ends with a `blur`.
 6. **Should these healthy keyboards get rules of their own?** Each can give a false stuck key.
    - One key of a modifier is brought back from another app, and either repeats unmarked or is still
      held when the other is used.
@@ -95,6 +93,10 @@ others are moved to fit. The page says so, as it does if lines were left out.
   shortcut, a change of focus or a new start in the middle of a composition; composed text with no
   start; and keys while no window has the focus. An unknown key isn't one by itself, and nor is the
   release of a key that may have been pressed in another window.
+- **A key that has gone quiet.** A key is quiet from its last event, or from the flags that settled
+  it as down. When the focus leaves, one that's down is stuck if it has been quiet for over 2 s, or a
+  modifier for over 10 s, since people hold those to switch windows. It then becomes unknown, and
+  isn't reported again for that. At the end of a log, the limit is 2 s for any key.
 - **A shortcut and its keystroke.** The keystroke is the last `down` of an ordinary key. A modifier
   that the shortcut needs is stuck if the keystroke's flags lack it, the focus hasn't moved since,
   and no event since has named its key or carried its flag. What the focus did earlier doesn't
@@ -147,10 +149,15 @@ key's flags for a modifier. Those settle it as up if they lack it, and as down i
 other key of that modifier is down or unknown. Flags on that other key's own events leave it unknown
 (`replay/promises.stet`). That the bars match the state is tested on generated logs.
 
+**A key that has been quiet for too long when the focus leaves is reported.** Proved of the list of
+findings: a change of focus that ends such a key's hold lists it, and leaves it unknown. It's also
+proved to blame no other key (`findings/promises.stet`). Those go by the time at which the replay
+last heard of the key. That this is the right time is only tested.
+
 **What counts as an inconsistency** is otherwise only tested, by hand and against a model desktop
 that logs four kinds of repeats, with and without flags (`findings/desktop.tests`). Its healthy runs
-have to give no findings, and with any of 12 faults planted, just that one, at its line and with the
-time of its cause. It leaves out the healthy runs of the sixth open question.
+have to give no findings but the keys that it held quietly for too long before a switch, and with any
+of 13 faults planted, just that one more, at its line and with the time of its cause. It leaves out the healthy runs of the sixth open question.
 
 **Each inconsistency has an excerpt of at most 12 events that reproduces it.** This is checked on every
 call: it's proved that any excerpt the search gives has at most 12 events, gives the very same

@@ -9,6 +9,9 @@ import ./finding { CompositionFault, Fault, Finding, KeyFault }
 part promises
 part proofs/checks
 
+// People hold a modifier while they choose a window to switch to, and it may not repeat.
+const longest_window_switch = 10_000
+
 data Cause { fault: Fault, since: Time }
 
 pub fn findings_in(events: [Event]) -> List<Finding> {
@@ -39,7 +42,8 @@ pub fn findings_in(events: [Event]) -> List<Finding> {
   }
 
   last = events.last() else return findings
-  findings + left_down(state.keyboard, last.time).map(cause => cause.exposed_by(last, state.window))
+  left_down = quiet_keys(state.keyboard, last.time, longest_repeat_delay, :never_released)
+  findings + left_down.map(cause => cause.exposed_by(last, state.window))
 }
 
 spec fn lists(findings: [Finding], state: State, event: Event) -> Bool {
@@ -76,6 +80,8 @@ fn check(state: State, event: Event) -> List<Cause> {
     :up(stroke) => check_flags(keyboard, stroke) + check_release(keyboard, stroke)
     :shortcut(name) =>
       modifiers_in(name).filter_map(modifier => check_shortcut(state, name, modifier))
+    change if state.loses_focus_at(change) =>
+      quiet_keys(keyboard, event.time, longest_window_switch, :quiet_when_focus_left)
     else => []
   }
 
@@ -187,16 +193,29 @@ fn check_composition(state: State, event: Event) -> Cause? {
   Cause { fault: :of_composition(composition.draft, fault), since: composition.since }
 }
 
-// A log may be cut off in the middle of a press, so only a key that has gone quiet counts.
-fn left_down(keyboard: Keyboard, end: Time) -> List<Cause> {
-  claim every cause in result { cause.fault is :of_key(_, :never_released) }
+// A log or a window's focus may end in the middle of a press, so only a key that has gone quiet
+// counts. A modifier may be quiet for `modifier_limit`.
+fn quiet_keys(keyboard: Keyboard, now: Time, modifier_limit: Int, fault: KeyFault) -> List<Cause> {
+  claim every cause in result {
+    cause.fault is :of_key(key, given)
+      and given == fault
+      and keyboard.holds.get(key.name) is some(hold)
+      and is_quiet(hold, now, modifier_limit)
+  }
+
+  claim every name, hold in keyboard.holds {
+    if is_quiet(hold, now, modifier_limit) { result.has(blame(name, hold, fault)) }
+  }
 
   var causes = List<Cause>()
   for name, hold in keyboard.holds {
-    if hold.status == :down and end - hold.heard > longest_repeat_delay {
-      causes.push(blame(name, hold, :never_released))
-    }
+    if is_quiet(hold, now, modifier_limit) { causes.push(blame(name, hold, fault)) }
   }
 
   causes
+}
+
+fn is_quiet(hold: Hold, now: Time, modifier_limit: Int) -> Bool {
+  limit = if hold.modifier is none { longest_repeat_delay } else { modifier_limit }
+  hold.status == :down and now - hold.heard > limit
 }

@@ -4,6 +4,7 @@ import random
 import ../log/event { Change, Event, Mark, Stroke }
 import ../log/keys { Key, Modifier }
 import ../replay/helpers { FewKeys }
+import ./finding { Finding }
 
 // How a system reports a held key. Only the first two repeat modifiers.
 pub type Repeats = marked | unmarked | x11 | qt
@@ -25,6 +26,9 @@ pub type Place = main | find | elsewhere
 
 pub type Act = press_or_release(FewKeys) | wait(Wait) | go(Place) | compose | commit
 
+// When the log last showed a key. Flags only hint at one, since they don't say which side is held.
+pub data Sighting { key: Key, time: Int, is_hint: Bool }
+
 pub data Desktop {
   system: System,
   events: List<Event> = [],
@@ -38,6 +42,9 @@ pub data Desktop {
   latched: List<Modifier> = [],  // Flags that a faulty system leaves on.
   presses: Int = 0,              // These two count only what the log gets.
   repeats: Int = 0,
+  sightings: Map<Text, Sighting> = Map(),  // These are since the focus last left.
+  // The keys that were held quietly for too long, each with the line at which the focus left.
+  overdue: List<(Int, Sighting)> = [],
 }
 
 pub fn Desktop.new(system: System) -> Desktop {
@@ -70,9 +77,44 @@ pub fn Desktop.finish(edit self) {
 }
 
 pub fn Desktop.log(edit self, change: Change) {
-  if @place != :elsewhere {
-    @events.push(Event { time: @now, change, line: @events.size + 1 })
+  if @place == :elsewhere { return }
+  if change is :blur(_) { @note_leaving() }
+  if change is :down(stroke) | :up(stroke) { @note_sighting(stroke) }
+  @events.push(Event { time: @now, change, line: @events.size + 1 })
+}
+
+fn Desktop.note_sighting(edit self, stroke: Stroke) {
+  @sightings[stroke.key.name] = Sighting { key: stroke.key, time: @now, is_hint: false }
+  for key in @held {
+    if key.modifier is not none and stroke.flags is not none and not @sightings.has(key.name) {
+      @sightings[key.name] = Sighting { key, time: @now, is_hint: true }
+    }
   }
+}
+
+fn Desktop.note_leaving(edit self) {
+  for _, sighting in @sightings {
+    limit = if sighting.key.modifier is none { 2000 } else { 10_000 }
+    if @held.has(sighting.key) and @now - sighting.time > limit {
+      @overdue.push((@events.size + 1, sighting))
+    }
+  }
+
+  @sightings.clear()
+}
+
+// A key that's really held, but has long been quiet when the focus leaves, looks just like a lost
+// release. This expects each of those to be found, and returns all the other findings.
+pub fn Desktop.besides_overdue(self, findings: [Finding]) -> List<Finding> {
+  var others: List<Finding> = findings
+  for (line, sighting) in @overdue {
+    found = others.find_where(
+      it => it.line == line and it.fault == :of_key(sighting.key, :quiet_when_focus_left)
+    )
+    if found is some(index) { _ = others.remove(index) } else { expect sighting.is_hint }
+  }
+
+  others
 }
 
 fn modifiers_of(keys: [Key]) -> List<Modifier> {
@@ -155,7 +197,7 @@ pub fn Desktop.go_with_keys(edit self, place: Place) {
   @wait(1)
   left = @place
   is_late = @system.blurs_late and left != :elsewhere and place != :elsewhere
-  if not is_late { @log(:blur(left.name)) }
+  if is_late { @note_leaving() } else { @log(:blur(left.name)) }
   @place = place
   @heard.clear()
   @log(:focus(place.name))

@@ -7,6 +7,7 @@ pub type KeyFault =
   | flag_cleared
   | pressed_twice
   | never_released
+  | quiet_when_focus_left
   | flag_stuck
   | shortcut_after_release(shortcut: Text)
   | shortcut_while_unknown(shortcut: Text)
@@ -58,6 +59,8 @@ fn explain_key(name: Str, fault: KeyFault, gap: Str) -> Text {
       "{name} went down, and {gap} later its flag was clear. No release came between."
     :pressed_twice => "{name} went down twice, {gap} apart. No release came between."
     :never_released => "{name} is still down when the log ends, {gap} after it was pressed."
+    :quiet_when_focus_left =>
+      "{name} was still down when the focus left, {gap} after it was pressed."
     :flag_stuck => "{name} is up, but this event still carries its flag."
     :shortcut_after_release(shortcut) =>
       "{shortcut} fired while {name} was up. The app seems to have missed its release."

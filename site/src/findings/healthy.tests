@@ -12,7 +12,7 @@ fn expect_healthy(system: System, acts: [Act]) {
   var desktop = Desktop(system)
   desktop.act_out(acts)
   desktop.finish()
-  expect findings_in(desktop.events) == []
+  expect desktop.besides_overdue(findings_in(desktop.events)) == []
 
   // Without marks, what was done to a key in another app can only be guessed.
   if system.repeats == :marked or not acts.has(:go(:elsewhere)) {
@@ -20,7 +20,7 @@ fn expect_healthy(system: System, acts: [Act]) {
   }
 }
 
-test "a healthy run has no findings, and its presses are counted exactly" (
+test "a healthy run has no findings but overdue keys, and its presses are counted exactly" (
   system: System,
   acts: List<Act>,
 ) {
@@ -76,7 +76,7 @@ test "a run is healthy whichever Alt key the focus comes back with" (seed: Int) 
     desktop.release(alt)
     desktop.act_out(acts[2 * third..])
     desktop.finish()
-    expect findings_in(desktop.events) == []
+    expect desktop.besides_overdue(findings_in(desktop.events)) == []
   }
 }
 

@@ -11,6 +11,7 @@ import ./finding { CompositionFault, Fault, Finding, KeyFault }
 type Plant =
   | lost_release
   | lost_last_release
+  | lost_release_before_switch
   | doubled_release
   | stray_repeat
   | latched_flag
@@ -68,6 +69,15 @@ fn Desktop.lose_release(edit self, scene: Scene) -> Finding {
   if scene.plant == :lost_last_release {
     @finish()
     return @exposes(:of_key(key, :never_released), since)
+  }
+
+  if scene.plant == :lost_release_before_switch {
+    @wait(if key.modifier is none { 2001 } else { 10_001 })
+    @commit()
+    @log(:blur(@place.name))
+    finding = @exposes(:of_key(key, :quiet_when_focus_left), since)
+    @refocus()
+    return finding
   }
 
   @press(key)
@@ -159,7 +169,7 @@ fn Desktop.lose_focus_event(edit self, scene: Scene) -> Finding {
 // Returns none if there can be no such fault with this key, or on this system.
 fn Desktop.plant(edit self, scene: Scene) -> Finding? {
   match scene.plant {
-    :lost_release | :lost_last_release => @lose_release(scene)
+    :lost_release | :lost_last_release | :lost_release_before_switch => @lose_release(scene)
     :doubled_release | :stray_repeat => @revive_key(scene)
     :latched_flag if @system.flags == :absent => none
     :latched_flag => @latch_flag(scene, try scene.key.modifier)
@@ -204,8 +214,9 @@ fn expect_found(system: System, acts: [Act], plant: Plant, key: Key) {
     desktop.finish()
   }
 
-  expect findings_in(desktop.events) == [expected]
-  expect excerpt_of(desktop.events, expected, Set.of([expected])) is not none
+  findings = findings_in(desktop.events)
+  expect desktop.besides_overdue(findings) == [expected]
+  expect excerpt_of(desktop.events, expected, Set.of(findings)) is not none
 }
 
 test "a planted fault is the one finding" (

@@ -10,6 +10,10 @@ pub proof fn quiet_keys_are_listed(events: [Event], at: Int, name: Text) {
   claim if findings_in(events) returns findings {
     any finding in findings { is_at(finding, events[at]) and blames(finding.fault, name) }
   }
+
+  if findings_in(events) returns _ {
+    what_is_overdue_is_blamed(replayed(events, at), events[at], name)
+  }
 }
 
 // Nor does it blame any other key. So a key that it has made unknown isn't blamed by the next.
