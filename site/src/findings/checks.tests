@@ -147,6 +147,30 @@ test "a stuck modifier whose key isn't in the log goes by its plain name" {
     == [stuck(2, "Ctrl+Shift+S", "Ctrl")]
 }
 
+fn typed_with(flags: Str, shortcut: Str) -> List<Text> {
+  report("0 down KeyS mods={flags}; 1 shortcut {shortcut}; 50 up KeyS mods={flags}")
+}
+
+test "a stuck modifier is reported however its shortcut is spelled" {
+  name = each("Ctrl-Shift-S", "⌃⇧S", "Ctrl--", "Ctrl++", "Ctrl + S", "Ctrl+Page Down")
+  expect typed_with("shift", name) == [stuck(2, name, "Ctrl")]
+}
+
+test "⌘ is Meta" {
+  name = each("⇧⌘S", "⌘+S")
+  expect typed_with("shift", name) == [stuck(2, name, "Meta")]
+}
+
+fn chord(name: Str) -> Text {
+  "0 down ControlLeft mods=ctrl; 50 down KeyK mods=ctrl; 90 up KeyK mods=ctrl;"
+    + "120 up ControlLeft mods=none; 300 down KeyS mods=none; 301 shortcut {name}; 350 up KeyS mods=none"
+}
+
+test "only a chord's last step is checked" {
+  expect report(chord(each("Ctrl+K S", "Ctrl+K, S"))) == []
+  expect report(chord("Ctrl+K Ctrl+S")) == [stuck(6, "Ctrl+K Ctrl+S", "ControlLeft")]
+}
+
 test "a shortcut blames each of its modifiers once" {
   expect report("0 down Ctrl; 1 up Ctrl; 2 down S mods=none; 3 shortcut Ctrl+Alt+Control+S")
     == [stuck(4, "Ctrl+Alt+Control+S", "Ctrl"), stuck(4, "Ctrl+Alt+Control+S", "Alt")]
