@@ -21,9 +21,8 @@ In each of these the page can mislead, and the cure has a price or needs a real 
    over 2 s in another app. A wider guess would lose some of a script's double letters.
 2. **Should `fresh` outrank a pair?** Today `200 up A`, `200 down A fresh` after a hold is a repeat,
    since a toolkit may not know X11's pairs. The other way, its repeats would be presses.
-3. **Which ways of writing a shortcut should be read?** Only `Ctrl+S` is. `Ctrl-S`, `⌘S` and
-   `CmdOrCtrl+S` get no check for a stuck modifier, and no notice. In a chord such as `Ctrl+K S`,
-   the last key is taken to need Ctrl too.
+3. **Which ways of writing a shortcut should be read?** `CmdOrCtrl+S` and `C-s` get no check for a
+   stuck modifier, and no notice.
 4. **Should a composition end when the focus leaves?** It stays open, as an input method may resume
    it. If it's really gone, each later shortcut and blur in that window is one more finding.
 6. **Should these healthy keyboards get rules of their own?** Each can give a false stuck key.
@@ -60,6 +59,11 @@ Each line has a time, in milliseconds or as `14:03:07.250`, and an event.
 | `text "a"`, `delete 2` | Text is added to the end of the window's, or characters are taken off it |
 | `compose-start`, `compose-update "´"`, `compose-end "é"` | A composition. Its end types the text, so don't log that again |
 | `shortcut Ctrl+S` | The app ran a shortcut |
+
+A shortcut's modifiers are joined by `+` or `-`, and the symbols ⌃, ⌥, ⇧ and ⌘ need no joiner. The
+key itself may be `+` or `-`. Only a chord's last step is checked. A step ends at a comma and a space,
+or at a space after a key of one character, so `Ctrl+K S` has two steps, and `Ctrl + S` and
+`Ctrl+Page Down` have one. Findings and excerpts keep the name as it was written.
 
 JSON with the DOM's own names works too, as an object on each line or as one array. `window` names or
 numbers the window of a `focus` or a `blur`, and `{"type":"shortcut","name":"Ctrl+S","timeStamp":9}`

@@ -1,6 +1,7 @@
 // Finds inconsistencies, by holding each event up against the state just before it.
 import ../log/event { Change, Event, Stroke, Time }
-import ../log/keys { Key, Modifier, modifiers_in }
+import ../log/keys { Key, Modifier }
+import ../log/shortcut { modifiers_in }
 import ../replay/keyboard { Hold, Keyboard, longest_repeat_delay }
 import ../replay/player { replayed, replays }
 import ../replay/state { State, after }

@@ -38,18 +38,6 @@ table modifier_called(word: Str) -> Modifier? {
   else                => none
 }
 
-// The modifiers that a shortcut such as "Ctrl+Shift+S" needs, once each. Its last part is the key
-// itself.
-pub fn modifiers_in(shortcut: Str) -> List<Modifier> {
-  (held, some(_)) = shortcut.cut_last('+') else return []
-  var needed = List<Modifier>()
-  for part in held.split('+') {
-    if modifier_of(part) is some(modifier) and not needed.has(modifier) { needed.push(modifier) }
-  }
-
-  needed
-}
-
 // What would be printed on a key, such as A for KeyA.
 pub fn short_name(name: Str) -> Str {
   for prefix in ["Key", "Digit", "KEY_", "VK_", "kVK_ANSI_", "kVK_"] {

@@ -1,0 +1,67 @@
+// The names of shortcuts, such as Ctrl+Shift+S, Ctrl-S, ⇧⌘S and the chord Ctrl+K S.
+import ./keys { Modifier, modifier_of }
+
+table symbol_for(word: Str) -> Modifier? {
+  "⌃"  => :ctrl
+  "⌥"  => :alt
+  "⇧"  => :shift
+  "⌘"  => :meta
+  else => none
+}
+
+fn is_symbol(char: Char) -> Bool { symbol_for("{char}") is not none }
+
+fn is_joiner(char: Char) -> Bool { char is '+' | '-' }
+
+// The modifiers that a shortcut needs, once each. A chord's earlier steps are over when it fires.
+pub fn modifiers_in(shortcut: Str) -> List<Modifier> {
+  steps = steps_of(shortcut.trim())
+  var needed = List<Modifier>()
+  for part in parts_before_key(steps[steps.size - 1]) {
+    modifier = symbol_for(part) else modifier_of(part) else continue
+    if not needed.has(modifier) { needed.push(modifier) }
+  }
+
+  needed
+}
+
+fn steps_of(chord: Str) -> List<Str> {
+  var steps = List<Str>(), start = 0
+  for at, byte in chord.bytes {
+    if byte == ' ' and is_whole_step(chord[start..at]) {
+      steps.push(chord[start..at])
+      start = at + 1
+    }
+  }
+
+  steps.push(chord[start..])
+  steps
+}
+
+// Whether a space would end this step, as it does after a comma or a key of one character.
+fn is_whole_step(step: Str) -> Bool {
+  var before = step
+  last = before.next_back() else return false
+  if last == ',' { return true }
+  if last == ' ' or is_symbol(last) { return false }
+
+  // The + is a key in "⌘+ S", and a joiner in "⌘ + S".
+  may_follow_symbol = not (is_joiner(last) and before.ends_with(" "))
+  before = before.trim_end()
+  previous = before.next_back() else return true
+  is_joiner(previous) or (is_symbol(previous) and may_follow_symbol)
+}
+
+// A step's last part is the key itself. A symbol is a part even with no joiner beside it.
+fn parts_before_key(step: Str) -> List<Text> {
+  var parts = List<Text>(), part = ""
+  for char in step.chars {
+    if is_joiner(char) or is_symbol(char) or symbol_for(part) is not none {
+      parts.push(replace(edit part, ""))
+    }
+
+    if not is_joiner(char) { part.push_char(char) }
+  }
+
+  parts
+}
