@@ -161,6 +161,23 @@ test "⌘ is Meta" {
   expect typed_with("shift", name) == [stuck(2, name, "Meta")]
 }
 
+test "CmdOrCtrl is one finding if both were off, and is met by either" {
+  name = each("CmdOrCtrl+S", "CommandOrControl+Shift+S", "cmdorctrl-s")
+  expect typed_with("shift", name) == [
+    "2 Stuck modifier: {name} fired while Ctrl and Meta were both up. The app seems to have missed a release.",
+  ]
+  expect typed_with(each("ctrl+shift", "meta+shift"), name) == []
+}
+
+test "CmdOrCtrl isn't blamed by a keystroke that has no flags" {
+  log = each("0 up Ctrl; 1 up Cmd", "0 down Ctrl; 1 down Cmd; 2 blur; 3 focus")
+  expect report("{log}; 4 down S; 5 shortcut CmdOrCtrl+S") == []
+}
+
+test "CmdOrCtrl doesn't blame a modifier that its shortcut has already named" {
+  expect typed_with("none", "CmdOrCtrl+Ctrl+S") == [stuck(2, "CmdOrCtrl+Ctrl+S", "Ctrl")]
+}
+
 fn chord(name: Str) -> Text {
   "0 down ControlLeft mods=ctrl; 50 down KeyK mods=ctrl; 90 up KeyK mods=ctrl;"
     + "120 up ControlLeft mods=none; 300 down KeyS mods=none; 301 shortcut {name}; 350 up KeyS mods=none"
