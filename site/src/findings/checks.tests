@@ -280,6 +280,26 @@ test "a shortcut is reported once for each modifier that its keystroke says was 
   }
 }
 
+test "CmdOrCtrl is reported just when its keystroke says that both were off" (
+  moves: List<(Pause, Move)>,
+) {
+  logged = events_from(moves)
+  for count in 1..=logged.size {
+    before = logged[..count]
+    fired = Event { time: before[count - 1].time, change: :shortcut("CmdOrCtrl+A"), line: 0 }
+    titles = findings_in(before + [fired]).filter_map(found => match found.fault {
+      :of_key(_, :never_released) | :of_composition(_, _) => none
+      else => if found.line == 0 { found.title() } else { none }
+    })
+
+    if was_typed_without(:ctrl, before) and was_typed_without(:meta, before) {
+      expect titles == ["Stuck modifier"]
+    } else {
+      expect titles == []
+    }
+  }
+}
+
 // The modifiers that would be blamed, and how, if a shortcut that needs them all came next.
 fn blamed_after(moves: [(Pause, Move)]) -> List<(Modifier?, Text)> {
   events = events_from(moves + [(Pause.instant, Move.shortcut(Modifier.all))])
