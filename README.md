@@ -21,8 +21,8 @@ In each of these the page can mislead, and the cure has a price or needs a real 
    over 2 s in another app. A wider guess would lose some of a script's double letters.
 2. **Should `fresh` outrank a pair?** Today `200 up A`, `200 down A fresh` after a hold is a repeat,
    since a toolkit may not know X11's pairs. The other way, its repeats would be presses.
-3. **Which ways of writing a shortcut should be read?** `CmdOrCtrl+S` and `C-s` get no check for a
-   stuck modifier, and no notice.
+3. **Which ways of writing a shortcut should be read?** `C-s` gets no check for a stuck modifier, and
+   no notice.
 4. **Should a composition end when the focus leaves?** It stays open, as an input method may resume
    it. If it's really gone, each later shortcut and blur in that window is one more finding.
 6. **Should these healthy keyboards get rules of their own?** Each can give a false stuck key.
@@ -109,6 +109,9 @@ others are moved to fit. The page says so, as it does if lines were left out.
   pressed in another window. Then it's only blamed if its key is unknown, or was seen to be up after
   the focus last moved and before the keystroke. An unknown key isn't blamed if the keystroke has
   its flag, and no key is if one of the modifier's was down at the keystroke.
+- **`CmdOrCtrl` and `CommandOrControl`** are met by either modifier. They give one finding, and only
+  where the keystroke's flags would have both blamed. They add nothing to a shortcut that also names
+  Ctrl or Meta.
 - **An excerpt of a long hold.** An unmarked repeat is only known by the one before it, so no 12 of
   the log's lines can show a key still repeating a minute after its press. An excerpt leaves the
   repeats out if it can. Where the finding needs one, as after a change of focus, the excerpt adds
@@ -138,9 +141,9 @@ second press with no release is only tested.
 
 **A shortcut that uses a modifier which its keystroke says was off is reported.** Proved of the list
 of findings that the page shows, for any log, as long as no event between the two is a `focus` or a
-`blur`, or has that modifier's key or flag (`findings/promises.stet`). A late `blur` or a second
-`focus` in between is tested against a slow model. Reading the modifiers from a shortcut's name is
-only tested.
+`blur`, or has that modifier's key or flag (`findings/promises.stet`). So is `CmdOrCtrl`, when both
+were off. A late `blur` or a second `focus` in between is tested against a slow model. Reading the
+modifiers from a shortcut's name is only tested, on generated chords in every spelling.
 
 **A shortcut in the middle of a composition is reported.** Proved of the same list, as long as there
 has been no `focus` since the composition's last event. It's also proved that a shortcut is never

@@ -1,10 +1,10 @@
 // Finds inconsistencies, by holding each event up against the state just before it.
 import ../log/event { Change, Event, Stroke, Time }
 import ../log/keys { Key, Modifier }
-import ../log/shortcut { modifiers_in }
+import ../log/shortcut { modifiers_in, needs_ctrl_or_meta }
 import ../replay/keyboard { Hold, Keyboard, longest_repeat_delay }
 import ../replay/player { replayed, replays }
-import ../replay/state { State, after }
+import ../replay/state { Keystroke, State, after }
 import ./finding { CompositionFault, Fault, Finding, KeyFault }
 
 part promises
@@ -79,8 +79,9 @@ fn check(state: State, event: Event) -> List<Cause> {
   var causes: List<Cause> = match event.change {
     :down(stroke) => check_flags(keyboard, stroke) + check_press(keyboard, stroke, event.time)
     :up(stroke) => check_flags(keyboard, stroke) + check_release(keyboard, stroke)
-    :shortcut(name) =>
-      modifiers_in(name).filter_map(modifier => check_shortcut(state, name, modifier))
+    :shortcut(name) => modifiers_in(name)
+        .filter_map(modifier => check_shortcut(state, name, modifier))
+      + check_ctrl_or_meta(state.keystroke, name)
     change if state.loses_focus_at(change) =>
       quiet_keys(keyboard, event.time, longest_window_switch, :quiet_when_focus_left)
     else => []
@@ -155,6 +156,13 @@ fn check_shortcut(state: State, shortcut: Str, modifier: Modifier) -> Cause? {
       blame(name, hold, :shortcut_while_unknown(shortcut))
     else => none
   }
+}
+
+// Either modifier would do, so only the keystroke's own flags can show that neither was on.
+fn check_ctrl_or_meta(keystroke: Keystroke, shortcut: Str) -> List<Cause> {
+  lacks_both = keystroke.lacks.has(:ctrl) and keystroke.lacks.has(:meta)
+  if not (lacks_both and needs_ctrl_or_meta(shortcut)) { return [] }
+  [Cause { fault: :shortcut_without_ctrl_or_meta(shortcut), since: keystroke.time }]
 }
 
 // Of a modifier's left and right keys, the one that could best account for its being on.

@@ -19,6 +19,7 @@ pub type CompositionFault = shortcut(Text) | focus_left | restarted | never_star
 pub type Fault =
   | of_key(Key, KeyFault)
   | of_composition(draft: Text, CompositionFault)
+  | shortcut_without_ctrl_or_meta(shortcut: Text)
   | keys_without_focus
 
 // `time` and `line` are those of the event that exposes the fault, and `since` is when its cause
@@ -39,6 +40,7 @@ pub fn Finding.title(self) -> Text {
     :of_composition(_, :shortcut(_)) => "Shortcut during composition"
     :of_composition(_, :never_started) => "Composition without a start"
     :of_composition(_, _) => "Unfinished composition"
+    :shortcut_without_ctrl_or_meta(_) => "Stuck modifier"
     :keys_without_focus => "Keys without focus"
   }
 }
@@ -49,6 +51,8 @@ pub fn Finding.explanation(self) -> Text {
     :of_key(key, fault) => explain_key(key.name, fault, gap)
     :of_composition(draft, fault) =>
       explain_composition(if draft.is_empty() { "a character" } else { "“{draft}”" }, fault)
+    :shortcut_without_ctrl_or_meta(shortcut) =>
+      "{shortcut} fired while Ctrl and Meta were both up. The app seems to have missed a release."
     :keys_without_focus => "A key was pressed {gap} after the focus left, while no window had it."
   }
 }

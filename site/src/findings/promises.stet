@@ -72,6 +72,28 @@ pub proof fn stuck_modifiers_are_listed(
   }
 }
 
+// So is a shortcut that takes either Ctrl or Meta, if its keystroke says that both were off.
+pub proof fn stuck_ctrl_or_meta_is_listed(events: [Event], keystroke: Int, at: Int, name: Text) {
+  require 0 <= keystroke < at < events.size
+  require is_typed_without(events[keystroke], :ctrl) and is_typed_without(events[keystroke], :meta)
+  require every between in keystroke + 1..at {
+    leaves_off(events[between], :ctrl) and leaves_off(events[between], :meta)
+  }
+
+  require events[at].change == :shortcut(name) and needs_ctrl_or_meta(name)
+  claim if findings_in(events) returns findings {
+    any finding in findings {
+      is_at(finding, events[at]) and finding.fault == :shortcut_without_ctrl_or_meta(name)
+    }
+  }
+
+  if findings_in(events) returns _ {
+    stays_off(events, keystroke, at, :ctrl)
+    stays_off(events, keystroke, at, :meta)
+    ctrl_or_meta_is_blamed(replayed(events, at), events[at], name)
+  }
+}
+
 // A shortcut is listed if a composition has begun, and has neither ended nor had the focus go to
 // another window.
 pub proof fn shortcuts_in_compositions_are_listed(
@@ -105,6 +127,7 @@ pub proof fn shortcuts_in_compositions_are_listed(
 pub proof fn sound_shortcuts_are_not_listed(events: [Event], finding: Finding) {
   require findings_in(events).has(finding)
   require finding.fault is :of_key(_, :shortcut_after_release(_) | :shortcut_while_unknown(_))
+    | :shortcut_without_ctrl_or_meta(_)
     | :of_composition(_, :shortcut(_))
   claim any at in 0..events.size {
     is_at(finding, events[at]) and agrees(finding.fault, replayed(events, at), events[at])
@@ -145,8 +168,11 @@ spec fn is_overdue(state: State, name: Text, time: Int) -> Bool {
 spec fn blames(fault: Fault, name: Text) -> Bool { fault is :of_key(key, _) and key.name == name }
 
 spec fn spares(fault: Fault, modifier: Modifier) -> Bool {
-  if fault is :of_key(key, :shortcut_after_release(_) | :shortcut_while_unknown(_)) {
-    key.modifier != modifier
+  match fault {
+    :of_key(key, :shortcut_after_release(_) | :shortcut_while_unknown(_)) =>
+      key.modifier != modifier
+    :shortcut_without_ctrl_or_meta(_) => modifier is not :ctrl | :meta
+    else => true
   }
 }
 
@@ -181,6 +207,10 @@ spec fn agrees(fault: Fault, state: State, event: Event) -> Bool {
       and key.modifier is some(modifier)
       and modifiers_in(name).has(modifier)
       and not is_down(state, modifier)
+    :shortcut_without_ctrl_or_meta(name) => event.change == :shortcut(name)
+      and needs_ctrl_or_meta(name)
+      and not is_down(state, :ctrl)
+      and not is_down(state, :meta)
     :of_composition(_, :shortcut(name)) =>
       event.change == :shortcut(name) and state.composition() is not none
     else => true

@@ -13,19 +13,36 @@ fn is_symbol(char: Char) -> Bool { symbol_for("{char}") is not none }
 
 fn is_joiner(char: Char) -> Bool { char is '+' | '-' }
 
-// The modifiers that a shortcut needs, once each. A chord's earlier steps are over when it fires.
+fn modifier_for(part: Str) -> Modifier? { symbol_for(part) else modifier_of(part) }
+
+fn is_ctrl_or_meta(part: Str) -> Bool {
+  part.trim().lower_ascii() is "cmdorctrl" | "commandorcontrol"
+}
+
+// The modifiers that a shortcut needs, once each.
 pub fn modifiers_in(shortcut: Str) -> List<Modifier> {
-  steps = steps_of(shortcut.trim())
   var needed = List<Modifier>()
-  for part in parts_before_key(steps[steps.size - 1]) {
-    modifier = symbol_for(part) else modifier_of(part) else continue
-    if not needed.has(modifier) { needed.push(modifier) }
+  for part in parts_before_key(last_step(shortcut)) {
+    if modifier_for(part) is some(modifier) and not needed.has(modifier) { needed.push(modifier) }
   }
 
   needed
 }
 
-fn steps_of(chord: Str) -> List<Str> {
+// Whether it also needs either of these two. One that it needs anyway would meet that.
+pub fn needs_ctrl_or_meta(shortcut: Str) -> Bool {
+  parts = parts_before_key(last_step(shortcut))
+  parts.any(part => is_ctrl_or_meta(part))
+    and not parts.any(part => modifier_for(part) is some(:ctrl | :meta))
+}
+
+// A chord's earlier steps are over by the time that it fires.
+fn last_step(shortcut: Str) -> Str {
+  steps_of(shortcut).last() else panic("even an empty name is a step")
+}
+
+fn steps_of(shortcut: Str) -> List<Str> {
+  chord = shortcut.trim()
   var steps = List<Str>(), start = 0
   for at, byte in chord.bytes {
     if byte == ' ' and is_whole_step(chord[start..at]) {

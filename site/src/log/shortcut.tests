@@ -77,3 +77,8 @@ test "a symbol may stand apart from its key, and a hyphen alone makes no modifie
   expect modifiers_in(each("⌘ S", "⌘+", "⌘⇧", " ⌘S ", "⌃K  ⌘S")) == [Modifier.meta]
   expect modifiers_in(each("C-s", "select-all", "⌘", "-", "", "Ctrl+K +", "⌘- S")) == []
 }
+
+test "CmdOrCtrl counts in the last step, unless it's the key or is met already" {
+  expect needs_ctrl_or_meta(each("CmdOrCtrl + S", "⇧CommandOrControl-S", "Ctrl+K CmdOrCtrl++"))
+  expect not needs_ctrl_or_meta(each("CmdOrCtrl+K S", "CmdOrCtrl", "CmdOrCtrl+⌘S", "Cmd+S"))
+}

@@ -36,6 +36,7 @@ pub type Move =
   | compose_update
   | compose_end
   | shortcut(needs: List<Modifier>)
+  | ctrl_or_meta_shortcut
 
 pub fn events_from(moves: [(Pause, Move)]) -> List<Event> {
   var events = List<Event>(), time = 0
@@ -59,5 +60,6 @@ fn change_for(move: Move) -> Change {
     :compose_update => :compose_update("´")
     :compose_end => :compose_end("é")
     :shortcut(needs) => :shortcut(needs.map(modifier => "{modifier.label}+").join("") + "A")
+    :ctrl_or_meta_shortcut => :shortcut("CmdOrCtrl+K, CmdOrCtrl+A")
   }
 }

@@ -79,6 +79,17 @@ test "a lost release before a switch is listed and marked, and its key is then u
   expect tab.texts(css(".finding strong")) == ["Stuck key"]
 }
 
+test "CmdOrCtrl is marked among the shortcuts, and its excerpt keeps the name as it was written" {
+  tab = open_log("0 down KeyS mods=none; 40 shortcut ⌃K CmdOrCtrl-S; 50 up KeyS mods=none")
+  expect tab.texts(css(".finding strong")) == ["Stuck modifier"]
+  expect tab.count(css("[data-lane=Shortcuts] .outline")) == 1
+
+  tab.click("Replay the excerpt")
+  expect tab.texts(css(".explanation")) == [
+    "⌃K CmdOrCtrl-S fired while Ctrl and Meta were both up. The app seems to have missed a release.",
+  ]
+}
+
 test "an excerpt says so if it has marked a repeat, and still replays" {
   repeats = List.filled_by(40, index => "{index * 1500} down A").join(";")
   tab = open_log("{repeats}; 59000 focus find; 60000 down A; 63000 text a")

@@ -54,6 +54,7 @@ fn place_of(fault: Fault, roll: Roll) -> Place? {
       Place.shortcuts
     }
     :of_composition(_, _) => Place.composition
+    :shortcut_without_ctrl_or_meta(_) => Place.shortcuts
     :keys_without_focus => none
   }
 }

@@ -30,6 +30,12 @@ proof fn what_is_off_is_blamed(state: State, event: Event, name: Text, modifier:
   }
 }
 
+proof fn ctrl_or_meta_is_blamed(state: State, event: Event, name: Text) {
+  require state.keystroke.lacks.has(:ctrl) and state.keystroke.lacks.has(:meta)
+  require event.change == :shortcut(name) and needs_ctrl_or_meta(name)
+  claim any cause in check(state, event) { cause.fault == :shortcut_without_ctrl_or_meta(name) }
+}
+
 proof fn stays_composing(events: [Event], begun: Int, count: Int) {
   require replays(events) and 0 <= begun < count <= events.size
   require events[begun].change is :compose_start | :compose_update(_)
