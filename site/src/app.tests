@@ -59,6 +59,18 @@ test "bad lines are named, and the page goes on saying that they were left out" 
     == ["1 unreadable line was left out.", "1 event was moved to keep the log's order."]
 }
 
+test "a notice beside the others counts the shortcuts that couldn't be checked" {
+  tab = open_log(
+    "0 down F5; 1 shortcut F5; 50 up F5; 100 down KeyS; 101 shortcut save; 150 up KeyS;"
+      + "200 down KeyS; 201 shortcut C-s; 250 up KeyS; 240 text s"
+  )
+  expect tab.is_visible("No inconsistencies found")
+  expect tab.texts(css(".summary .badge")) == [
+    "1 event was moved to keep the log's order.",
+    "2 shortcuts weren't checked for a stuck modifier. The first is “save”, on line 5.",
+  ]
+}
+
 test "canceling keeps both the recording and what was typed" {
   tab = open_tab("/")
   tab.click("Paste a log")
