@@ -21,8 +21,6 @@ In each of these the page can mislead, and the cure has a price or needs a real 
    over 2 s in another app. A wider guess would lose some of a script's double letters.
 2. **Should `fresh` outrank a pair?** Today `200 up A`, `200 down A fresh` after a hold is a repeat,
    since a toolkit may not know X11's pairs. The other way, its repeats would be presses.
-3. **Which ways of writing a shortcut should be read?** `C-s` gets no check for a stuck modifier, and
-   no notice.
 4. **Should a composition end when the focus leaves?** It stays open, as an input method may resume
    it. If it's really gone, each later shortcut and blur in that window is one more finding.
 6. **Should these healthy keyboards get rules of their own?** Each can give a false stuck key.
@@ -64,6 +62,11 @@ A shortcut's modifiers are joined by `+` or `-`, and the symbols ⌃, ⌥, ⇧ a
 key itself may be `+` or `-`. Only a chord's last step is checked. A step ends at a comma and a space,
 or at a space after a key of one character, so `Ctrl+K S` has two steps, and `Ctrl + S` and
 `Ctrl+Page Down` have one. Findings and excerpts keep the name as it was written.
+
+A name such as `save` or `C-s` shows no modifier that the page can read, in any of its steps. A notice
+says how many of those weren't checked for a stuck modifier, and gives the first one's name and line.
+A name that's just its keystroke's key, such as `F5`, or `S` for KeyS, doesn't count. Case and spaces
+don't matter there.
 
 JSON with the DOM's own names works too, as an object on each line or as one array. `window` names or
 numbers the window of a `focus` or a `blur`, and `{"type":"shortcut","name":"Ctrl+S","timeStamp":9}`

@@ -134,3 +134,12 @@ test "clicking about at random breaks nothing" {
   set_time_limit(3m)
   open_tab("/").run_random_steps(60)
 }
+
+test "a notice fits a phone, however long its shortcut's name" {
+  tab = open_log("0 shortcut {"workbench.action.".repeat(6)}save")
+  tab.resize(390, 800)
+  expect tab.count(css(".summary .badge")) == 1
+  expect not tab.overflows_horizontally(css("html"))
+  expect not tab.overflows_horizontally(css(".summary"))
+  expect not tab.overflows_horizontally(css(".summary .badge"))
+}

@@ -1,6 +1,7 @@
 // A log, with all that's worked out from it once.
 import ./findings/checks { findings_in }
 import ./findings/finding { Finding }
+import ./findings/unchecked { unchecked_notice }
 import ./log/event { Event }
 import ./roll/lanes { Roll }
 
@@ -19,6 +20,7 @@ pub fn Recording.new(
   take events: List<Event>,
   take caveats: List<Text> = [],
 ) -> Recording {
+  if unchecked_notice(events) is some(notice) { caveats.push(notice) }
   Recording {
     title,
     findings: findings_in(events),

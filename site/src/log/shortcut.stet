@@ -1,5 +1,6 @@
 // The names of shortcuts, such as Ctrl+Shift+S, Ctrl-S, ⇧⌘S and the chord Ctrl+K S.
-import ./keys { Modifier, modifier_of }
+import unicode
+import ./keys { Modifier, modifier_of, short_name }
 
 table symbol_for(word: Str) -> Modifier? {
   "⌃"  => :ctrl
@@ -35,6 +36,19 @@ pub fn needs_ctrl_or_meta(shortcut: Str) -> Bool {
   parts.any(part => is_ctrl_or_meta(part))
     and not parts.any(part => modifier_for(part) is some(:ctrl | :meta))
 }
+
+// Whether any of its steps has a modifier that can be read.
+pub fn shows_modifier(shortcut: Str) -> Bool {
+  steps_of(shortcut).any(
+    step => parts_before_key(step)
+      .any(part => modifier_for(part) is not none or is_ctrl_or_meta(part))
+  )
+}
+
+// Whether it's only the name of this key, as S is of KeyS, and Page Down is of PageDown.
+pub fn is_just_key(shortcut: Str, key: Str) -> Bool { plain_name(shortcut) == plain_name(key) }
+
+fn plain_name(name: Str) -> Text { unicode.lower(short_name(name)).replace(" ", "") }
 
 // A chord's earlier steps are over by the time that it fires.
 fn last_step(shortcut: Str) -> Str {

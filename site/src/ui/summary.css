@@ -1,5 +1,6 @@
 .summary { display: flex; flex-wrap: wrap; align-items: center; gap: 0.25rem 1rem }
 h2 { margin: 0; font-size: 1.15rem; overflow-wrap: anywhere }
+.badge { max-width: 100%; white-space: normal; overflow-wrap: anywhere }
 
 .totals {
   display: flex;
