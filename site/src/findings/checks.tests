@@ -356,6 +356,30 @@ test "whatever interrupts a composition" {
     ]
 }
 
+// The focus leaves in the middle of a composition, and `meanwhile` comes soon after it's back.
+fn dropped(meanwhile: Str) -> List<(Text, Int)> {
+  log = "0 focus Main; 10 compose-start; 20 compose-update か; 500 blur Main; 900 focus Main; {meanwhile};"
+    + "2000 down Ctrl; 2050 down KeyS; 2051 shortcut Ctrl+S; 2100 up KeyS; 2150 up Ctrl; 3000 blur Main"
+  findings_in(events_in(log)).map(found => (found.title(), Int(found.time)))
+}
+
+const unfinished = "Unfinished composition"
+
+test "a dropped composition is reported once, unless it's taken up again" {
+  expect dropped(
+    each("", "1000 compose-end かな", "1000 blur Main; 1001 shortcut F5; 1002 focus Main")
+  ) == [(unfinished, 500)]
+  expect dropped(each("1000 compose-update かな", "1000 compose-start"))
+    == [(unfinished, 500), ("Shortcut during composition", 2051), (unfinished, 3000)]
+}
+
+test "until the focus is back, a shortcut still cuts into a composition" {
+  left = "0 focus Main; 10 compose-start; 500 blur Main"
+  expect report("{left}; 501 shortcut Ctrl+O").size == 2
+  expect report("{left}; 501 {each("compose-start", "compose-update か", "compose-end か")}").size
+    == 1
+}
+
 test "keys that arrive with no focus are reported once each time" {
   expect report("0 blur; 20 down A; 30 down B") == [
     "2 Keys without focus: A key was pressed 20 ms after the focus left, while no window had it.",

@@ -1,5 +1,5 @@
 import test_tabs { BrowserTab, css }
-import ../pages { open_log }
+import ../pages { open_log, tips_in }
 
 with test_tabs
 
@@ -40,4 +40,29 @@ test "the keyboard and the piano light up the keys at the cursor" {
   tab.click("Go to the end")
   expect tab.texts(css(".cap.is-unknown")) == ["alt"] and tab.texts(css(".cap.is-down")) == ["Q"]
   expect tab.texts(css(".name.pressed")) == ["Q"]
+}
+
+const dropped =
+  "0 focus Main; 10 compose-start; 20 compose-update か; 500 blur Main; 900 focus Main"
+
+test "a composition that the focus left is unknown, on the roll and in the panel" {
+  tab = open_log("{dropped}; 3000 blur Main")
+  expect tips_in(tab, "Composing") == [
+    "Composing “か” from 0:00.010 to 0:00.500",
+    "Composition “か” unknown from 0:00.500 to the end",
+  ]
+  tab.click("Go to the end")
+  expect shown(tab) == "no window | none | none | “か” unknown | 0 presses, 0 repeats | か"
+  expect tab.texts(css(".page .is-unknown")) == ["か"]
+
+  tab.type("Event number", "3")
+  tab.press("enter")
+  expect shown(tab) == "Main | none | none | “か” | 0 presses, 0 repeats | か"
+  expect tab.count(css(".is-unknown")) == 0
+}
+
+test "the end of an unknown composition types its text" {
+  tab = open_log("{dropped}; 1000 compose-end かな")
+  tab.click("Go to the end")
+  expect shown(tab) == "Main | none | none | nothing | 0 presses, 0 repeats | かな"
 }
