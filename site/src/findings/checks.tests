@@ -380,6 +380,73 @@ test "until the focus is back, a shortcut still cuts into a composition" {
     == 1
 }
 
+// A slow model of what an event cuts into, which reads back to its window's last composition event.
+fn cut_into(before: [Event], change: Change) -> List<CompositionFault> {
+  window = window_after(before)
+  var last: Int? = none
+  for index, event in before {
+    is_composed = event.change is :compose_start | :compose_update(_) | :compose_end(_)
+    if is_composed and window_after(before[..index]) == window {
+      last = if event.change is :compose_end(_) { none } else { index }
+    }
+  }
+
+  begun = last else {
+    return if change is :compose_update(_) | :compose_end(_) { [:never_started] } else { [] }
+  }
+
+  var has_left = false, has_come_back = false, had_focus = false
+  for count in begun + 1..=before.size {
+    has_focus = focused_after(before[..count]) == window
+    if had_focus and not has_focus { has_left = true }
+    if has_left and has_focus { has_come_back = true }
+    had_focus = has_focus
+  }
+
+  leaves = had_focus and focused_after(before + [Event { time: 0, change }]) != window
+  match change {
+    :shortcut(name) if not has_come_back => [:shortcut(name)]
+    :compose_start if not has_left => [:restarted]
+    _ if leaves and not has_left => [:focus_left]
+    else => []
+  }
+}
+
+fn window_after(events: [Event]) -> Text {
+  if events.last_where(event => event.change is :focus(_))?.change is some(:focus(window)) {
+    return window
+  }
+
+  ""
+}
+
+// Key events would only crowd out the moves that bear on a composition.
+table Stir   | move: Move {
+  focus_main | :focus(true)
+  focus_find | :focus(false)
+  blur_main  | :blur(true)
+  blur_find  | :blur(false)
+  start      | :compose_start
+  update     | :compose_update
+  end        | :compose_end
+  shortcut   | :shortcut([])
+}
+
+test "a composition is blamed until the focus has left it and come back, and no longer" (
+  stirs: List<Stir>,
+) {
+  events = events_from(stirs.map(stir => (Pause.short, stir.move)))
+  findings = findings_in(events)
+  for index, event in events {
+    found = findings.filter_map(finding => match finding.fault {
+      :of_composition(_, fault) if finding.line == event.line => fault
+      else => none
+    })
+
+    expect found == cut_into(events[..index], event.change)
+  }
+}
+
 test "keys that arrive with no focus are reported once each time" {
   expect report("0 blur; 20 down A; 30 down B") == [
     "2 Keys without focus: A key was pressed 20 ms after the focus left, while no window had it.",
