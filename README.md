@@ -21,8 +21,6 @@ In each of these the page can mislead, and the cure has a price or needs a real 
    over 2 s in another app. A wider guess would lose some of a script's double letters.
 2. **Should `fresh` outrank a pair?** Today `200 up A`, `200 down A fresh` after a hold is a repeat,
    since a toolkit may not know X11's pairs. The other way, its repeats would be presses.
-4. **Should a composition end when the focus leaves?** It stays open, as an input method may resume
-   it. If it's really gone, each later shortcut and blur in that window is one more finding.
 6. **Should these healthy keyboards get rules of their own?** Each can give a false stuck key.
    - One key of a modifier is brought back from another app, and either repeats unmarked or is still
      held when the other is used.
@@ -115,6 +113,11 @@ others are moved to fit. The page says so, as it does if lines were left out.
 - **`CmdOrCtrl` and `CommandOrControl`** are met by either modifier. They give one finding, and only
   where the keystroke's flags would have both blamed. They add nothing to a shortcut that also names
   Ctrl or Meta.
+- **A composition that the focus leaves** is reported, and is then unknown until that window's next
+  composition event. A `compose-update` resumes it, a `compose-end` types its text, and a
+  `compose-start` replaces it, and none of those is a finding, wherever the focus is. A shortcut still
+  cuts into it until the focus has come back, and after that it gives no findings. The roll has one
+  lane for compositions. That shows the current window's, or else the unknown one that began last.
 - **An excerpt of a long hold.** An unmarked repeat is only known by the one before it, so no 12 of
   the log's lines can show a key still repeating a minute after its press. An excerpt leaves the
   repeats out if it can. Where the finding needs one, as after a change of focus, the excerpt adds
@@ -150,8 +153,9 @@ modifiers from a shortcut's name is only tested, on generated chords in every sp
 
 **A shortcut in the middle of a composition is reported.** Proved of the same list, as long as there
 has been no `focus` since the composition's last event. It's also proved that a shortcut is never
-blamed on a composition when none is open, or on a modifier that has a key down or had one at its
-keystroke.
+blamed on a composition when there's none or the focus has come back to an unknown one, or on a
+modifier that has a key down or had one at its keystroke. When a composition becomes unknown, and
+what else it's blamed for, is tested against a slow model.
 
 **A key that's down when the focus leaves is unknown until another event settles it.** Proved of the
 state: the key becomes unknown, its own next event settles it, and nothing else does, except another
@@ -167,7 +171,7 @@ last heard of the key. That this is the right time is only tested.
 **What counts as an inconsistency** is otherwise only tested, by hand and against a model desktop
 that logs four kinds of repeats, with and without flags (`findings/desktop.tests`). Its healthy runs
 have to give no findings but the keys that it held quietly for too long before a switch, and with any
-of 13 faults planted, just that one more, at its line and with the time of its cause. It leaves out the healthy runs of the sixth open question.
+of 14 faults planted, just that one more, at its line and with the time of its cause. It leaves out the healthy runs of the sixth open question.
 
 **Each inconsistency has an excerpt of at most 12 events that reproduces it.** This is checked on every
 call: it's proved that any excerpt the search gives has at most 12 events, gives the very same

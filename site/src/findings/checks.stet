@@ -193,7 +193,8 @@ fn check_composition(state: State, event: Event) -> Cause? {
   }
 
   fault: CompositionFault = match event.change {
-    :shortcut(name) => :shortcut(name)
+    :shortcut(name) if composition.standing != :focus_back => :shortcut(name)
+    _ if composition.is_unknown() => return none
     :compose_start => :restarted
     change if state.has_focus and state.loses_focus_at(change) => :focus_left
     else => return none

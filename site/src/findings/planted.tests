@@ -20,6 +20,7 @@ type Plant =
   | shortcut_in_composition
   | restarted_composition
   | abandoned_composition
+  | dropped_composition
   | lost_composition_start
   | lost_focus
 
@@ -145,6 +146,7 @@ fn Desktop.interrupt(edit self, scene: Scene, change: Change, fault: Composition
   @log(change)
   finding = @exposes(:of_composition("´", fault), since)
   if change is :blur(_) { @refocus() }
+  if scene.plant == :dropped_composition { @is_composing = false }
   finding
 }
 
@@ -177,7 +179,8 @@ fn Desktop.plant(edit self, scene: Scene) -> Finding? {
       @miss_release(scene, try scene.key.modifier)
     :shortcut_in_composition => @interrupt(scene, :shortcut("F5"), :shortcut("F5"))
     :restarted_composition => @interrupt(scene, :compose_start, :restarted)
-    :abandoned_composition => @interrupt(scene, :blur(@place.name), :focus_left)
+    :abandoned_composition | :dropped_composition =>
+      @interrupt(scene, :blur(@place.name), :focus_left)
     :lost_composition_start => @lose_start()
     :lost_focus => @lose_focus_event(scene)
   }

@@ -123,7 +123,8 @@ pub proof fn shortcuts_in_compositions_are_listed(
 }
 
 // Nobody is sent after a bug that the page itself contradicts. A shortcut is never blamed on a
-// modifier while one of its keys is shown as down, or on a composition while none is shown.
+// modifier while one of its keys is shown as down, or on a composition while none is shown, or
+// the focus has come back to an unknown one.
 pub proof fn sound_shortcuts_are_not_listed(events: [Event], finding: Finding) {
   require findings_in(events).has(finding)
   require finding.fault is :of_key(_, :shortcut_after_release(_) | :shortcut_while_unknown(_))
@@ -212,9 +213,13 @@ spec fn agrees(fault: Fault, state: State, event: Event) -> Bool {
       and not is_down(state, :ctrl)
       and not is_down(state, :meta)
     :of_composition(_, :shortcut(name)) =>
-      event.change == :shortcut(name) and state.composition() is not none
+      event.change == :shortcut(name) and may_be_cut_into(state)
     else => true
   }
+}
+
+spec fn may_be_cut_into(state: State) -> Bool {
+  state.composition() is some(composition) and composition.standing != :focus_back
 }
 
 spec fn is_down(state: State, modifier: Modifier) -> Bool {

@@ -4,7 +4,13 @@ import ../log/event { Change, Count, Event, Time }
 import ../log/keys { Modifier }
 import ./keyboard { Keyboard }
 
-pub data Composition { draft: Text = "", since: Time }
+// Once the focus has left a composition, an input method may resume it or may have dropped it. So
+// it's unknown until its window's next composition event.
+pub type Standing = open | focus_away | focus_back
+
+pub data Composition { draft: Text = "", since: Time, standing: Standing = :open }
+
+pub fn Composition.is_unknown(self) -> Bool { @standing != :open }
 
 // What has been typed in one window. The caret is always at the end.
 pub data Document { text: Text = "", composition: Composition? = none }
@@ -55,6 +61,7 @@ pub fn after(take state: State, event: Event) -> State {
   state.keystroke.follow(event)
 
   if state.loses_focus_at(event.change) {
+    if state.has_focus { state.move_composition(:open, :focus_away) }
     state.keyboard.lose_focus()
     state.keystroke.is_here = false
     state.has_focus = false
@@ -67,6 +74,7 @@ pub fn after(take state: State, event: Event) -> State {
     :focus(window) => {
       state.window = window
       state.has_focus = true
+      state.move_composition(:focus_away, :focus_back)
     }
     :blur(_) | :shortcut(_) => {}
     else => state.documents.get_or_insert(state.window, Document {}).apply(event)
@@ -77,6 +85,14 @@ pub fn after(take state: State, event: Event) -> State {
   }
 
   state
+}
+
+fn State.move_composition(edit self, from: Standing, to: Standing) {
+  if edit @documents.get(@window) is some(document)
+      and edit document.composition is some(composition)
+      and composition.standing == from {
+    composition.standing = to
+  }
 }
 
 fn Keystroke.follow(edit self, event: Event) {

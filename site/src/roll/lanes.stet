@@ -2,7 +2,7 @@
 import ../log/event { Event, Stroke }
 import ../log/keys { Modifier, short_name }
 import ../replay/keyboard { Hold }
-import ../replay/state { State, after }
+import ../replay/state { Composition, State, after }
 
 pub type Look = solid | unknown
 
@@ -79,6 +79,7 @@ fn Roll.follow(edit self, event: Event, state: State) {
     :focus(_) | :blur(_) => {
       for name, hold in state.keyboard.holds { @follow_key(name, hold, span) }
       @follow_focus(state, span)
+      @follow_composition(state, span)
     }
     :text(text) => @text.open(Span { ..span, label: text })
     :delete(_) => @text.open(Span { ..span, label: "⌫" })
@@ -92,6 +93,7 @@ fn Roll.follow(edit self, event: Event, state: State) {
       }
 
       @composition.close(event.time)
+      @follow_composition(state, span)
     }
   }
 }
@@ -107,18 +109,30 @@ fn Roll.follow_key(edit self, name: Str, hold: Hold, span: Span) {
   if lane.open_at(span.from)?.look != look { lane.open(Span { ..span, look }) }
 }
 
-// The composition lane is that of the window that has the focus, or that last had it.
 fn Roll.follow_focus(edit self, state: State, span: Span) {
   if not state.has_focus { return @focus.close(span.from) }
   if @focus.open_at(span.from)?.label == state.window { return }
-  if (@focus.spans.last()?.label else "") != state.window {
-    @composition.close(span.from)
-    if state.composition() is some(resumed) {
-      @composition.open(Span { ..span, label: resumed.draft })
-    }
+  @focus.open(Span { ..span, label: state.window })
+}
+
+// The lane has the composition of the window that has the focus, or that last had it. If there's
+// none, it has the latest that's unknown in another window.
+fn Roll.follow_composition(edit self, state: State, span: Span) {
+  shown = state.composition() else latest_unknown(state) else return @composition.close(span.from)
+  look: Look = if shown.is_unknown() { :unknown } else { :solid }
+  drawn = @composition.open_at(span.from)
+  if drawn?.look != look or drawn?.label != shown.draft {
+    @composition.open(Span { ..span, label: shown.draft, look })
+  }
+}
+
+fn latest_unknown(state: State) -> Composition? {
+  var unknown = List<Composition>()
+  for _, document in state.documents {
+    if document.composition is some(left) and left.is_unknown() { unknown.push(left) }
   }
 
-  @focus.open(Span { ..span, label: state.window })
+  unknown.max_by(left => left.since)
 }
 
 fn Lane.open_at(self, time: Int) -> read Span? {
@@ -137,5 +151,6 @@ fn Lane.close(edit self, time: Int) {
 }
 
 fn Lane.relabel(edit self, span: Span) {
-  if @open_at(span.from) is none { @open(span) } else { @spans[@spans.size - 1].label = span.label }
+  if @open_at(span.from)?.look != span.look { return @open(span) }
+  @spans[@spans.size - 1].label = span.label
 }

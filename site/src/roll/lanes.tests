@@ -30,9 +30,20 @@ test "focus, composition and text have their spans" {
     )
   )
   expect outline(roll.focus) == ["0-20 solid", "20-30 solid find", "40-82 solid"]
-  expect outline(roll.composition) == ["0-20 solid ´", "40-60 solid é"]
+  expect outline(roll.composition) == ["0-20 solid ´", "20-60 unknown ´", "60-60 solid é"]
   expect outline(roll.shortcuts) == ["50-82 solid F5"]
   expect outline(roll.text) == ["60-82 solid é"]
+}
+
+test "another window's composition covers an unknown one, and doesn't settle it" {
+  roll = Roll(
+    events_in(
+      "0 focus main; 10 compose-update か; 20 focus find; 30 compose-start; 40 compose-end é; 50 focus main; 60 compose-update かな"
+    )
+  )
+  expect outline(roll.composition) == [
+    "10-20 solid か", "20-30 unknown か", "30-40 solid é", "40-60 unknown か", "60-82 solid かな",
+  ]
 }
 
 test "modifiers come first" {
@@ -61,7 +72,18 @@ test "between any two events, the bars show just what the state says" (moves: Li
 
     focused = roll.focus.spans.first_where(span => span.from <= event.time < span.to)
     expect focused?.label == if state.has_focus { some(state.window) } else { none }
-    expect roll.composition.spans.any(span => span.from <= event.time < span.to)
-      == (state.composition() is not none)
+    composing = roll.composition.spans.filter(span => span.from <= event.time < span.to)
+    is_any_unknown = state.documents.any((_, it) => it.composition?.is_unknown() == true)
+    looks: List<Look> = match state.composition() {
+      some(own) if not own.is_unknown() => [:solid]
+      else => if is_any_unknown { [:unknown] } else { [] }
+    }
+
+    expect composing.map(span => span.look) == looks
+
+    // A solid bar is labeled with what it came to in the end.
+    if state.composition() is some(own) and own.is_unknown() {
+      expect composing[0].label == own.draft
+    }
   }
 }

@@ -34,7 +34,7 @@
 
 .bar span { padding: 0 5px; color: var(--ebony) }
 .bar.unknown { background: var(--hatch); opacity: 0.8 }
-.lane-modifier .unknown span { margin: auto; background: var(--ebony); color: inherit }
+:is(.lane-modifier, .lane-composition) .unknown span { margin: auto; background: var(--ebony); color: inherit }
 
 .lane-focus .bar { background: #7db4ff30; box-shadow: inset 2px 0 currentColor }
 .lane-focus .bar span { padding-left: 7px; color: inherit }
@@ -55,7 +55,7 @@
 }
 
 @container (width < 60px) {
-  .lane-modifier .bar span { display: none }
+  .lane-modifier .bar span, .lane-composition .unknown span { display: none }
 }
 
 /* Ordinary keys take turns as a piano's white and black keys, so thin lanes have legible names. */

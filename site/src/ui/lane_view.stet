@@ -41,6 +41,7 @@ fn label_for(span: Span, name: Str, role: Role) -> Text {
   match role {
     :focus => window_name(span.label)
     :shortcuts => span.label
+    :composition if span.look == :unknown => "unknown"
     :composition | :text => visible(span.label)
     :modifier => if span.look == :unknown { "unknown" } else { "" }
     :white_key | :black_key => if short_name(name).size == 1 { short_name(name) } else { "" }
@@ -53,6 +54,7 @@ fn tip_for(span: Span, name: Str, role: Role) -> Text {
   stretch = "from {clock(span.from)} to {end}"
   match role {
     :focus => "{label} focused {stretch}"
+    :composition if span.look == :unknown => "Composition “{visible(span.label)}” unknown {stretch}"
     :composition => "Composing “{label}” {stretch}"
     :shortcuts | :text => "{label} at {clock(span.from)}"
     else => "{name} {if span.look == :unknown { "unknown" } else { "down" }} {stretch}"

@@ -38,7 +38,11 @@ dt, dd { margin: 0 }
 .held small { font-weight: 400 }
 .focused { color: var(--focus-color) }
 .composing { color: var(--composing-color); font-weight: 700 }
+.composing small { font-weight: 400 }
 u.composing { background: #c4a2ff30 }
+
+/* The padding keeps the hatching in sight when the draft is empty. */
+u.is-unknown { padding: 0 0.5em; border-radius: 3px; background: var(--hatch); color: #c4a2ff90; text-decoration: none }
 
 .documents { display: flex; flex: 3 1 11rem; gap: 0.5rem; min-width: 0; overflow-x: auto }
 

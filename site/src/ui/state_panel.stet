@@ -49,7 +49,10 @@ view Facts() {
     <Keys status={:unknown}/>
     <dt>"Composing"</dt>
     if state.composition() is some(composition) {
-      <dd class="composing">"“{composition.draft}”"</dd>
+      <dd class="composing">
+        "“{composition.draft}”"
+        if composition.is_unknown() { <small>" unknown"</small> }
+      </dd>
     } else {
       <dd>"nothing"</dd>
     }
@@ -99,7 +102,7 @@ view DocumentView(window: Str, document: Document, is_focused: Bool) {
       <p>
         {ending_of(document.text, text_shown)}
         if document.composition is some(composition) {
-          <u class="composing">{composition.draft}</u>
+          <u class="composing" class.is-unknown={composition.is_unknown()}>{composition.draft}</u>
         }
       </p>
     </div>

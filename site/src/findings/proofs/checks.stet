@@ -44,13 +44,13 @@ proof fn stays_composing(events: [Event], begun: Int, count: Int) {
   }
 
   decreases count
-  claim replayed(events, count).composition() is not none
+  claim may_be_cut_into(replayed(events, count))
 
   if count > begun + 1 { stays_composing(events, begun, count - 1) }
 }
 
 proof fn what_cuts_in_is_blamed(state: State, event: Event, name: Text) {
-  require state.composition() is not none and event.change == :shortcut(name)
+  require may_be_cut_into(state) and event.change == :shortcut(name)
   claim any cause in check(state, event) {
     cause.fault is :of_composition(_, fault) and fault == :shortcut(name)
   }
