@@ -372,7 +372,7 @@ test "nothing after a sound keystroke makes its shortcut's modifier stuck" (
   var moves = before + [(each(Pause.instant, Pause.short), Move.down(:a, :fresh, flags))]
   at_once = blamed_after(moves).map(blame => blame.0)
   for step in later {
-    if step.1 is :down(:a | :b, _, _) { continue }
+    if step.1 is :down(:a | :b, _, _) | :alt_graph(_, _) { continue }
     moves.push(step)
     for (modifier, title) in blamed_after(moves) {
       if title == "Stuck modifier" { expect at_once.has(modifier) }

@@ -21,6 +21,8 @@ pub table Wait | length: Int {
   very_long    | 2600
 }
 
+pub const alt_graph = Key("AltGraph")
+
 // `elsewhere` is another app, whose events the log doesn't get.
 pub type Place = main | find | elsewhere
 
@@ -79,7 +81,16 @@ pub fn Desktop.finish(edit self) {
 pub fn Desktop.log(edit self, change: Change) {
   if @place == :elsewhere { return }
   if change is :blur(_) { @note_leaving() }
-  if change is :down(stroke) | :up(stroke) { @note_sighting(stroke) }
+  if change is :down(stroke) | :up(stroke) {
+    // This keyboard's AltGr sends a Ctrl key first, whose flag no other event carries.
+    if stroke.key == alt_graph {
+      ctrl = Stroke { ..stroke, key: Key("ControlLeft"), flags: modifiers_of(@held) + [:ctrl] }
+      @log(if change is :down(_) { :down(ctrl) } else { :up(ctrl) })
+    }
+
+    @note_sighting(stroke)
+  }
+
   @events.push(Event { time: @now, change, line: @events.size + 1 })
 }
 

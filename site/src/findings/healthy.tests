@@ -6,7 +6,7 @@ import ../log/reading { read_log }
 import ../replay/helpers { events_in }
 import ../replay/player { Player }
 import ./checks { findings_in }
-import ./desktop { Act, Desktop, System, Wait, busy_runs }
+import ./desktop { Act, Desktop, System, Wait, alt_graph, busy_runs }
 
 fn expect_healthy(system: System, acts: [Act]) {
   var desktop = Desktop(system)
@@ -74,6 +74,25 @@ test "a run is healthy whichever Alt key the focus comes back with" (seed: Int) 
       )
     )
     desktop.release(alt)
+    desktop.act_out(acts[2 * third..])
+    desktop.finish()
+    expect desktop.besides_overdue(findings_in(desktop.events)) == []
+  }
+}
+
+// Such a keyboard's system gives flags, and doesn't repeat in pairs.
+test "a run is healthy whatever is done while AltGr is held" (seed: Int, before_typing: Wait) {
+  set_time_limit(2m)
+  for (system, acts) in busy_runs(seed) {
+    if system.flags == :absent or system.repeats is :x11 | :qt { continue }
+    third = acts.size / 3
+    var desktop = Desktop(system)
+    desktop.act_out(acts[..third])
+    for key in desktop.held.filter(key => key.modifier == :ctrl) { desktop.release(key) }
+    desktop.press(alt_graph)
+    desktop.wait(before_typing.length)
+    desktop.act_out(acts[third..2 * third].filter(act => act != :press_or_release(:ctrl)))
+    desktop.release(alt_graph)
     desktop.act_out(acts[2 * third..])
     desktop.finish()
     expect desktop.besides_overdue(findings_in(desktop.events)) == []

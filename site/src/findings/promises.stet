@@ -1,4 +1,5 @@
-// The rules about quiet keys and shortcuts, proved of the findings that are listed for any log.
+// The rules about quiet keys, AltGr and shortcuts, proved of the findings that are listed for any
+// log.
 part of checks
 
 // No change of focus takes a key that has been quiet for too long off the roll without a finding.
@@ -24,6 +25,22 @@ pub proof fn only_quiet_keys_are_blamed(state: State, event: Event, name: Text) 
       is_overdue(state, name, event.time) and after(state, event).keyboard.status(name) == :unknown
     }
   }
+}
+
+// AltGraph without Ctrl's flag settles a held Ctrl key as up. Neither that nor the key's next event
+// blames Ctrl, whether it's a repeat or a release.
+pub proof fn alt_graph_spares_ctrl(state: State, alt_graph: Event, ctrl: Event, name: Text) {
+  require state.keyboard.holds.get(name) is some(hold)
+    and hold.modifier == :ctrl
+    and hold.status == :down
+  require is_typed_without(alt_graph, :ctrl) and alt_graph.stroke()?.key.name == "AltGraph"
+  require ctrl.stroke()?.key == Key { name, modifier: :ctrl }
+  require name != "AltGraph" and state.keyboard.holds.get("AltGraph")?.modifier != :ctrl
+
+  spec settled = after(state, alt_graph)
+  claim settled.keyboard.status(name) == :up
+  claim every cause in check(state, alt_graph) { not blames_ctrl(cause.fault) }
+  claim every cause in check(settled, ctrl) { not blames_ctrl(cause.fault) }
 }
 
 // Whatever came before a keystroke, its shortcut can't use a modifier that its flags say is off.
@@ -167,6 +184,8 @@ spec fn is_overdue(state: State, name: Text, time: Int) -> Bool {
 }
 
 spec fn blames(fault: Fault, name: Text) -> Bool { fault is :of_key(key, _) and key.name == name }
+
+spec fn blames_ctrl(fault: Fault) -> Bool { fault is :of_key(key, _) and key.modifier == :ctrl }
 
 spec fn spares(fault: Fault, modifier: Modifier) -> Bool {
   match fault {

@@ -28,6 +28,7 @@ pub table Pause | length: Int {
 pub type Move =
   | down(FewKeys, Mark, flags: List<Modifier>?)
   | up(FewKeys, Mark, flags: List<Modifier>?)
+  | alt_graph(Mark, flags: List<Modifier>?)
   | focus(Bool)
   | blur(Bool)
   | text
@@ -52,6 +53,7 @@ fn change_for(move: Move) -> Change {
   match move {
     :down(key, mark, flags) => :down(Stroke { key: Key(key.code), mark, flags })
     :up(key, mark, flags) => :up(Stroke { key: Key(key.code), mark, flags })
+    :alt_graph(mark, flags) => :down(Stroke { key: Key("AltGraph"), mark, flags })
     :focus(is_main) => :focus(if is_main { "main" } else { "find" })
     :blur(is_main) => :blur(if is_main { "main" } else { "find" })
     :text => :text("a")
