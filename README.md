@@ -24,7 +24,7 @@ In each of these the page can mislead, and the cure has a price or needs a real 
 6. **Should these healthy keyboards get rules of their own?** Each can give a false stuck key.
    - One key of a modifier is brought back from another app, and either repeats unmarked or is still
      held when the other is used.
-   - Alt and Meta are swapped, or AltGr sends a Ctrl key without Ctrl's flag.
+   - Alt and Meta are swapped.
    - Keys are named by their characters, so that `!` comes up as `1`.
    - JSON gives only some of the four flags, since the rest are then taken to be off.
 7. **Should text be rebuilt more closely?** `delete` takes a letter with all its marks, where an app
@@ -102,6 +102,9 @@ others are moved to fit. The page says so, as it does if lines were left out.
   it as down. When the focus leaves, one that's down is stuck if it has been quiet for over 2 s, or a
   modifier for over 10 s, since people hold those to switch windows. It then becomes unknown, and
   isn't reported again for that. At the end of a log, the limit is 2 s for any key.
+- **AltGr** also sends a Ctrl key on some keyboards. A `down` of AltGraph without Ctrl's flag settles
+  a Ctrl key that's down or unknown as up, but that's no finding. Nor are that key's repeats, or its
+  next release, unless it has been pressed again first. Shortcuts are judged as with any other key.
 - **A shortcut and its keystroke.** The keystroke is the last `down` of an ordinary key. A modifier
   that the shortcut needs is stuck if the keystroke's flags lack it, the focus hasn't moved since,
   and no event since has named its key or carried its flag. What the focus did earlier doesn't
@@ -167,6 +170,10 @@ other key of that modifier is down or unknown. Flags on that other key's own eve
 findings: a change of focus that ends such a key's hold lists it, and leaves it unknown. It's also
 proved to blame no other key (`findings/promises.stet`). Those go by the time at which the replay
 last heard of the key. That this is the right time is only tested.
+
+**AltGr's Ctrl key isn't blamed.** Proved for AltGraph's `down` without Ctrl's flag, and for a held
+Ctrl key's repeat or release if that comes straight after it (`findings/promises.stet`). With other
+events in between it's only tested, and so is that a second release is still reported.
 
 **What counts as an inconsistency** is otherwise only tested, by hand and against a model desktop
 that logs four kinds of repeats, with and without flags (`findings/desktop.tests`). Its healthy runs

@@ -2,7 +2,7 @@
 import ../log/event { Change, Event, Stroke, Time }
 import ../log/keys { Key, Modifier }
 import ../log/shortcut { modifiers_in, needs_ctrl_or_meta }
-import ../replay/keyboard { Hold, Keyboard, longest_repeat_delay }
+import ../replay/keyboard { Hold, Keyboard, hides_ctrl, longest_repeat_delay }
 import ../replay/player { replayed, replays }
 import ../replay/state { Keystroke, State, after }
 import ./finding { CompositionFault, Fault, Finding, KeyFault }
@@ -77,7 +77,8 @@ fn Cause.exposed_by(self, event: Event, window: Str) -> Finding {
 fn check(state: State, event: Event) -> List<Cause> {
   keyboard = state.keyboard
   var causes: List<Cause> = match event.change {
-    :down(stroke) => check_flags(keyboard, stroke) + check_press(keyboard, stroke, event.time)
+    :down(stroke) => check_flags(keyboard, stroke, spares_ctrl: hides_ctrl(stroke))
+      + check_press(keyboard, stroke, event.time)
     :up(stroke) => check_flags(keyboard, stroke) + check_release(keyboard, stroke)
     :shortcut(name) => modifiers_in(name)
         .filter_map(modifier => check_shortcut(state, name, modifier))
@@ -115,7 +116,7 @@ fn check_press(keyboard: Keyboard, stroke: Stroke, time: Time) -> List<Cause> {
   hold = keyboard.holds.get(name) else return []
   match hold.status {
     :down if not keyboard.is_repeat(stroke, time) => [blame(name, hold, :pressed_twice)]
-    :up if stroke.mark == :repeat and hold.heard != time => [
+    :up if stroke.mark == :repeat and hold.heard != time and not keyboard.hidden.has(name) => [
       blame(name, hold, :repeated_after_release),
     ]
     else => []
@@ -124,14 +125,16 @@ fn check_press(keyboard: Keyboard, stroke: Stroke, time: Time) -> List<Cause> {
 
 // A key that hasn't been seen since the focus moved may have been pressed in another window.
 fn check_release(keyboard: Keyboard, stroke: Stroke) -> List<Cause> {
-  hold = keyboard.holds.get(stroke.key.name) else return []
-  if hold.status == :up { [blame(stroke.key.name, hold, :released_twice)] } else { [] }
+  name = stroke.key.name
+  hold = keyboard.holds.get(name) else return []
+  if hold.status != :up or keyboard.hidden.has(name) { return [] }
+  [blame(name, hold, :released_twice)]
 }
 
-fn check_flags(keyboard: Keyboard, stroke: Stroke) -> List<Cause> {
+fn check_flags(keyboard: Keyboard, stroke: Stroke, spares_ctrl: Bool = false) -> List<Cause> {
   flags = stroke.flags else return []
   Modifier.all.filter_map(modifier => {
-    if stroke.key.modifier == modifier { return none }
+    if stroke.key.modifier == modifier or (spares_ctrl and modifier == :ctrl) { return none }
     (name, hold) = try likeliest_key(keyboard.holds, modifier)
     match hold.status {
       :down if not flags.has(modifier) => blame(name, hold, :flag_cleared)

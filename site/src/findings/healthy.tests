@@ -89,6 +89,7 @@ test "a run is healthy whatever is done while AltGr is held" (seed: Int, before_
     var desktop = Desktop(system)
     desktop.act_out(acts[..third])
     for key in desktop.held.filter(key => key.modifier == :ctrl) { desktop.release(key) }
+    if desktop.place == :elsewhere { desktop.go(:main) }
     desktop.press(alt_graph)
     desktop.wait(before_typing.length)
     desktop.act_out(acts[third..2 * third].filter(act => act != :press_or_release(:ctrl)))
@@ -97,6 +98,12 @@ test "a run is healthy whatever is done while AltGr is held" (seed: Int, before_
     desktop.finish()
     expect desktop.besides_overdue(findings_in(desktop.events)) == []
   }
+}
+
+test "AltGr isn't excused if it went down in another app, where the log couldn't see it" {
+  back = "0 down ControlLeft mods=ctrl; 1 blur; 2 focus; 3 down Q mods=none"
+  events = events_in("{back}; 4 up ControlLeft mods=none; 4 up AltGraph mods=none")
+  expect findings_in(events).map(found => found.title()) == ["Release without a press"]
 }
 
 test "the healthy run that's left out looks just like a stuck flag" {

@@ -35,6 +35,8 @@ pub proof fn alt_graph_spares_ctrl(state: State, alt_graph: Event, ctrl: Event, 
     and hold.status == :down
   require is_typed_without(alt_graph, :ctrl) and alt_graph.stroke()?.key.name == "AltGraph"
   require ctrl.stroke()?.key == Key { name, modifier: :ctrl }
+
+  // No log makes AltGraph itself a Ctrl key.
   require name != "AltGraph" and state.keyboard.holds.get("AltGraph")?.modifier != :ctrl
 
   spec settled = after(state, alt_graph)

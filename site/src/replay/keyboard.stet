@@ -27,6 +27,8 @@ pub data Keyboard {
   holds: Map<Text, Hold> = Map(),
   // The keys that a move of the focus took out of `holds`, as they were then.
   earlier: Map<Text, Hold> = Map(),
+  // The Ctrl keys that AltGraph settled as up, each until its next release or press.
+  hidden: Set<Text> = Set(),
   presses: Int = 0,
   repeats: Int = 0,
 }
@@ -72,6 +74,8 @@ pub fn Keyboard.press(edit self, stroke: Stroke, time: Time) {
   typed = if is_typed { time } else { @last_typed(stroke, time) }
   has_press = not is_repeat or @is_held_from_press(stroke)
   if is_repeat { @repeats += 1 } else { @presses += 1 }
+  if not is_repeat { _ = @hidden.swap_remove(stroke.key.name) }
+  if hides_ctrl(stroke) { @hide_ctrl_keys() }
 
   @follow_flags(stroke, time)
   if is_repeat { @doubt_other_side(stroke.key) }
@@ -84,6 +88,22 @@ pub fn Keyboard.press(edit self, stroke: Stroke, time: Time) {
     typed,
     heard: time,
     has_press,
+  }
+}
+
+// Some keyboards' AltGr sends a Ctrl key first, and then goes down without Ctrl's flag.
+pub fn hides_ctrl(stroke: Stroke) -> Bool {
+  stroke.key.name == "AltGraph" and stroke.flags is some(flags) and not flags.has(:ctrl)
+}
+
+fn Keyboard.hide_ctrl_keys(edit self) {
+  claim identical(self, Keyboard { ..old self, hidden: @hidden })
+  claim every name, hold in @holds {
+    if hold.modifier == :ctrl and hold.status != :up { @hidden.has(name) }
+  }
+
+  for name, hold in @holds {
+    if hold.modifier == :ctrl and hold.status != :up { @hidden.add(name) }
   }
 }
 
@@ -105,6 +125,7 @@ pub fn Keyboard.release(edit self, stroke: Stroke, time: Time) {
   // A script may type a double letter with no time between, but it doesn't hold the first for long.
   ends_quick_press = status == :up and has_press and time - since < shortest_repeat_delay
 
+  if status == :up { _ = @hidden.swap_remove(stroke.key.name) }
   @follow_flags(stroke, time)
   @doubt_other_side(stroke.key)
   @holds[stroke.key.name] = Hold {
