@@ -11,26 +11,6 @@ It's written in Stet, whose pages are experimental, and has only been tried in C
     stet test --scripts   # also runs test/recorder.py, which needs Python 3.10 too
     stet prove            # proves the claims
 
-## Open questions for the owner
-
-In each of these the page can mislead, and the cure has a price or needs a real log to decide.
-
-1. **Should more of X11's repeats be guessed?** These count as presses, though the brief says that
-   repeats never do: a pair that rounds to two milliseconds, such as 500.45 and 500.55; every pair,
-   when a log begins with a `down` of a key that's already repeating; and an unmarked repeat after
-   over 2 s in another app. A wider guess would lose some of a script's double letters.
-2. **Should `fresh` outrank a pair?** Today `200 up A`, `200 down A fresh` after a hold is a repeat,
-   since a toolkit may not know X11's pairs. The other way, its repeats would be presses.
-6. **Should these healthy keyboards get rules of their own?** Each can give a false stuck key.
-   - One key of a modifier is brought back from another app, and either repeats unmarked or is still
-     held when the other is used.
-   - Alt and Meta are swapped.
-   - Keys are named by their characters, so that `!` comes up as `1`.
-   - JSON gives only some of the four flags, since the rest are then taken to be off.
-7. **Should text be rebuilt more closely?** `delete` takes a letter with all its marks, where an app
-   may take one mark. Text always goes to the window that has the focus, whatever a JSON event's
-   `window` says, and text from before the first `focus` stays in an unnamed window.
-
 ## Using it
 
 Open a sample, paste or drop a log, or record your own keyboard. The samples are made up, and act out
@@ -127,6 +107,39 @@ others are moved to fit. The page says so, as it does if lines were left out.
   `repeat` to those that it keeps, and the page and the bug report say so.
 - **Text** is only ever edited at its end, since a log has no caret or selection.
 
+## Limits
+
+In each of these the page can mislead.
+
+- **Some repeats count as presses:** an X11 pair that rounds to two milliseconds, such as 500.45 and
+  500.55; every pair, when a log begins with a `down` of a key that's already repeating; an unmarked
+  repeat after over 2 s in another app; and an unmarked repeat of a Ctrl key that AltGr has settled as
+  up. A wider guess at pairs would lose some of a script's double letters.
+- **`fresh` doesn't outrank a pair.** `200 up A`, `200 down A fresh` after a hold is a repeat, since a
+  toolkit may not know X11's pairs.
+- **Some healthy keyboards can give a false stuck key.**
+  - One key of a modifier is brought back from another app, and either repeats unmarked or is still
+    held when the other is used.
+  - Alt and Meta are swapped.
+  - Keys are named by their characters, so that `!` comes up as `1`.
+  - JSON gives only some of the four flags, since the rest are then taken to be off.
+- **Quiet is only a guess at a lost release.** A key that's really held, but doesn't repeat, is called
+  stuck once it's over the limit, even if other keys carry its flag. AltGraph has an ordinary key's
+  2 s. A release that's lost within the limit before a switch goes unreported.
+- **A shortcut's name can be misread.** A step that ends in a longer key needs its comma, so
+  `Ctrl+F5 S` is one step that needs Ctrl. A command such as `open-command-palette` is taken to need
+  Meta. A word that isn't known is skipped, so `Mod-Shift-Z` is only checked for Shift, with no notice.
+  And a plain key is in the notice if its keystroke is spelled another way, as `Esc` is for Escape.
+- **An unknown composition may really be going on.** Once the focus is back, a shortcut that cuts into
+  it before its next event isn't reported.
+- **AltGr is only known by a `down` of `AltGraph` that has flags.** Its Ctrl key can still be blamed if
+  that came in another app, or if Ctrl repeats with no repeat of AltGraph after it. A real Ctrl key
+  that's held with AltGr is settled as up too, so its flag may then be called stuck, and a lost
+  release of it is missed.
+- **Text is rebuilt loosely.** `delete` takes a letter with all its marks, where an app may take one
+  mark. Text always goes to the window that has the focus, whatever a JSON event's `window` says, and
+  text from before the first `focus` stays in an unnamed window.
+
 ## The rules, and how they're checked
 
 **The state at an event is the same by stepping as by jumping.** Proved for the cursor, after any
@@ -140,8 +153,7 @@ is, in any mix of marked repeats, unmarked ones at most 2 s apart, and X11's pai
 its first `down` (`replay/runs.stet`). Any events may come in between, even a change of focus, except
 that typing another key or clearing the modifier's flag ends a run of unmarked ones. It's also proved
 for a pair whose key was up or never seen, or has just repeated that way (`replay/promises.stet`).
-The other cases of X11's pair are only tested, and the first open question has the repeats that do
-count.
+The other cases of X11's pair are only tested, and "Limits" has the repeats that do count.
 
 **Real presses aren't lost to that rule.** A `down` that isn't marked as a repeat is proved to count
 once if it's the key's first event, or comes after its release: a millisecond or more later for an
@@ -152,7 +164,8 @@ second press with no release is only tested.
 of findings that the page shows, for any log, as long as no event between the two is a `focus` or a
 `blur`, or has that modifier's key or flag (`findings/promises.stet`). So is `CmdOrCtrl`, when both
 were off. A late `blur` or a second `focus` in between is tested against a slow model. Reading the
-modifiers from a shortcut's name is only tested, on generated chords in every spelling.
+modifiers from a shortcut's name is only tested, on generated chords in every spelling, and so is the
+notice about names that show none.
 
 **A shortcut in the middle of a composition is reported.** Proved of the same list, as long as there
 has been no `focus` since the composition's last event. It's also proved that a shortcut is never
@@ -178,7 +191,8 @@ events in between it's only tested, and so is that a second release is still rep
 **What counts as an inconsistency** is otherwise only tested, by hand and against a model desktop
 that logs four kinds of repeats, with and without flags (`findings/desktop.tests`). Its healthy runs
 have to give no findings but the keys that it held quietly for too long before a switch, and with any
-of 14 faults planted, just that one more, at its line and with the time of its cause. It leaves out the healthy runs of the sixth open question.
+of 14 faults planted, just that one more, at its line and with the time of its cause. It leaves
+out the healthy keyboards that "Limits" lists.
 
 **Each inconsistency has an excerpt of at most 12 events that reproduces it.** This is checked on every
 call: it's proved that any excerpt the search gives has at most 12 events, gives the very same
