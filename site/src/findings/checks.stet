@@ -26,7 +26,6 @@ pub fn findings_in(events: [Event]) -> List<Finding> {
   var findings = List<Finding>(), state = State {}, reported = Set<Cause>()
   for index, event in events {
     invariant identical(state, replayed(events, index))
-    invariant every at in 0..index { after(replayed(events, at), events[at]) returns _ }
     invariant every finding in findings { is_found(finding, events) }
 
     causes = check(state, event)

@@ -108,7 +108,7 @@ pub proof fn stuck_ctrl_or_meta_is_listed(events: [Event], keystroke: Int, at: I
 
   if findings_in(events) returns _ {
     stays_off(events, keystroke, at, :ctrl)
-    stays_off(events, keystroke, at, :meta)
+    stays_off(events, keystroke, at, :meta)  // The check needs both to be off.
     ctrl_or_meta_is_blamed(replayed(events, at), events[at], name)
   }
 }
