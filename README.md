@@ -55,6 +55,43 @@ by over 2 hours is the next day's. Events keep the log's order. Where the stamps
 event keeps its time if that's later than the first event's and every earlier key event's, and the
 others are moved to fit. The page says so, as it does if lines were left out.
 
+## Comparing two runs
+
+"Compare with…" takes a second log: pasted, a file or a sample. The open log is run A, and the new one
+is B, in place of any earlier B. Closing either leaves the other open alone. Opening a log ends the
+comparison, but replaying an excerpt and coming back doesn't.
+
+**Pairs.** Presses of ordinary keys are paired, as many as possible, in order in both runs. On a tie,
+the first pair that differs is the one that's earlier in A, or else in B. Names match whatever their
+case, their spaces, or a prefix that the roll leaves off. Return is Enter, and Esc is Escape. If over
+1,000 presses of each run would be unpaired, the runs are too different, and nothing is paired or listed.
+
+**Differences** are listed by step, and can be copied as text. A step is a paired press and the events
+before the next one, or whatever precedes the first pair. Within a step, they come in this order.
+
+1. **Modifiers** that are on at the paired press in one run, and off in the other. The press's flags
+   decide. Without flags, a modifier is on if one of its keys is down, and otherwise differs from
+   nothing if one is unknown. The same difference at consecutive pairs is listed once, with its count.
+2. **Presses** that are unpaired: all of A's, and then all of B's.
+3. **Shortcuts,** if they or their order differ. Two names are the same shortcut if each step of the
+   chord has the same key and the same modifiers, in any order and spelling. A word that isn't known
+   has to be in both. `CmdOrCtrl` is neither Ctrl nor Cmd.
+4. **Text,** if what's typed and deleted differs, however it was split or composed. So é is the same as
+   e and a combining accent, but typing `ab` and deleting one isn't the same as typing `a`. Drafts
+   don't count.
+5. **Findings** whose title only one run has in the step, A's first. A finding is in the step of the
+   event that exposes it.
+
+A shortcut or an edit is left out if the last key event before it was a repeat, or a release that's
+marked as one. "Cmd is Ctrl" makes Cmd, Ctrl and `CmdOrCtrl` one modifier in 1 and 3. It's off in each
+new comparison.
+
+**The cursors.** One run leads: A at first, and then whichever was last clicked, dragged, zoomed or
+chosen. The controls, the findings and the event list work on that one. The other's cursor is on the
+partner of the last paired press that the leader has reached, or at the start. Its roll has the same
+zoom, and lines the two presses up where it can. Choosing a difference goes to its first event in A, or
+in B if A has none, and that run leads.
+
 ## Where the brief was silent
 
 - **Repeats that aren't marked.** A `down` of a key that's down or unknown is a repeat if it comes
@@ -139,6 +176,22 @@ In each of these the page can mislead.
 - **Text is rebuilt loosely.** `delete` takes a letter with all its marks, where an app may take one
   mark. Text always goes to the window that has the focus, whatever a JSON event's `window` says, and
   text from before the first `focus` stays in an unnamed window.
+
+Comparing has those limits, since it goes by the same presses and findings, and these as well.
+
+- **Only the five kinds are compared.** Times, releases, repeats and what they type, drafts, the focus,
+  the window that text goes to, and a modifier that's tapped between two pairs give no difference,
+  unless they cause a finding. Findings go by their titles alone, so two stuck keys in a step match.
+- **Other names for a key don't match,** such as `VK_BACK` and `Backspace`, `.` and `Period`, or `!`
+  and `Digit1`. Their presses are listed as unpaired. The same goes for `Ctrl+Plus` and `Ctrl++`.
+  AltGraph and CapsLock are ordinary keys.
+- **Pairs go by names and order alone.** If one of a double letter is missing, the second is blamed,
+  and a press may be paired with one that's far from where the test meant it. A run that stops early
+  leaves all the rest of the other in its last step.
+- **What comes late is in a later step.** Text or a shortcut that one app logs after the next paired
+  press gives two differences. So can a finding that the two runs expose at different events, and an
+  input method that commits at another key.
+- **An edit after a repeat is always left out,** even if something else caused it, such as a paste.
 
 ## The rules, and how they're checked
 
