@@ -38,9 +38,24 @@ table modifier_called(word: Str) -> Modifier? {
   else                => none
 }
 
+const prefixes: List<Text> = ["Key", "Digit", "KEY_", "VK_", "kVK_ANSI_", "kVK_"]
+const lower_prefixes = prefixes.map(prefix => prefix.lower_ascii())
+
 // What would be printed on a key, such as A for KeyA.
-pub fn short_name(name: Str) -> Str {
-  for prefix in ["Key", "Digit", "KEY_", "VK_", "kVK_ANSI_", "kVK_"] {
+pub fn short_name(name: Str) -> Str { without_prefix(name, prefixes) }
+
+// What a key's name has in common with its other spellings, such as "a" for KeyA and VK_A.
+pub fn common_name(name: Str) -> Text {
+  folded = unicode.fold_simple(name).replace(" ", "")
+  match without_prefix(folded, lower_prefixes) {
+    "return" => "enter"
+    "esc" => "escape"
+    other => other
+  }
+}
+
+fn without_prefix(name: Str, known: [Text]) -> Str {
+  for prefix in known {
     if name.strip_prefix(prefix) is some(rest)
         and (rest.size == 1 or (rest.size > 1 and prefix.has('_'))) {
       return rest

@@ -1,6 +1,6 @@
 // The names of shortcuts, such as Ctrl+Shift+S, Ctrl-S, ⇧⌘S and the chord Ctrl+K S.
 import unicode
-import ./keys { Modifier, modifier_of, short_name }
+import ./keys { Modifier, common_name, modifier_of, short_name }
 
 table symbol_for(word: Str) -> Modifier? {
   "⌃"  => :ctrl
@@ -50,6 +50,59 @@ pub fn is_just_key(shortcut: Str, key: Str) -> Bool { plain_name(shortcut) == pl
 
 fn plain_name(name: Str) -> Text { unicode.lower(short_name(name)).replace(" ", "") }
 
+// One step of a chord, with nothing left of how it was spelled.
+pub data Combination {
+  modifiers: List<Text>,  // These are sorted.
+  other_words: List<Text>,
+  key: Text,
+}
+
+// Two names of the same shortcut have the same combinations.
+pub fn combinations_in(shortcut: Str, is_cmd_ctrl: Bool) -> List<Combination> {
+  steps = steps_of(shortcut)
+  List.filled_by(steps.size, index => {
+    step = if index < steps.size - 1 { without_comma(steps[index]) } else { steps[index] }
+    combination_of(step.trim(), is_cmd_ctrl)
+  })
+}
+
+// The comma is a key in "Ctrl+, S", and only ends the step in "Ctrl+K, S" and "Ctrl++, S".
+fn without_comma(step: Str) -> Str {
+  rest = step.strip_suffix(",") else return step
+  var before = rest.trim()
+  last = before.next_back() else return step
+  before = before.trim_end()
+  is_joined = is_joiner(last) and before.next_back() is some(previous) and not is_joiner(previous)
+  if is_joined or is_symbol(last) { step } else { rest }
+}
+
+fn combination_of(step: Str, is_cmd_ctrl: Bool) -> Combination {
+  (before, last) = parts_and_key(step)
+  var modifiers = Set<Text>(), other_words = List<Text>()
+  for part in before {
+    if modifier_word(part, is_cmd_ctrl) is some(word) {
+      modifiers.add(word)
+    } else if not part.is_blank() {
+      other_words.push(common_name(part))
+    }
+  }
+
+  if modifiers.has("ctrl") or modifiers.has("meta") { _ = modifiers.swap_remove("either") }
+
+  // If nothing follows the last joiner, that's the key.
+  key: Str = if last.is_empty() and not step.is_empty() { step[step.size - 1..] } else { last }
+  Combination {
+    modifiers: modifiers.keys().sorted(),
+    other_words,
+    key: modifier_word(key, is_cmd_ctrl) else common_name(key),
+  }
+}
+
+fn modifier_word(part: Str, is_cmd_ctrl: Bool) -> Text? {
+  word = if is_ctrl_or_meta(part) { "either" } else { (try modifier_for(part)).name }
+  if is_cmd_ctrl and word is "meta" | "either" { "ctrl" } else { word }
+}
+
 // A chord's earlier steps are over by the time that it fires.
 fn last_step(shortcut: Str) -> Str {
   steps_of(shortcut).last() else panic("even an empty name is a step")
@@ -83,8 +136,10 @@ fn is_whole_step(step: Str) -> Bool {
   is_joiner(previous) or (is_symbol(previous) and may_follow_symbol)
 }
 
+fn parts_before_key(step: Str) -> List<Text> { parts_and_key(step).0 }
+
 // A step's last part is the key itself. A symbol is a part even with no joiner beside it.
-fn parts_before_key(step: Str) -> List<Text> {
+fn parts_and_key(step: Str) -> (List<Text>, Text) {
   var parts = List<Text>(), part = ""
   for char in step.chars {
     if is_joiner(char) or is_symbol(char) or symbol_for(part) is not none {
@@ -94,5 +149,5 @@ fn parts_before_key(step: Str) -> List<Text> {
     if not is_joiner(char) { part.push_char(char) }
   }
 
-  parts
+  (parts, part)
 }
