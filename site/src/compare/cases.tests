@@ -21,3 +21,21 @@ pub const marked_hi = "0 down KeyH; 1 text h; 80 up KeyH; 200 down KeyI; 201 tex
 
 pub const paired_hi = "0 down h; 2 text h; 40 up h; 90 down i; 92 text i; 590 up i; 590 down i;"
   + "592 text i; 620 up i; 620 down i; 622 text i; 640 up i; 800 down Return; 830 up Return"
+
+// Alt sticks in the second, though neither has a finding.
+const switching = "0 focus Main; 10 down AltLeft mods=alt; 200 blur Main; 900 focus Main;"
+
+pub const alt_released = switching
+  + "1000 down KeyF mods=none; 1001 text f; 1050 up KeyF mods=none;"
+  + "1200 down KeyE mods=none; 1201 text e; 1250 up KeyE mods=none"
+
+pub const alt_stuck = switching
+  + "1000 down KeyF mods=alt; 1001 shortcut Alt+F; 1050 up KeyF mods=alt;"
+  + "1200 down KeyE mods=alt; 1201 shortcut Alt+E; 1250 up KeyE mods=alt"
+
+// Cmd swallows Z's release.
+pub const ctrl_undo = "0 down ControlLeft; 50 down KeyZ; 51 shortcut Ctrl+Z; 100 up KeyZ;"
+  + "150 up ControlLeft; 3000 down KeyB; 3050 up KeyB"
+
+pub const cmd_undo =
+  "0 down MetaLeft; 50 down KeyZ; 51 shortcut ⌘Z; 150 up MetaLeft; 3000 down KeyB; 3050 up KeyB"

@@ -60,6 +60,12 @@ pub fn Comparison.run(self, side: Side) -> read Run {
 
 pub fn Comparison.events(self, side: Side) -> [Event] { @run(side).recording.events }
 
+// The indexes of a step's first event, and of the next step's. Step 0 precedes the first pair.
+pub fn Comparison.bounds(self, step: Size, side: Side) -> (Size, Size) {
+  from = if step == 0 { 0 } else { side.of(@pairs[step - 1]) }
+  (from, if step == @pairs.size { @run(side).roles.size } else { side.of(@pairs[step]) })
+}
+
 // The last pair whose press is among the first `position` events of the run that leads.
 pub fn Comparison.last_reached(self, leader: Side, position: Size) -> Pair? {
   claim if result is some(last) { @pairs.has(last) and leader.of(last) < position }

@@ -14,7 +14,7 @@ pub type Role = press(Press) | shortcut | change_of_text | ignored
 pub type Run {
   pub readonly recording: Frozen<Recording>,
   pub readonly roles: List<Role>,
-  pub readonly exposed_at: List<Int>,  // For each finding, the index of the event that exposes it.
+  exposed_at: List<Size>,  // For each finding, the index of the event that exposes it.
 }
   claim @roles.size == @recording.events.size and @exposed_at.size == @recording.findings.size
   claim every at in 0..@roles.size { @key_at(at) == key_pressed(@recording.events, at) }
@@ -41,7 +41,7 @@ pub fn Run.new(recording: Frozen<Recording>) -> Run {
     state = after(state, event)
   }
 
-  exposed_at = recording.findings.map(finding => finding.position_in(recording.events) - 1)
+  exposed_at = recording.findings.map(finding => Size(finding.position_in(recording.events) - 1))
   Run { recording, roles, exposed_at }
 }
 
@@ -59,7 +59,9 @@ fn press_of(stroke: Stroke, keyboard: Keyboard) -> Press {
   key = common_name(stroke.key.name)
   if stroke.flags is some(flags) { return Press { key, on: flags, unknown: [] } }
   unknown = Modifier.all.filter(
-    modifier => keyboard.holds.any((_, hold) => hold.modifier == modifier and hold.status == :unknown)
+    modifier => keyboard.holds.any(
+      (_, hold) => hold.modifier == modifier and hold.status == :unknown
+    )
   )
 
   Press { key, on: keyboard.held_modifiers(), unknown }
@@ -77,4 +79,26 @@ pub fn Run.presses_in(self, from: Size, to: Size) -> List<Size> {
   }
 
   presses
+}
+
+pub fn Run.with_role(self, role: Role, from: Size, to: Size) -> List<Size> {
+  var found = List<Size>()
+  for at in from..to {
+    if @roles[at] == role { found.push(at) }
+  }
+
+  found
+}
+
+// The title of each finding that's exposed in `from..to`, with the events that expose it.
+pub fn Run.titles_in(self, from: Size, to: Size) -> Map<Text, List<Size>> {
+  var titles = Map<Text, List<Size>>()
+  for index in @exposed_at.partition_point(at => at < from)..@exposed_at.size {
+    at = @exposed_at[index]
+    if at >= to { break }
+    edit events = titles.get_or_insert(@recording.findings[index].title(), [])
+    if events.last() != at { events.push(at) }
+  }
+
+  titles
 }
