@@ -4,6 +4,7 @@ import ../log/times { clock }
 
 const narrowest = 20.0
 const first_width = 11_000.0
+const margin = 0.02
 
 pub type Viewport { pub readonly start: F64, pub readonly width: F64, pub readonly whole: F64 }
 
@@ -20,6 +21,14 @@ pub fn Viewport.near(time: Int, end: Int) -> Viewport {
   viewport
 }
 
+// A view of another roll at the same zoom, even if that's wider than the roll. It shows `time`, and
+// if it can, at the place where this one has `own_time`.
+pub fn Viewport.alongside(self, own_time: Int, time: Int, end: Int) -> Viewport {
+  var other = Viewport { ..Viewport.showing_all(end), width: @width }
+  other.start_at(F64(time) - @place_of(own_time).clamp(margin, 1.0 - margin) * @width)
+  other
+}
+
 pub fn Viewport.place_of(self, time: Int) -> F64 { (F64(time) - @start) / @width }
 
 pub fn Viewport.time_at(self, place: F64) -> Int {
@@ -29,11 +38,12 @@ pub fn Viewport.time_at(self, place: F64) -> Int {
 pub fn Viewport.shows(self, time: Int) -> Bool { 0.0 <= @place_of(time) <= 1.0 }
 pub fn Viewport.can_zoom_in(self) -> Bool { @width > narrowest }
 pub fn Viewport.can_zoom_out(self) -> Bool { @width < @whole }
+pub fn Viewport.fits_roll(self) -> Bool { @width == @whole }
 
 // What's at `anchor` stays there, unless an end of the roll is in the way.
 pub fn Viewport.zoom(edit self, scale: F64, anchor: F64) {
   anchored = @start + anchor * @width
-  @width = (@width / scale).clamp(narrowest, @whole)
+  @width = (@width / scale).clamp(narrowest, max(@whole, @width))
   @start_at(anchored - anchor * @width)
 }
 
@@ -48,7 +58,7 @@ pub fn Viewport.bring_into_view(edit self, from: Int, to: Int) {
   @center_on((from + to) / 2)
 }
 
-fn Viewport.start_at(edit self, start: F64) { @start = start.clamp(0.0, @whole - @width) }
+fn Viewport.start_at(edit self, start: F64) { @start = start.clamp(0.0, max(@whole - @width, 0.0)) }
 
 pub data Tick { key time: Int, label: Text }
 

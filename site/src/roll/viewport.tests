@@ -30,3 +30,30 @@ test "the ruler has round times" {
     == ["0:00.000", "0:00.050", "0:00.100", "0:00.150"]
   expect Viewport.showing_all(1_000_000_000_000_000).ticks().size <= 9
 }
+
+test "another roll has the same zoom, and lines up where it can" {
+  leader = Viewport.near(50_000, 100_000)
+  expect edges(leader.alongside(50_000, 20_000, 80_000)) == (14_500, 25_500)
+  expect edges(leader.alongside(0, 20_000, 80_000)) == (19_780, 30_780)
+  expect edges(leader.alongside(50_000, 79_000, 80_000)) == (69_000, 80_000)
+}
+
+test "a view that's wider than its roll holds still, and can only zoom in" {
+  var viewport = Viewport.showing_all(1000).alongside(0, 100, 400)
+  viewport.pan(0.5)
+  viewport.zoom(each(1.0, 0.5), 0.5)
+  expect edges(viewport) == (0, 1000) and not viewport.can_zoom_out() and not viewport.fits_roll()
+  viewport.zoom(4.0, 0.0)
+  expect edges(viewport) == (0, 250)
+}
+
+test "the other roll's cursor is always in view" (
+  times: (u32, u32, u32),
+  ends: (u32, u32),
+  zoom: u16,
+) {
+  var leader = Viewport.near(times.0, ends.0)
+  leader.zoom(F64(zoom) / 100.0, 0.5)
+  other = leader.alongside(times.1, times.2, Int(times.2) + ends.1 + 20)
+  expect other.shows(times.2) and other.width == leader.width
+}
