@@ -31,4 +31,7 @@ main {
 @media (max-width: 70rem) {
   .app { display: block; height: auto }
   .tagline { display: none }
+
+  /* The page scrolls here, and the controls have to stick to that. */
+  .comparing { overflow: visible }
 }

@@ -7,15 +7,16 @@ import ./samples/samples { Sample }
 import ./session
 import ./ui/commands
 import ./ui/legend { HelpDialog }
-import ./ui/paste_dialog { PasteDialog }
+import ./ui/paste_dialog { CompareDialog, PasteDialog }
 import ./ui/record_dialog { RecordDialog }
 import ./ui/roll_view { RollView }
 import ./ui/side_panel { SidePanel }
 import ./ui/state_panel { StatePanel }
 import ./ui/summary { Summary }
 import ./ui/transport { Transport }
+import ./ui/two_runs { TwoRuns }
 
-type Dialog = paste | record | help
+type Dialog = paste | compare | record | help
 
 var dialog: Dialog? = none
 
@@ -29,14 +30,19 @@ view Page() {
     }
   >
     <TopBar/>
-    <main>
-      <Summary/>
-      <Transport/>
-      <RollView/>
-      <StatePanel/>
+    <main class.comparing={session.compared is not none}>
+      if session.compared is none {
+        <Summary side={session.leader}/>
+        <Transport/>
+        <RollView side={session.leader}/>
+        <StatePanel side={session.leader}/>
+      } else {
+        <TwoRuns/>
+      }
     </main>
     <SidePanel/>
     if @dialog == :paste { <PasteDialog on.close={@dialog = none}/> }
+    if @dialog == :compare { <CompareDialog on.close={@dialog = none}/> }
     if @dialog == :record { <RecordDialog on.close={@dialog = none}/> }
     if @dialog == :help { <HelpDialog on.close={@dialog = none}/> }
     <tooltips.Tooltips/>
@@ -61,6 +67,16 @@ view TopBar() {
         view label() { "Samples" <Icon name={icons.chevron_down}/> }
         for sample in Sample.all {
           <menus.MenuItem on.click={session.open_sample(sample)}>{sample.title}</menus.MenuItem>
+        }
+      </menus.Menu>
+      <menus.Menu>
+        view label() { "Compare with…" <Icon name={icons.chevron_down}/> }
+        <menus.MenuItem on.click={@dialog = :compare}>"A pasted log or a file"</menus.MenuItem>
+        <hr/>
+        for sample in Sample.all {
+          <menus.MenuItem on.click={session.compare_with_sample(sample)}>
+            {sample.title}
+          </menus.MenuItem>
         }
       </menus.Menu>
       <button on.click={@dialog = :record}><Icon name={icons.circle_dot}/>"Record"</button>

@@ -1,4 +1,5 @@
-// The recording that's open, and where the person is in it.
+// The recording that's open, and where the person is in it. Of two, that's the run that leads.
+import ./compare/comparison { Comparison, Side, following }
 import ./log/reading { read_log }
 import ./recording { Recording }
 import ./replay/player { Player }
@@ -28,13 +29,82 @@ pub live neighbors = @recording.findings_around(@player.position, @chosen)
 pub data Excerpted { recording: Frozen<Recording>, index: Size }
 pub var excerpted: Excerpted? = none
 
+// The comparison is kept while an excerpt is open, and isn't shown.
+var kept: Frozen<Comparison>? = none
+pub live compared = if @excerpted is none { @kept } else { none }
+pub var leader = Side.a
+
+// The other run's cursor and view are worked out from the leader's, so they can't fall behind.
+var idle_player = Player(@recording.events)
+live reached = @compared?.last_reached(@leader, @player.position)
+live other_player = following(@idle_player, @leader.other(), @reached)
+
+live other_viewport = {
+  own_time = if @reached is some(pair) { @player.events[@leader.of(pair)].time } else { 0 }
+  @viewport.alongside(own_time, @other_player.time, recording_of(@leader.other()).roll.end)
+}
+
+pub fn recording_of(side: Side) -> Frozen<Recording> {
+  if @compared is some(both) { both.run(side).recording } else { @recording }
+}
+
+pub fn player_of(side: Side) -> Player {
+  if side == @leader { @player } else { @other_player }
+}
+
+pub fn viewport_of(side: Side) -> Viewport {
+  if side == @leader { @viewport } else { @other_viewport }
+}
+
+pub fn chosen_in(side: Side) -> Size? {
+  if side == @leader { @chosen } else { none }
+}
+
 task open_first_sample { open_sample(:windows) }
 
 pub fn open_sample(sample: Sample) { open(Recording(sample.title, sample.events())) }
 
 pub fn open(take opened: Recording) {
   @excerpted = none
+  end_comparison()
   show(Frozen.of(opened), 0)
+}
+
+pub fn compare_with_sample(sample: Sample) {
+  compare_with(Recording(sample.title, sample.events()))
+}
+
+pub fn compare_with(take opened: Recording) {
+  lead(:a)
+  second = Frozen.of(opened)
+  @excerpted = none
+  @kept = Frozen.of(Comparison(@recording, second))
+  @leader = :a
+  @idle_player = Player(second.events)
+}
+
+// The new leader stays just as it's shown, so that a click on its roll lands where it was aimed.
+pub fn lead(side: Side) {
+  if @compared is none or side == @leader { return }
+  (next_player, next_viewport) = (copy @other_player, copy @other_viewport)
+  @idle_player = @player
+  @recording = recording_of(side)
+  @player = next_player
+  @viewport = next_viewport
+  @leader = side
+  @chosen = none
+  pause()
+}
+
+pub fn close(side: Side) {
+  lead(side.other())
+  end_comparison()
+  if not @viewport.can_zoom_out() { show_all() }
+}
+
+fn end_comparison() {
+  @kept = none
+  @idle_player = Player(Frozen.of([]))
 }
 
 // The excerpt is read back from its text, so this shows just what pasting it would.

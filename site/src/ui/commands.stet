@@ -41,8 +41,9 @@ fn can_run(command: Command) -> Bool {
     :forward | :last => not session.player.is_at_end()
     :previous_finding => session.neighbors.previous is not none
     :next_finding => session.neighbors.next is not none
-    :zoom_out | :show_all => session.viewport.can_zoom_out()
+    :zoom_out => session.viewport.can_zoom_out()
     :zoom_in => session.viewport.can_zoom_in()
+    :show_all => not session.viewport.fits_roll()
   }
 }
 

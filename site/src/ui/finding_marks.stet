@@ -1,4 +1,5 @@
 // Where the findings are on the roll.
+import ../compare/comparison { Side }
 import ../findings/finding { Fault }
 import ../roll/lanes { Roll }
 import ../roll/picture { column_of, extent_of }
@@ -7,11 +8,12 @@ import ../session
 // Only the first of any that would cover each other gets a pin, unless another is the chosen one.
 const columns_per_pin = 12
 
-live pinned = {
+pub fn pinned_in(side: Side) -> List<Size> {
+  (viewport, chosen) = (session.viewport_of(side), session.chosen_in(side))
   var indexes = List<Size>(), free_from = 0
-  for index, finding in session.recording.findings {
-    column = column_of(finding.time, session.viewport)
-    if session.viewport.shows(finding.time) and (column >= free_from or session.chosen == index) {
+  for index, finding in session.recording_of(side).findings {
+    column = column_of(finding.time, viewport)
+    if viewport.shows(finding.time) and (column >= free_from or chosen == index) {
       indexes.push(index)
       free_from = column + columns_per_pin
     }
@@ -20,19 +22,22 @@ live pinned = {
   indexes
 }
 
-pub view Pins() {
-  for index in @pinned {
-    finding = session.recording.findings.get(index) else continue
+pub view Pins(side: Side, pinned: [Size]) {
+  for index in pinned {
+    finding = session.recording_of(side).findings.get(index) else continue
     <div
       class="mark"
-      class.current={session.chosen == index}
-      style.left="{session.viewport.place_of(finding.time) * 100.0}%"
+      class.current={session.chosen_in(side) == index}
+      style.left="{session.viewport_of(side).place_of(finding.time) * 100.0}%"
     >
       <button
         class="plain"
         aria-label="Go to finding {index + 1}"
         data-tip={finding.title()}
-        on.click={session.choose(index)}
+        on.click={
+          session.lead(side)
+          session.choose(index)
+        }
       >
         "{index + 1}"
       </button>
@@ -41,7 +46,11 @@ pub view Pins() {
 }
 
 // The chosen finding's cause can be in view while its pin isn't.
-live outlined = Set.of(if session.chosen is some(index) { @pinned + [index] } else { @pinned })
+pub fn outlined_in(side: Side, pinned: [Size]) -> Set<Size> {
+  var outlined = Set.of(pinned)
+  if session.chosen_in(side) is some(index) { outlined.add(index) }
+  outlined
+}
 
 pub type Place = of_key(name: Text) | shortcuts | composition
 
@@ -60,11 +69,11 @@ fn place_of(fault: Fault, roll: Roll) -> Place? {
 }
 
 // Outlines each finding that belongs in this lane, from its cause to where it's exposed.
-pub view Outlines(place: Place) {
-  for index in @outlined {
-    finding = session.recording.findings.get(index) else continue
-    is_here = place_of(finding.fault, session.recording.roll) == place
-    extent = extent_of(finding.since, finding.time, session.viewport)
+pub view Outlines(side: Side, outlined: Set<Size>, place: Place) {
+  for index in outlined {
+    finding = session.recording_of(side).findings.get(index) else continue
+    is_here = place_of(finding.fault, session.recording_of(side).roll) == place
+    extent = extent_of(finding.since, finding.time, session.viewport_of(side))
     if is_here and extent.width > 0.0 {
       <span class="outline" style.left="{extent.left}%" style.width="{extent.width}%"></span>
     }

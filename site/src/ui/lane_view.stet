@@ -1,4 +1,5 @@
 // One lane of the roll, with its name beside it.
+import ../compare/comparison { Side }
 import ../key_caps { lane_label }
 import ../log/keys { short_name }
 import ../log/times { clock }
@@ -9,29 +10,31 @@ import ../wording { visible, window_name }
 
 pub type Role = focus | shortcuts | composition | text | modifier | white_key | black_key
 
-pub view LaneView(lane: Lane, role: Role, children: view()) {
-  live picture = picture_of(lane.spans, session.viewport)
+pub view LaneView(side: Side, lane: Lane, role: Role, children: view()) {
+  live picture = picture_of(lane.spans, session.viewport_of(side))
   live is_down = role is :white_key | :black_key | :modifier
-    and session.player.state.keyboard.status(lane.name) == :down
+    and session.player_of(side).state.keyboard.status(lane.name) == :down
 
   <div class="lane lane-{role.name}" data-lane={lane.name}>
     <span class="name" class.pressed={@is_down}>{lane_label(lane.name)}</span>
-    for bar in @picture.bars { <BarView bar={bar} name={lane.name} role={role}/> }
+    for bar in @picture.bars {
+      <BarView side={side} bar={bar} name={lane.name} role={role}/>
+    }
     <Lines at={@picture.slivers} class="slivers"/>
-    <Lines at={columns_of(lane.repeats, session.viewport)} class="repeats"/>
+    <Lines at={columns_of(lane.repeats, session.viewport_of(side))} class="repeats"/>
     children()
   </div>
 }
 
-view BarView(bar: Bar, name: Str, role: Role) {
+view BarView(side: Side, bar: Bar, name: Str, role: Role) {
   // A label that marks an instant would be in the wrong place if it stuck to the edge.
-  if role is :shortcuts | :text and not session.viewport.shows(bar.span.from) { return }
+  if role is :shortcuts | :text and not session.viewport_of(side).shows(bar.span.from) { return }
   <div
     class="bar"
     class.unknown={bar.span.look == :unknown}
     style.left="{bar.extent.left}%"
     style.width="{bar.extent.width}%"
-    data-tip={tip_for(bar.span, name, role)}
+    data-tip={tip_for(bar.span, name, role, session.recording_of(side).roll.end)}
   >
     <span>{label_for(bar.span, name, role)}</span>
   </div>
@@ -48,9 +51,9 @@ fn label_for(span: Span, name: Str, role: Role) -> Text {
   }
 }
 
-fn tip_for(span: Span, name: Str, role: Role) -> Text {
+fn tip_for(span: Span, name: Str, role: Role, roll_end: Int) -> Text {
   label = label_for(span, name, role)
-  end = if span.to == session.recording.roll.end { "the end" } else { clock(span.to) }
+  end = if span.to == roll_end { "the end" } else { clock(span.to) }
   stretch = "from {clock(span.from)} to {end}"
   match role {
     :focus => "{label} focused {stretch}"

@@ -12,10 +12,32 @@ const problems_shown = 4
 // A browser takes seconds to lay out a text field with many more bytes than this.
 const longest_editable = 200_000
 
-// The text outlasts the dialog, so that a log can be corrected, or opened again after a sample.
-var text = ""
+// The text outlasts the dialog, so that a log can be corrected, or opened again after a sample. A
+// log to compare with has its own, so that it isn't pasted onto the end of the first.
+var first_text = ""
+var second_text = ""
 
 pub view PasteDialog(on.close) {
+  <LogDialog
+    title="Paste a log"
+    verb="Open"
+    text={edit @first_text}
+    on.open={session.open(value)}
+    on.close={on.close()}
+  />
+}
+
+pub view CompareDialog(on.close) {
+  <LogDialog
+    title="Compare with another log"
+    verb="Compare"
+    text={edit @second_text}
+    on.open={session.compare_with(value)}
+    on.close={on.close()}
+  />
+}
+
+view LogDialog(title: Str, verb: Str, edit text: Text, on.open: Recording, on.close) {
   var file_error = ""
   live reading = read_log(@text)
 
@@ -30,15 +52,15 @@ pub view PasteDialog(on.close) {
   }
 
   fn open() {
-    session.open(Recording("Your log", @reading.events, caveats: @reading.caveats()))
+    on.open(Recording("Your log", @reading.events, caveats: @reading.caveats()))
     on.close()
   }
 
-  <dialog.Dialog class="paste" aria-label="Paste a log" on.close={on.close()}>
-    <h2>"Paste a log"</h2>
+  <dialog.Dialog class="paste" aria-label={title} on.close={on.close()}>
+    <h2>{title}</h2>
     <div class="halves">
       <uploads.DropZone class="entry" on.files={for file in value { load(file) }}>
-        <LogField/>
+        <LogField text={edit @text}/>
         if not @file_error.is_empty() { <p class="alert danger" role="alert">{@file_error}</p> }
         <Verdict reading={@reading}/>
       </uploads.DropZone>
@@ -51,13 +73,13 @@ pub view PasteDialog(on.close) {
       <button class="ghost" disabled={@text.is_empty()} on.click={@text = ""}>"Clear"</button>
       <button class="end" on.click={on.close()}>"Cancel"</button>
       <button class="primary" disabled={@reading.events.is_empty()} on.click={open()}>
-        if @reading.problems.is_empty() { "Open" } else { "Open without those lines" }
+        if @reading.problems.is_empty() { {verb} } else { "{verb} without those lines" }
       </button>
     </footer>
   </dialog.Dialog>
 }
 
-view LogField() {
+view LogField(edit text: Text) {
   if @text.size > longest_editable {
     <p class="empty">"This log is too long to edit here, but it can be opened."</p>
     return

@@ -1,83 +1,96 @@
 // The piano roll itself.
 import extra/gestures
+import ../compare/comparison { Side }
 import ../session
-import ./finding_marks { Outlines, Pins }
+import ./finding_marks { Outlines, Pins, outlined_in, pinned_in }
 import ./lane_view { LaneView, Role }
 import ./overview { Overview }
 import ./scrubber { Scrubber }
 
-pub view RollView() {
+pub view RollView(side: Side) {
+  live pinned = pinned_in(side)
+  live outlined = outlined_in(side, @pinned)
+
   <div class="roll">
-    <Overview/>
+    <Overview side={side}/>
     <div class="tracks" role="group" aria-label="Piano roll">
-      <Ruler/>
-      <Surface><Lanes/></Surface>
-      <Pins/>
-      <Cursor/>
+      <Ruler side={side}/>
+      <Surface side={side}><Lanes side={side} outlined={@outlined}/></Surface>
+      <Pins side={side} pinned={@pinned}/>
+      <Cursor side={side}/>
     </div>
   </div>
 }
 
 // A click places the cursor, a drag pans, and a pinch zooms.
-view Surface(children: view()) {
+view Surface(side: Side, children: view()) {
   var pointers = gestures.Pointers.new()
 
   <div
     class="surface"
     on.pointerdown={@pointers.press(event)}
-    on.pointermove={if @pointers.move(event) is some(motion) { follow(motion, event.width) }}
-    on.pointerup={
-      if @pointers.lift(event) {
-        session.move_to(session.viewport.time_at(event.x / event.width))
-      }
-    }
+    on.pointermove={if @pointers.move(event) is some(motion) { follow(side, motion, event.width) }}
+    on.pointerup={if @pointers.lift(event) { place_cursor(side, event.x / event.width) }}
     on.pointercancel={@pointers.cancel(event)}
-    on.wheel={turn_wheel(event)}
+    on.wheel={turn_wheel(side, event)}
   >
     children()
   </div>
 }
 
-fn follow(motion: gestures.Motion, width: F64) {
+fn place_cursor(side: Side, place: F64) {
+  session.lead(side)
+  session.move_to(session.viewport.time_at(place))
+}
+
+fn follow(side: Side, motion: gestures.Motion, width: F64) {
+  session.lead(side)
   session.pan(-motion.dx / width)
   session.zoom_at(motion.x / width, motion.scale)
 }
 
 // A plain turn of the wheel is left to scroll the page.
-fn turn_wheel(event: PointerEvent) {
+fn turn_wheel(side: Side, event: PointerEvent) {
   motion = gestures.wheel(event)
   if motion.scale == 1.0 and motion.dx.abs() <= motion.dy.abs() { return }
   event.prevent_default()
-  follow(motion, event.width)
+  follow(side, motion, event.width)
 }
 
-view Ruler() {
-  <Scrubber class="ruler" on.scrub={session.move_to(session.viewport.time_at(value))}>
-    for tick in session.viewport.ticks() {
-      <span class="tick" style.left="{session.viewport.place_of(tick.time) * 100.0}%">
+view Ruler(side: Side) {
+  <Scrubber class="ruler" on.scrub={place_cursor(side, value)}>
+    for tick in session.viewport_of(side).ticks() {
+      <span class="tick" style.left="{session.viewport_of(side).place_of(tick.time) * 100.0}%">
         {tick.label}
       </span>
     }
   </Scrubber>
 }
 
-view Cursor() {
-  if not session.viewport.shows(session.player.time) { return }
-  <div class="cursor" style.left="{session.viewport.place_of(session.player.time) * 100.0}%"></div>
+view Cursor(side: Side) {
+  (viewport, time) = (session.viewport_of(side), session.player_of(side).time)
+
+  if not viewport.shows(time) { return }
+  <div class="cursor" style.left="{viewport.place_of(time) * 100.0}%"></div>
 }
 
-view Lanes() {
-  roll = session.recording.roll
+view Lanes(side: Side, outlined: Set<Size>) {
+  recording = session.recording_of(side)
+  roll = recording.roll
   modifier_count = roll.keys.count((_, lane) => lane.modifier is not none)
 
-  <LaneView lane={roll.focus} role={:focus}/>
-  <LaneView lane={roll.text} role={:text}/>
-  <LaneView lane={roll.composition} role={:composition}><Outlines place={:composition}/></LaneView>
-  <LaneView lane={roll.shortcuts} role={:shortcuts}><Outlines place={:shortcuts}/></LaneView>
+  <LaneView side={side} lane={roll.focus} role={:focus}/>
+  <LaneView side={side} lane={roll.text} role={:text}/>
+  <LaneView side={side} lane={roll.composition} role={:composition}>
+    <Outlines side={side} outlined={outlined} place={:composition}/>
+  </LaneView>
+  <LaneView side={side} lane={roll.shortcuts} role={:shortcuts}>
+    <Outlines side={side} outlined={outlined} place={:shortcuts}/>
+  </LaneView>
   for index, name in roll.key_names() key name {
     lane = roll.keys.get(name) else continue
-    <LaneView lane={lane} role={key_role(index - modifier_count)}>
-      <Outlines place={:of_key(name)}/>
+    <LaneView side={side} lane={lane} role={key_role(index - modifier_count)}>
+      <Outlines side={side} outlined={outlined} place={:of_key(name)}/>
     </LaneView>
   }
 }

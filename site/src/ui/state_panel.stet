@@ -1,4 +1,5 @@
 // The state at the cursor: the keys, the focus, the composition and the text.
+import ../compare/comparison { Side }
 import ../key_caps { lit_places, rows }
 import ../log/times { length }
 import ../replay/keyboard { Status }
@@ -8,16 +9,16 @@ import ../wording { ending_of, window_name }
 
 const text_shown = 4000
 
-pub view StatePanel() {
+pub view StatePanel(side: Side) {
   <section class="state" aria-label="State at the cursor">
-    <KeyboardPicture/>
-    <Facts/>
-    <Documents/>
+    <KeyboardPicture side={side}/>
+    <Facts side={side}/>
+    <Documents side={side}/>
   </section>
 }
 
-view KeyboardPicture() {
-  live lit = lit_places(session.player.state.keyboard)
+view KeyboardPicture(side: Side) {
+  live lit = lit_places(session.player_of(side).state.keyboard)
 
   <div class="keyboard" aria-hidden="true">
     for index, row in rows key index {
@@ -35,8 +36,8 @@ view KeyboardPicture() {
   </div>
 }
 
-view Facts() {
-  state = session.player.state
+view Facts(side: Side) {
+  state = session.player_of(side).state
 
   <dl class="facts">
     <dt>"Focus"</dt>
@@ -44,9 +45,9 @@ view Facts() {
       {if state.has_focus { window_name(state.window) } else { "no window" }}
     </dd>
     <dt>"Down"</dt>
-    <Keys status={:down}/>
+    <Keys side={side} status={:down}/>
     <dt>"Unknown"</dt>
-    <Keys status={:unknown}/>
+    <Keys side={side} status={:unknown}/>
     <dt>"Composing"</dt>
     if state.composition() is some(composition) {
       <dd class="composing">
@@ -64,15 +65,17 @@ view Facts() {
   </dl>
 }
 
-view Keys(status: Status) {
-  holds = session.player.state.keyboard.holds
+view Keys(side: Side, status: Status) {
+  holds = session.player_of(side).state.keyboard.holds
 
   <dd>
     for name, hold in holds key name {
       if hold.status != status { continue }
       <span class="held" class.modifier={hold.modifier is not none}>
         {name}
-        if status == :down { <small>" {length(session.player.time - hold.since)}"</small> }
+        if status == :down {
+          <small>" {length(session.player_of(side).time - hold.since)}"</small>
+        }
       </span>
       " "
     }
@@ -80,8 +83,8 @@ view Keys(status: Status) {
   </dd>
 }
 
-view Documents() {
-  state = session.player.state
+view Documents(side: Side) {
+  state = session.player_of(side).state
 
   <div class="documents">
     for window, document in state.documents key window {

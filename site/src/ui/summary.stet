@@ -1,13 +1,16 @@
-// The open recording's name and totals.
+// A recording's name, totals and notices.
 import browser
 import icons { Icon }
+import ../compare/comparison { Side }
 import ../log/plain { write_log }
 import ../log/times { length }
 import ../session
 
-pub view Summary() {
-  recording = session.recording
+pub view Summary(side: Side) {
+  recording = session.recording_of(side)
   keyboard = recording.roll.last_state.keyboard
+  is_compared = session.compared is not none
+  name = if is_compared { "run {side.label}" } else { "this log" }
 
   <div class="summary">
     if session.excerpted is not none {
@@ -15,6 +18,7 @@ pub view Summary() {
         <Icon name={icons.arrow_left}/>"Back to the whole log"
       </button>
     }
+    if is_compared { <RunBadge side={side}/> }
     <h2>{recording.title}</h2>
     <ul class="totals">
       <li>{length(recording.duration())}</li>
@@ -23,17 +27,33 @@ pub view Summary() {
       <li>{keyboard.repeats.with_noun("repeat", "repeats")}</li>
     </ul>
     for caveat in recording.caveats { <span class="badge warning">{caveat}</span> }
-    <button
-      class="ghost icon small end"
-      aria-label="Download this log"
-      data-tip="Download this log"
-      on.click={download()}
-    >
-      <Icon name={icons.download}/>
-    </button>
+    <div class="actions end">
+      <button
+        class="ghost icon small"
+        aria-label="Download {name}"
+        data-tip="Download {name}"
+        on.click={download(side)}
+      >
+        <Icon name={icons.download}/>
+      </button>
+      if is_compared {
+        <button
+          class="ghost icon small"
+          aria-label="Close {name}"
+          data-tip="Close {name}"
+          on.click={session.close(side)}
+        >
+          <Icon name={icons.x}/>
+        </button>
+      }
+    </div>
   </div>
 }
 
-fn download() {
-  Files.download(File([write_log(session.recording.events) + "\n"], "keyboard-events.log"))
+view RunBadge(side: Side) {
+  <span class="run-badge" class.leading={side == session.leader}>{side.label}</span>
+}
+
+fn download(side: Side) {
+  Files.download(File([write_log(session.recording_of(side).events) + "\n"], "keyboard-events.log"))
 }

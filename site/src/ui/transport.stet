@@ -4,8 +4,9 @@ import ../log/times { clock }
 import ../session { Speed }
 import ./commands { Command, CommandButton }
 
-pub view Transport() {
+pub view Transport(children: view()) {
   <div class="transport">
+    children()
     <Buttons commands={[:first, :back, :play, :forward, :last]}/>
     <div class="to-findings"><Buttons commands={[:previous_finding, :next_finding]}/></div>
     <select aria-label="Speed" value={session.speed} on.change={session.set_speed(value)}>

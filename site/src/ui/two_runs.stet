@@ -1,0 +1,51 @@
+// Both runs of a comparison, one above the other, under the controls that they share.
+import ../compare/comparison { Side }
+import ../log/times { clock }
+import ../session
+import ./roll_view { RollView }
+import ./state_panel { StatePanel }
+import ./summary { Summary }
+import ./transport { Transport }
+
+pub view TwoRuns() {
+  <div class="controls">
+    <Transport>
+      <div class="segmented" role="group" aria-label="The run that leads">
+        for side in Side.all {
+          <button
+            aria-label="Lead with {side.label}"
+            data-tip="Lead with {side.label}"
+            aria-pressed={side == session.leader}
+            on.click={session.lead(side)}
+          >
+            {side.label}
+          </button>
+        }
+      </div>
+    </Transport>
+  </div>
+  for side in Side.all {
+    <div
+      class="run run-{side.name}"
+      class.leads={side == session.leader}
+      role="presentation"
+      on.click={session.lead(side)}
+    >
+      <Summary side={side}/>
+      <RollView side={side}/>
+      <div class="at-cursor">
+        <Whereabouts side={side}/>
+        <StatePanel side={side}/>
+      </div>
+    </div>
+  }
+}
+
+view Whereabouts(side: Side) {
+  player = session.player_of(side)
+  role = if side == session.leader { "leads" } else { "follows" }
+
+  <p class="whereabouts">
+    "{side.label} {role}, at event {player.position.with_commas()} · {clock(player.time)}"
+  </p>
+}
