@@ -31,13 +31,13 @@ view Page() {
   >
     <TopBar/>
     <main class.comparing={session.compared is not none}>
-      if session.compared is none {
+      if session.compared is some(comparison) {
+        <TwoRuns comparison={comparison}/>
+      } else {
         <Summary side={session.leader}/>
         <Transport/>
         <RollView side={session.leader}/>
         <StatePanel side={session.leader}/>
-      } else {
-        <TwoRuns/>
       }
     </main>
     <SidePanel/>

@@ -1,5 +1,6 @@
 // The recording that's open, and where the person is in it. Of two, that's the run that leads.
 import ./compare/comparison { Comparison, Side, following }
+import ./compare/differences { Difference, differences_in }
 import ./log/reading { read_log }
 import ./recording { Recording }
 import ./replay/player { Player }
@@ -32,7 +33,17 @@ pub var excerpted: Excerpted? = none
 // The comparison is kept while an excerpt is open, and isn't shown.
 var kept: Frozen<Comparison>? = none
 pub live compared = if @excerpted is none { @kept } else { none }
+pub var comparisons_begun = 0
 pub var leader = Side.a
+pub var is_cmd_ctrl = false
+
+pub live differences: List<Difference> = if @kept is some(both) {
+  differences_in(both, @is_cmd_ctrl)
+} else {
+  []
+}
+
+pub var chosen_difference: Size? = none
 
 // The other run's cursor and view are worked out from the leader's, so they can't fall behind.
 var idle_player = Player(@recording.events)
@@ -79,8 +90,30 @@ pub fn compare_with(take opened: Recording) {
   second = Frozen.of(opened)
   @excerpted = none
   @kept = Frozen.of(Comparison(@recording, second))
+  @comparisons_begun += 1
   @leader = :a
   @idle_player = Player(second.events)
+  set_cmd_is_ctrl(false)
+}
+
+pub fn set_cmd_is_ctrl(is_on: Bool) {
+  @is_cmd_ctrl = is_on
+  @chosen_difference = none
+}
+
+pub fn choose_difference(index: Size) {
+  difference = copy @differences[index]
+  side = difference.first_side()
+  first = difference.events_in(side)[0]
+  @chosen_difference = index
+  lead(side)
+  jump_to(first + 1)
+
+  // Its excerpt is then ready in the list of findings.
+  :finding(title) = difference.kind else return
+  line = @recording.events[first].line
+  same = @recording.findings.find_where(found => found.line == line and found.title() == title)
+  choose(same else panic("a difference's finding is one of its run's"))
 }
 
 // The new leader stays just as it's shown, so that a click on its roll lands where it was aimed.

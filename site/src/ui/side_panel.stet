@@ -1,33 +1,49 @@
 // The lists beside the roll.
 import widgets/tabs
 import ../session
+import ./difference_list { DifferenceList }
 import ./event_table { EventTable }
 import ./finding_list { FindingList }
 import ./legend { Legend }
 
-type Side = findings | events
+type Tab = differences | findings | events
 
 pub view SidePanel() {
-  var side = Side.findings
+  var chosen = Tab.findings
+  live shown_tabs = Tab.all.filter(tab => tab != :differences or session.compared is not none)
+  live shown = if @shown_tabs.has(@chosen) { @chosen } else { Tab.findings }
+
+  task show_new_differences {
+    restart on session.comparisons_begun
+
+    if session.compared is not none { @chosen = :differences }
+  }
 
   <aside>
     <tabs.Tabs
       id="side"
       class="choices"
       aria-label="Lists"
-      items={Side.all}
-      selected={@side}
-      on.select={@side = value}
+      items={@shown_tabs}
+      selected={@shown}
+      on.select={@chosen = value}
     >
       view label(item) {
         match item {
+          :differences => "Differences ({session.differences.size.with_commas()})"
           :findings => "Findings ({session.recording.findings.size.with_commas()})"
           :events => "All events"
         }
       }
     </tabs.Tabs>
     <tabs.Panel id="side" class="contents">
-      match @side {
+      if session.compared is not none and @shown != :differences {
+        <p class="muted whose">"Run {session.leader.label}: {session.recording.title}"</p>
+      }
+      match @shown {
+        :differences => if session.compared is some(comparison) {
+          <DifferenceList comparison={comparison}/>
+        }
         :findings => <FindingList/>
         :events => <EventTable/>
       }

@@ -1,3 +1,7 @@
+.outcome { display: flex; flex-wrap: wrap; align-items: center; justify-content: space-between; gap: 0.25rem 1rem }
+.outcome p { margin: 0; font-weight: 600 }
+.outcome label { margin: 0 }
+
 .controls {
   position: sticky;
   z-index: 2;

@@ -1,5 +1,6 @@
 // Both runs of a comparison, one above the other, under the controls that they share.
-import ../compare/comparison { Side }
+import ../compare/comparison { Comparison, Side }
+import ../compare/report { verdict_of }
 import ../log/times { clock }
 import ../session
 import ./roll_view { RollView }
@@ -7,7 +8,21 @@ import ./state_panel { StatePanel }
 import ./summary { Summary }
 import ./transport { Transport }
 
-pub view TwoRuns() {
+pub view TwoRuns(comparison: Comparison) {
+  <div class="outcome">
+    <p role="status" class.warning={comparison.is_too_different}>
+      {verdict_of(comparison, session.differences)}
+    </p>
+    <label>
+      <input
+        type="checkbox"
+        role="switch"
+        checked={session.is_cmd_ctrl}
+        on.change={session.set_cmd_is_ctrl(checked)}
+      />
+      "Cmd is Ctrl"
+    </label>
+  </div>
   <div class="controls">
     <Transport>
       <div class="segmented" role="group" aria-label="The run that leads">
