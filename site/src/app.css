@@ -28,9 +28,12 @@ main {
   overflow-y: auto;
 }
 
+@media (max-width: 78rem) {
+  .tagline { display: none }
+}
+
 @media (max-width: 70rem) {
   .app { display: block; height: auto }
-  .tagline { display: none }
 
   /* The page scrolls here, and the controls have to stick to that. */
   .comparing { overflow: visible }

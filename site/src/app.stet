@@ -68,6 +68,10 @@ view TopBar() {
         for sample in Sample.all {
           <menus.MenuItem on.click={session.open_sample(sample)}>{sample.title}</menus.MenuItem>
         }
+        <hr/>
+        <menus.MenuItem on.click={session.open_two_systems()}>
+          "One test on two systems"
+        </menus.MenuItem>
       </menus.Menu>
       <menus.Menu>
         view label() { "Compare with…" <Icon name={icons.chevron_down}/> }

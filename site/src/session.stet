@@ -81,6 +81,11 @@ pub fn open(take opened: Recording) {
   show(Frozen.of(opened), 0)
 }
 
+pub fn open_two_systems() {
+  open_sample(:note_on_macos)
+  compare_with_sample(:note_on_linux)
+}
+
 pub fn compare_with_sample(sample: Sample) {
   compare_with(Recording(sample.title, sample.events()))
 }

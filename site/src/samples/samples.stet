@@ -1,5 +1,6 @@
 // The sample recordings. They're made up, to act out bugs that each system is known for.
-import ../log/event { Event }
+import ../log/event { Change, Event, Stroke }
+import ../log/keys { Key, short_name }
 import ./typist { Repeats, Typist }
 
 pub table Sample | title: Str                                  | repeats: Repeats {
@@ -8,6 +9,8 @@ pub table Sample | title: Str                                  | repeats: Repeat
   linux          | "Linux: shortcuts cut into an input method" | :paired
   healthy        | "A healthy run, for comparison"             | :unmarked
   soak           | "An hour-long soak test"                    | :marked
+  note_on_macos  | "The note test, on macOS"                   | :marked
+  note_on_linux  | "The note test, on Linux"                   | :paired
 }
 
 pub fn Sample.events(self) -> List<Event> {
@@ -20,9 +23,11 @@ pub fn Sample.events(self) -> List<Event> {
     :linux => on_linux(edit typist)
     :healthy => without_trouble(edit typist)
     :soak => for_an_hour(edit typist)
+    :note_on_macos | :note_on_linux => write_note(edit typist, self == :note_on_macos)
   }
 
-  typist.finish()
+  events = typist.finish()
+  if self == :note_on_linux { events.map(quicker_with_x11_names) } else { events }
 }
 
 fn on_windows(edit typist: Typist) {
@@ -82,6 +87,51 @@ fn without_trouble(edit typist: Typist) {
   typist.chord("ControlLeft", "KeyS", "Ctrl+S")
   search(edit typist, "ControlLeft", "Ctrl+F", "meet")
   typist.write(" at noon.")
+}
+
+// One test for two systems. Cmd swallows a release on macOS, and Ctrl's flag sticks on Linux.
+fn write_note(edit typist: Typist, is_macos: Bool) {
+  typist.write("Dear Jo,\nMeet me at the station")
+  typist.erase(7)
+  typist.write("park")
+  if is_macos {
+    typist.press("MetaLeft")
+    typist.press("KeyB")
+    typist.log(:shortcut("⌘B"))
+    typist.release("MetaLeft")
+    typist.write(" at")
+  } else {
+    typist.chord("ControlLeft", "KeyB", "Ctrl+B")
+    typist.set_flag("ControlLeft", true)
+    for name in ["Space", "KeyA"] { typist.tap(name, []) }
+    typist.press("ControlLeft")
+    typist.release("ControlLeft")
+    typist.write("t")
+  }
+
+  typist.write(" noon.\nLove, Sam")
+}
+
+fn quicker_with_x11_names(event: Event) -> Event {
+  change: Change = match event.change {
+    :down(stroke) => :down(with_x11_name(stroke))
+    :up(stroke) => :up(with_x11_name(stroke))
+    other => other
+  }
+
+  Event { ..event, time: event.time * 3 / 4, change }
+}
+
+fn with_x11_name(stroke: Stroke) -> Stroke {
+  name: Text = match stroke.key.name {
+    "Enter" => "Return"
+    "Backspace" => "BackSpace"
+    "ShiftLeft" => "Shift_L"
+    "ControlLeft" => "Control_L"
+    other => short_name(other).lower_ascii()
+  }
+
+  Stroke { ..stroke, key: Key(name) }
 }
 
 const pangrams: List<Text> = [

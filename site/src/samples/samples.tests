@@ -11,6 +11,8 @@ test "each sample has just the faults that it acts out" {
   expect titles(:linux) == [cut_in, stuck]
   expect titles(:healthy).is_empty()
   expect titles(:soak) == [stuck, cut_in, stuck, stuck]
+  expect titles(:note_on_macos) == ["Stuck key"]
+  expect titles(:note_on_linux) == [stuck]
 }
 
 test "each of their excerpts is short, and shows its own finding and no other" {

@@ -31,7 +31,7 @@ pub view DifferenceList(comparison: Comparison) {
     <div class="empty">
       <strong>"No differences"</strong>
       <p>
-        "The runs have the same presses, modifiers, shortcuts, text and findings. Speed and repeats aren't compared."
+        "Times aren't compared, and nor are repeats or what they type."
       </p>
     </div>
   }

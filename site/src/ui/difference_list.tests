@@ -1,4 +1,4 @@
-import test_tabs { BrowserTab, css }
+import test_tabs { BrowserTab, css, open_tab }
 import ../compare/cases { alt_released, alt_stuck, cmd_undo, ctrl_undo, marked_hi, paired_hi, taps }
 import ../pages { compare_logs, cursors }
 
@@ -100,6 +100,21 @@ test "a long entry is shown whole once it's chosen, and fits a phone" {
   expect tab.texts(css(".whole")) == ["Only A pressed {"KeyX, ".repeat(998)}KeyX and KeyX."]
   expect not tab.overflows_horizontally(css("html"))
     and not tab.overflows_horizontally(css("#differences"))
+}
+
+test "the sample of two systems differs only where its bugs are" {
+  tab = open_tab("/")
+  tab.click("Samples")
+  tab.click("One test on two systems")
+  expect tab.texts(css(".summary h2")) == ["The note test, on macOS", "The note test, on Linux"]
+  tab.click("Cmd is Ctrl")
+  expect listed(tab) == [
+    "Ctrl or Meta is on only in B, at 2 pairs.",
+    "Only A typed “·”.",
+    "Only B has “Stuck modifier”.",
+    "Only A typed “a”.",
+    "Only A has “Stuck key”.",
+  ]
 }
 
 test "clicking about at random in a comparison breaks nothing" {
