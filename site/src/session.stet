@@ -55,6 +55,12 @@ live other_viewport = {
   @viewport.alongside(own_time, @other_player.time, recording_of(@leader.other()).roll.end)
 }
 
+// Each cursor is in its own run's log.
+tested claim if @compared is some(both) {
+  @player.events == both.run(@leader).recording.events
+    and @idle_player.events == both.run(@leader.other()).recording.events
+}
+
 pub fn recording_of(side: Side) -> Frozen<Recording> {
   if @compared is some(both) { both.run(side).recording } else { @recording }
 }

@@ -38,13 +38,31 @@ pub type Comparison {
 pub fn Comparison.new(first: Frozen<Recording>, second: Frozen<Recording>) -> Comparison {
   // Comparing changes neither run's events, findings or totals.
   claim identical(result.run(:a).recording, first) and identical(result.run(:b).recording, second)
+  claim if identical(first, second) { result.is_with_itself() }
 
   (a, b) = (Run(first), Run(second))
   pairs = pair_presses(a, b)
   Comparison { a, b, is_too_different: pairs is none, pairs: pairs else [] }
 }
 
+pub spec fn Comparison.is_paired(self, side: Side, at: Int) -> Bool {
+  any pair in @pairs { side.of(pair) == at }
+}
+
+// Whether the runs are the same, and each press is paired with its own copy.
+pub spec fn Comparison.is_with_itself(self) -> Bool {
+  identical(@a, @b) and not @is_too_different and pairs_each_with_itself(@pairs, @a)
+}
+
+spec fn pairs_each_with_itself(pairs: [Pair], run: Run) -> Bool {
+  (every pair in pairs { pair.a == pair.b }) and every at in 0..run.roles.size {
+    run.key_at(at) is none or any pair in pairs { pair.a == at }
+  }
+}
+
 fn pair_presses(a: Run, b: Run) -> List<Pair>? {
+  claim if identical(a, b) { result is some(pairs) and pairs_each_with_itself(pairs, a) }
+
   (in_a, in_b) = (a.presses_in(0, a.roles.size), b.presses_in(0, b.roles.size))
   pairs = try pair_up(keys_of(a, in_a), keys_of(b, in_b), most_unpaired)
   pairs.map(pair => Pair { a: in_a[pair.a], b: in_b[pair.b] })
@@ -78,6 +96,20 @@ pub fn Comparison.last_reached(self, leader: Side, position: Size) -> Pair? {
 
 // Moves the other run's cursor to its press in this pair, or to the start if there's no pair.
 pub fn following(take player: Player, side: Side, reached: Pair?) -> Player {
+  claim identical(result.events, player.events)
+  claim result.position
+    == if reached is some(pair) { min(side.of(pair) + 1, player.events.size) } else { 0 }
+
   player.jump_to(if reached is some(pair) { side.of(pair) + 1 } else { 0 })
   player
+}
+
+// However the leader got to an event, and wherever the other cursor was, that ends up the same.
+pub proof fn other_cursors_agree(one: Player, other: Player, side: Side, reached: Pair?) {
+  require identical(one.events, other.events)
+
+  spec first = following(one, side, reached)
+  spec second = following(other, side, reached)
+  claim first.position == second.position and first.time == second.time
+  claim identical(first.state, second.state)
 }

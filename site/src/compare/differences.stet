@@ -25,19 +25,66 @@ pub fn Difference.first_side(self) -> Side {
   if @a.is_empty() { :b } else { :a }
 }
 
+spec fn lists_as_unpaired(differences: [Difference], side: Side, at: Int) -> Bool {
+  any difference in differences {
+    difference.kind == :presses and any listed in difference.events_in(side) { listed == at }
+  }
+}
+
+spec fn is_unpaired(comparison: Comparison, side: Side, at: Int) -> Bool {
+  0 <= at < comparison.run(side).roles.size
+    and comparison.run(side).key_at(at) is not none
+    and not comparison.is_paired(side, at)
+}
+
 pub fn differences_in(comparison: Comparison, is_cmd_ctrl: Bool) -> List<Difference> {
+  // Each press that isn't paired is listed, and no other event is listed as one.
+  claim comparison.is_too_different or every side: Side {
+    every at: Int {
+      lists_as_unpaired(result, side, at) == is_unpaired(comparison, side, at)
+    }
+  }
+
+  claim if comparison.is_too_different or comparison.is_with_itself() { result.is_empty() }
+
   var differences = List<Difference>()
   if comparison.is_too_different { return differences }
   for step in 0..=comparison.pairs.size {
-    differences += of_modifiers(comparison, step, is_cmd_ctrl)
-    differences += of_presses(comparison, step)
-    if of_shortcuts(comparison, step, is_cmd_ctrl) is some(found) { differences.push(found) }
-    if of_text(comparison, step) is some(found) { differences.push(found) }
-    differences += of_findings(comparison, step, :a)
-    differences += of_findings(comparison, step, :b)
+    invariant if comparison.is_with_itself() { differences.is_empty() }
+    invariant every side: Side {
+      every at: Int {
+        lists_as_unpaired(differences, side, at)
+          == (step > 0
+            and at < comparison.bounds(step - 1, side).1
+            and is_unpaired(comparison, side, at))
+      }
+    }
+
+    differences += of_step(comparison, step, is_cmd_ctrl)
   }
 
   differences
+}
+
+spec fn is_unpaired_in(comparison: Comparison, step: Size, side: Side, at: Int) -> Bool {
+  (from, to) = comparison.bounds(step, side)
+  from <= at < to and is_unpaired(comparison, side, at)
+}
+
+fn of_step(comparison: Comparison, step: Size, is_cmd_ctrl: Bool) -> List<Difference> {
+  require step <= comparison.pairs.size
+  claim every side: Side {
+    every at: Int {
+      lists_as_unpaired(result, side, at) == is_unpaired_in(comparison, step, side, at)
+    }
+  }
+
+  claim if comparison.is_with_itself() { result.is_empty() }
+
+  var differences = of_modifiers(comparison, step, is_cmd_ctrl) + of_presses(comparison, step)
+  if of_shortcuts(comparison, step, is_cmd_ctrl) is some(found) { differences.push(found) }
+  if of_text(comparison, step) is some(found) { differences.push(found) }
+  differences + of_findings(comparison, step, :a) + of_findings(comparison, step, :b)
 }
 
 fn only_in(side: Side, kind: Kind, step: Size, take events: List<Size>) -> Difference {
@@ -52,6 +99,10 @@ const separate: List<List<Modifier>> = [[:ctrl], [:alt], [:shift], [:meta]]
 const with_cmd_as_ctrl: List<List<Modifier>> = [[:ctrl, :meta], [:alt], [:shift]]
 
 fn of_modifiers(comparison: Comparison, step: Size, is_cmd_ctrl: Bool) -> List<Difference> {
+  claim every found in result {
+    found.kind is :modifier(_, _) and not comparison.is_with_itself()
+  }
+
   var differences = List<Difference>()
   for modifiers in if is_cmd_ctrl { with_cmd_as_ctrl } else { separate } {
     side = only_on_in(comparison, step, modifiers) else continue
@@ -95,6 +146,11 @@ fn of_presses(comparison: Comparison, step: Size) -> List<Difference> {
 }
 
 fn unpaired_in(comparison: Comparison, step: Size, side: Side) -> List<Size> {
+  require step <= comparison.pairs.size
+  claim every at: Int {
+    (any listed in result { listed == at }) == is_unpaired_in(comparison, step, side, at)
+  }
+
   (from, to) = comparison.bounds(step, side)
   comparison.run(side).presses_in(if step == 0 { from } else { from + 1 }, to)
 }
@@ -153,6 +209,10 @@ pub fn edits_at(events: [Event], indexes: [Size]) -> List<Edit> {
 }
 
 fn of_findings(comparison: Comparison, step: Size, side: Side) -> List<Difference> {
+  claim every found in result {
+    found.kind is :finding(_) and not comparison.is_with_itself()
+  }
+
   in_other = titles_in(comparison, step, side.other())
   var differences = List<Difference>()
   for title, events in titles_in(comparison, step, side) {

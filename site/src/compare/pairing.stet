@@ -11,6 +11,10 @@ pub spec fn is_in_order(pairs: [Pair]) -> Bool {
   }
 }
 
+pub spec fn pairs_with_itself(pairs: [Pair], count: Int) -> Bool {
+  pairs.size == count and every at in 0..count { pairs[at].a == at and pairs[at].b == at }
+}
+
 // On a tie, the first pair that differs is earlier in A, or else in B. Returns none if over
 // `most_unpaired` keys of each run would be left.
 pub fn pair_up(a: [Text], b: [Text], most_unpaired: Size) -> List<Pair>? {
@@ -20,18 +24,39 @@ pub fn pair_up(a: [Text], b: [Text], most_unpaired: Size) -> List<Pair>? {
     }
   }
 
-  numbers = numbered(a, b)
+  claim if a == b { result is some(pairs) and pairs_with_itself(pairs, a.size) }
+
+  numbers = numbered(a + b)
   pair_numbers(numbers[..a.size], numbers[a.size..], most_unpaired)
 }
 
 // Numbers are quicker to compare, so each key becomes the position where it first comes.
-fn numbered(a: [Text], b: [Text]) -> List<Size> {
+fn numbered(keys: [Text]) -> List<Size> {
+  claim result.size == keys.size
+  claim every i in 0..keys.size {
+    every j in 0..keys.size { (result[i] == result[j]) == (keys[i] == keys[j]) }
+  }
+
   var firsts = Map<Text, Size>(), numbers = List<Size>()
-  for at, key in a + b { numbers.push(firsts.get_or_insert(key, at)) }
+  for at, key in keys {
+    invariant every name, first in firsts { first < at and keys[first] == name }
+    invariant every index in 0..at { firsts.get(keys[index]) == numbers[index] }
+
+    numbers.push(firsts.get_or_insert(key, at))
+  }
+
   numbers
 }
 
 fn pair_numbers(a: [Size], b: [Size], most_unpaired: Size) -> List<Pair>? {
+  claim if result is some(pairs) {
+    is_in_order(pairs) and every pair in pairs {
+      pair.a < a.size and pair.b < b.size and a[pair.a] == b[pair.b]
+    }
+  }
+
+  claim if a == b { result is some(pairs) and pairs_with_itself(pairs, a.size) }
+
   // No pairing does better than one that takes all that the runs begin with alike.
   var pairs = List<Pair>()
   for at in 0..min(a.size, b.size) {

@@ -17,7 +17,7 @@ pub type Run {
   exposed_at: List<Size>,  // For each finding, the index of the event that exposes it.
 }
   claim @roles.size == @recording.events.size and @exposed_at.size == @recording.findings.size
-  claim every at in 0..@roles.size { @key_at(at) == key_pressed(@recording.events, at) }
+  claim every at in 0..@roles.size { @roles[at].key() == key_pressed(@recording.events, at) }
 
 // The key that an event presses, if it's an ordinary key's `down` and isn't a repeat.
 pub spec fn key_pressed(events: [Event], at: Int) -> Text? {
@@ -30,14 +30,19 @@ pub fn Run.new(recording: Frozen<Recording>) -> Run {
   claim identical(result.recording, recording)
 
   var roles = List<Role>(), state = State {}, is_repeating = false
-  for event in recording.events {
+  for index, event in recording.events {
+    invariant identical(state, replayed(recording.events, index))
+    invariant every at in 0..index { roles[at].key() == key_pressed(recording.events, at) }
+
     match event.change {
       :down(stroke) => is_repeating = state.keyboard.is_repeat(stroke, event.time)
       :up(stroke) => is_repeating = stroke.mark == :repeat
       else => {}
     }
 
-    roles.push(if is_repeating { :ignored } else { role_of(event, state.keyboard) })
+    role: Role = if is_repeating { :ignored } else { role_of(event, state.keyboard) }
+    prove role.key() == key_pressed(recording.events, index)
+    roles.push(role)
     state = after(state, event)
   }
 
@@ -67,12 +72,23 @@ fn press_of(stroke: Stroke, keyboard: Keyboard) -> Press {
   Press { key, on: keyboard.held_modifiers(), unknown }
 }
 
-pub fn Run.key_at(self, at: Int) -> Text? {
-  if @roles[at] is :press(press) { press.key } else { none }
+fn Role.key(self) -> Text? {
+  if self is :press(press) { press.key } else { none }
 }
+
+pub fn Run.key_at(self, at: Int) -> Text? { @roles[at].key() }
 
 // The indexes of the events in `from..to` that are presses.
 pub fn Run.presses_in(self, from: Size, to: Size) -> List<Size> {
+  claim every at in result { from <= at < to and @key_at(at) is not none }
+  claim every at in from..to {
+    if @key_at(at) is not none { result.has(at) }
+  }
+
+  claim every later in 0..result.size {
+    every earlier in 0..later { result[earlier] < result[later] }
+  }
+
   var presses = List<Size>()
   for at in from..to {
     if @roles[at] is :press(_) { presses.push(at) }

@@ -30,9 +30,7 @@ pub view DifferenceList(comparison: Comparison) {
   } else if session.differences.is_empty() {
     <div class="empty">
       <strong>"No differences"</strong>
-      <p>
-        "Times aren't compared, and nor are repeats or what they type."
-      </p>
+      <p>"Times aren't compared, and nor are repeats or what they type."</p>
     </div>
   }
   <ol id="differences">
