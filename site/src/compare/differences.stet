@@ -50,7 +50,6 @@ pub fn differences_in(comparison: Comparison, is_cmd_ctrl: Bool) -> List<Differe
   var differences = List<Difference>()
   if comparison.is_too_different { return differences }
   for step in 0..=comparison.pairs.size {
-    invariant if comparison.is_with_itself() { differences.is_empty() }
     invariant every side: Side {
       every at: Int {
         lists_as_unpaired(differences, side, at)

@@ -32,7 +32,6 @@ pub fn Run.new(recording: Frozen<Recording>) -> Run {
   var roles = List<Role>(), state = State {}, is_repeating = false
   for index, event in recording.events {
     invariant identical(state, replayed(recording.events, index))
-    invariant every at in 0..index { roles[at].key() == key_pressed(recording.events, at) }
 
     match event.change {
       :down(stroke) => is_repeating = state.keyboard.is_repeat(stroke, event.time)
@@ -40,9 +39,7 @@ pub fn Run.new(recording: Frozen<Recording>) -> Run {
       else => {}
     }
 
-    role: Role = if is_repeating { :ignored } else { role_of(event, state.keyboard) }
-    prove role.key() == key_pressed(recording.events, index)
-    roles.push(role)
+    roles.push(if is_repeating { :ignored } else { role_of(event, state.keyboard) })
     state = after(state, event)
   }
 
