@@ -1,4 +1,4 @@
-import test_tabs { BrowserTab, css, open_tab }
+import test_tabs { BrowserTab, becomes_true, css, open_tab }
 import ../compare/cases { alt_released, alt_stuck, cmd_undo, ctrl_undo, marked_hi, paired_hi, taps }
 import ../pages { compare_logs, cursors }
 
@@ -63,6 +63,18 @@ test "a new comparison shows its list, with the switch off and nothing chosen" {
   tab.click("Compare")
   expect listed(tab).size == 4 and not tab.is_checked("Cmd is Ctrl")
   expect tab.count(css(".chosen")) == 0
+}
+
+test "a new comparison's list starts at its top" {
+  set_time_limit(2m)
+  typing = List.filled_by(60, index => "{index * 200} down K{index}; {index * 200} text a")
+  tab = compare_logs(typing.join(";"), typing.join(";").replace("text a", "text b"))
+  tab.scroll_by(css("#differences"), 0.0, 4000.0)
+  expect becomes_true(2s, () => tab.texts(css("#differences .ordinal"))[0] != "1")
+  tab.click("Compare with…")
+  tab.click("A pasted log or a file")
+  tab.click("Compare")
+  expect tab.texts(css("#differences .ordinal"))[0] == "1"
 }
 
 test "the list can be copied" {

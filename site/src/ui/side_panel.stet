@@ -42,7 +42,7 @@ pub view SidePanel() {
       }
       match @shown {
         :differences => if session.compared is some(comparison) {
-          <DifferenceList comparison={comparison}/>
+          <DifferenceList key={session.comparisons_begun} comparison={comparison}/>
         }
         :findings => <FindingList/>
         :events => <EventTable/>
