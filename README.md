@@ -8,7 +8,7 @@ It's written in Stet, whose pages are experimental, and has only been tried in C
 
     stet run --watch      # serves the page
     stet test             # runs the tests, many of which need Chromium
-    stet test --scripts   # also runs test/recorder.py, which needs Python 3.10 too
+    stet test --scripts   # also runs the scripts in test/, which need Python 3.10 too
     stet prove            # proves the claims
 
 ## Using it
@@ -59,7 +59,8 @@ others are moved to fit. The page says so, as it does if lines were left out.
 
 "Compare with…" takes a second log: pasted, a file or a sample. The open log is run A, and the new one
 is B, in place of any earlier B. Closing either leaves the other open alone. Opening a log ends the
-comparison, but replaying an excerpt and coming back doesn't.
+comparison, but replaying an excerpt and coming back doesn't. Comparing from an excerpt makes that
+excerpt run A. The sample "One test on two systems" opens both of its runs.
 
 **Pairs.** Presses of ordinary keys are paired, as many as possible, in order in both runs. On a tie,
 the first pair that differs is the one that's earlier in A, or else in B. Names match whatever their
@@ -187,7 +188,8 @@ Comparing has those limits, since it goes by the same presses and findings, and 
   AltGraph and CapsLock are ordinary keys.
 - **Pairs go by names and order alone.** If one of a double letter is missing, the second is blamed,
   and a press may be paired with one that's far from where the test meant it. A run that stops early
-  leaves all the rest of the other in its last step.
+  leaves all the rest of the other in its last step. Since ties go to the earlier press, one that
+  starts late has its first presses paired here and there in the part that it missed.
 - **What comes late is in a later step.** Text or a shortcut that one app logs after the next paired
   press gives two differences. So can a finding that the two runs expose at different events, and an
   input method that commits at another key.
@@ -254,6 +256,26 @@ a repeat (`findings/excerpt.stet`). That it always finds one is only tested, on 
 and without long holds. If it ever found none, the page would say so. That an excerpt still works
 when it's pasted back is tested too. In a tangled log, it may show other findings as well.
 
+**Unless two runs are too different, each press of an ordinary key is paired once or listed as
+unpaired.** Proved for any two logs: the pairs are in order in both runs, and each is two presses of
+the same key (`compare/comparison.stet`). An event is listed as unpaired just if it's a press that's
+in no pair (`compare/differences.stet`), and a repeat or a modifier is never a press
+(`compare/run.stet`). Which names are the same key is only tested. So is that the pairing is the
+largest, how ties go and when runs are too different, against a search of every pairing and, for
+longer runs, a whole table.
+
+**A run has no differences from itself.** Proved for any recording, with the switch on or off, as is
+that it's never too different from itself. What two different runs' modifiers, shortcuts, text and
+findings give, and in what order, is tested against a slow model. The wording is only tested.
+
+**Comparing changes neither run, and both cursors are the same by stepping as by jumping.** It's
+proved that a comparison holds the very recordings that it was given, with their findings and totals,
+and the state at either cursor is proved as it is for one log. So is that the right pair is found for
+the leader's event, and that the other cursor lands on its press in the same state, wherever it was
+before. That the page gives each cursor its own run and that pair, and keeps it in view, is only
+tested. `test/long_runs.py` checks that comparing the hour-long sample takes at most 5 s longer than
+opening the two logs.
+
 **A log never leaves the browser, and nothing is kept.** package.stet forbids requests, links,
 storage, cookies and messages, which the compiler checks. Copy and Download are the only ways out.
 
@@ -266,10 +288,13 @@ Chromium's simulated input method (`test/recorder.py`), and not with a real one.
 ## The code
 
 In site/src, `log/` reads and writes events, `replay/` rebuilds the state, `findings/` checks it,
-`roll/` lays it out and `samples/` acts out the samples. None of those has a var or a view.
-`session.stet` holds what's open, and `ui/` draws it. The `proofs/` folders there hold lemmas.
+`compare/` compares two runs, `roll/` lays a log out and `samples/` acts out the samples. None of those
+has a var or a view. `session.stet` holds what's open, and `ui/` draws it. The `proofs/` folders there
+hold lemmas.
 
 The page uses Stet's look, data_table, code_view, gestures, uploads, icons, dialogs, menus, tabs,
 toasts, tooltips and shortcuts. It leaves out zoomable, which scales both ways where the roll zooms
 only in time; panes, since the lists go below the roll on a narrow screen; and range_slider, whose
-thumbs would be far wider than ten seconds of an hour's overview.
+thumbs would be far wider than ten seconds of an hour's overview. Comparing leaves out diff_view, which
+draws lines of text and not steps, and std's diff, which has no rule for ties and may not be the
+shortest past 500 changes.
