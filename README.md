@@ -22,6 +22,37 @@ composition and each window's text at the cursor. Drag to pan, and pinch or Ctrl
 `[` and `]` move between findings, whose excerpts can be copied or replayed by themselves. An
 excerpt gives each event's line in the log, beside the event or, where there's no room, below it.
 
+## Hiding what was typed
+
+"Hide typing", above the findings, is off at first and after a reload. It stays as set when another
+log is opened, and applies to both runs of a comparison. While it's on, an excerpt is changed in two
+ways, wherever it's shown, copied or replayed, and so is the bug report, with its sentence.
+
+- **A key whose name is one character is written as `KeyX`,** with or without a prefix that the roll
+  leaves off. The prefix's case doesn't matter, so KeyP, Digit7, VK_P, Qt's Key_P and `é` all read alike.
+- **Each character of a text or a draft becomes `x`,** spaces too. Characters are counted as `delete`
+  counts them, here and in a key's name.
+
+**An excerpt still has to reproduce its finding,** and some can't with one name for every key. If A is
+stuck while B is tapped, B's release would free it. Just in those excerpts, the keys are told apart:
+the one that's blamed is `KeyX`, and the rest take `KeyY`, `KeyZ`, `KeyW` and so on, as they first
+appear. The letters have nothing to do with the real keys, and the page and the bug report say so.
+
+**Only excerpts and bug reports are hidden.** The roll, the state, the event list, each finding's own
+sentence on the page, the list of differences and the download still show the log as it is. So don't
+publish those, or a picture of the page. An excerpt that's being replayed follows the switch at once,
+in all of those places. One that has been made run A is a log like any other, and stays as it was.
+
+**A hidden excerpt can still give away**
+- keys with longer names, such as Comma, Numpad7, Space or X11's `eacute`;
+- a text's length, and how many characters were deleted;
+- times, flags, marks and line numbers, which show the rhythm of typing and where the capitals were;
+- the names of windows and shortcuts, so `Ctrl+S` tells which key came before it;
+- which of its presses were of the same key, by their repeats or where the keys are told apart.
+
+Its replay can also differ from the log's in all but its own finding. Two keys that overlap become one
+that repeats or is released twice, and `shortcut S` gets the notice, since its key is no longer S.
+
 ## The log
 
 Each line has a time, in milliseconds or as `14:03:07.250`, and an event.
