@@ -54,6 +54,16 @@ pub fn common_name(name: Str) -> Text {
   }
 }
 
+// Whether a name is one character, with or without a prefix. Any case of the prefix will do, and
+// any character, since Key_P and KeyЖ give away as much as KeyP does.
+pub fn is_one_character(name: Str) -> Bool {
+  lower = name.lower_ascii()
+  unicode.grapheme_count(name) == 1
+    or lower_prefixes.any(
+      prefix => lower.strip_prefix(prefix) is some(rest) and unicode.grapheme_count(rest) == 1
+    )
+}
+
 fn without_prefix(name: Str, known: [Text]) -> Str {
   for prefix in known {
     if name.strip_prefix(prefix) is some(rest)

@@ -26,3 +26,14 @@ expect common_name("É") == common_name("é") and common_name("Digit7") == commo
 
 expect ["Keypad1", "Numpad1", "NumpadEnter", "VK_", "Key"].map(name => common_name(name))
   == ["keypad1", "numpad1", "numpadenter", "vk_", "key"]
+
+test "a name of one character is known after any prefix, and however many bytes it takes" {
+  prefix = each("", "Key", "Digit", "KEY_", "VK_", "kVK_ANSI_", "kVK_", "Key_", "vk_", "key")
+  expect is_one_character(prefix + each("P", "p", "7", ",", " ", "é", "e\u{301}", "ß", "Ж", "🇯🇵"))
+}
+
+test "longer names aren't one character" {
+  expect not is_one_character(
+    each("Comma", "Numpad7", "F5", "Space", "Up", "Keypad1", "VK_TAB", "VK_F1", "Key", "VK_", "OS")
+  )
+}
