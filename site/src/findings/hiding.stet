@@ -2,22 +2,55 @@
 import unicode
 import ../log/event { Change, Event, Stroke }
 import ../log/keys { Key, is_one_character }
+import ./checks { findings_in }
+import ./excerpt { short_enough }
 import ./finding { Fault, Finding }
 
-// An excerpt's events, and the finding that they reproduce.
-pub data Reproduction { events: List<Event>, finding: Finding }
+// There's one for the key that's blamed, and one for each of an excerpt's events.
+const stand_ins: List<Text> = "XYZWVUTSRQPON".chars.list().map(letter => "Key{letter}")
 
+// An excerpt's events, and the finding that they reproduce.
+pub data Reproduction { events: List<Event>, finding: Finding, has_keys_apart: Bool = false }
+
+// One name for every key can lose a finding, as when a stuck key takes another's release for its
+// own. Only then are the keys told apart.
 pub fn Reproduction.hidden(self) -> Reproduction {
+  require @events.size <= short_enough
+
+  alike = @with_stand_ins([])
+  if alike.reproduces() { return alike }
+
+  apart = @with_stand_ins(@hidden_keys())
+  if not apart.reproduces() { panic("the checks never go by which character a key is") }
+  apart
+}
+
+fn Reproduction.reproduces(self) -> Bool { findings_in(@events).has(@finding) }
+
+// The key that's blamed is first, so that the sentence always calls it KeyX.
+fn Reproduction.hidden_keys(self) -> List<Text> {
+  var names = Set<Text>()
+  if @finding.fault is :of_key(key, _) { names.add(key.name) }
+  for event in @events {
+    if event.stroke() is some(stroke) { names.add(stroke.key.name) }
+  }
+
+  names.keys().filter(name => is_one_character(name))
+}
+
+// Each key in `apart` has a stand-in of its own. If there are none, all share the first.
+fn Reproduction.with_stand_ins(self, apart: [Text]) -> Reproduction {
   Reproduction {
-    events: @events.map(event => Event { ..event, change: hide_change(event.change) }),
-    finding: Finding { ..@finding, fault: hide_fault(@finding.fault) },
+    events: @events.map(event => Event { ..event, change: hide_change(event.change, apart) }),
+    finding: Finding { ..@finding, fault: hide_fault(@finding.fault, apart) },
+    has_keys_apart: not apart.is_empty(),
   }
 }
 
-fn hide_change(change: Change) -> Change {
+fn hide_change(change: Change, apart: [Text]) -> Change {
   match change {
-    :down(stroke) => :down(Stroke { ..stroke, key: hide_key(stroke.key) })
-    :up(stroke) => :up(Stroke { ..stroke, key: hide_key(stroke.key) })
+    :down(stroke) => :down(Stroke { ..stroke, key: hide_key(stroke.key, apart) })
+    :up(stroke) => :up(Stroke { ..stroke, key: hide_key(stroke.key, apart) })
     :text(text) => :text(hide_text(text))
     :compose_update(draft) => :compose_update(hide_text(draft))
     :compose_end(text) => :compose_end(hide_text(text))
@@ -25,16 +58,17 @@ fn hide_change(change: Change) -> Change {
   }
 }
 
-fn hide_fault(fault: Fault) -> Fault {
+fn hide_fault(fault: Fault, apart: [Text]) -> Fault {
   match fault {
-    :of_key(key, how) => :of_key(hide_key(key), how)
+    :of_key(key, how) => :of_key(hide_key(key, apart), how)
     :of_composition(draft, how) => :of_composition(hide_text(draft), how)
     :shortcut_without_ctrl_or_meta(_) | :keys_without_focus => fault
   }
 }
 
-fn hide_key(key: Key) -> Key {
-  if is_one_character(key.name) { Key { name: "KeyX", modifier: none } } else { key }
+fn hide_key(key: Key, apart: [Text]) -> Key {
+  if not is_one_character(key.name) { return key }
+  Key { name: stand_ins[apart.find(key.name) else 0], modifier: none }
 }
 
 fn hide_text(text: Str) -> Text { "x".repeat(unicode.grapheme_count(text)) }

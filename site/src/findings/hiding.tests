@@ -1,8 +1,8 @@
 import ../log/plain { write_line }
-import ../replay/helpers { events_in }
+import ../log/reading { read_log }
+import ../replay/helpers { Move, Pause, events_from, events_in }
 import ../replay/state { State, after }
-import ./checks { findings_in }
-import ./excerpt { excerpt_of }
+import ./excerpt { excerpt_of, write_excerpt, write_report }
 
 fn first_hidden(log: Str) -> Reproduction {
   events = events_in(log)
@@ -83,4 +83,88 @@ test "a text has an x for each delete that it takes to clear it" (pieces: List<P
   }
 
   expect hide_text(text) == expected
+}
+
+test "keys are told apart where one name would lose the finding, or change its cause" {
+  (log, expected) = each(
+    (
+      "0 down A; 100 down B; 150 up B; 3000 delete 1",
+      "0 down KeyX; 100 down KeyY; 150 up KeyY; 3000 delete 1",
+    ),
+    ("0 down Y; 100 down X; 200 down Y", "0 down KeyX; 100 down KeyY; 200 down KeyX"),
+    (
+      "0 down A; 100 down B; 2000 down A repeat; 3000 delete 1",
+      "100 down KeyX; 2000 down KeyY repeat; 3000 delete 1",
+    ),
+    ("0 up A; 10 up B; 20 up B", "0 up KeyY; 10 up KeyX; 20 up KeyX"),
+    (
+      "0 down Tab; 10 down A repeat; 20 down B; 30 down Tab",
+      "0 down Tab; 10 down KeyX repeat; 20 down KeyY; 30 down Tab",
+    ),
+  )
+  hidden = first_hidden(log)
+  expect hidden.log() == expected and hidden.has_keys_apart
+}
+
+test "keys read alike if the finding survives, even where that adds another" {
+  hidden = first_hidden("0 down Shift; 10 up A; 20 up B; 3000 delete 1")
+  expect hidden.log() == "0 down Shift; 10 up KeyX; 20 up KeyX; 3000 delete 1"
+  expect not hidden.has_keys_apart and findings_in(hidden.events).size == 2
+}
+
+test "the longest excerpt has a stand-in for each of its keys" {
+  events = events_in(List.filled_by(12, at => "{at * 300} down {Char(u8(97 + at))}").join(";"))
+  hidden = Reproduction { events, finding: findings_in(events)[1] }.hidden()
+  expect Set.of(hidden.events.filter_map(event => event.stroke()?.key.name)).size == 12
+}
+
+// The same test run, with other keys in place of A and B, and other text of the same length.
+fn retyped(events: [Event], a: Str, b: Str) -> List<Event> {
+  events.map(event => Event {
+    ..event,
+    change: match event.change {
+      :down(stroke) => :down(rekeyed(stroke, a, b))
+      :up(stroke) => :up(rekeyed(stroke, a, b))
+      :text(_) => :text(" ")
+      :compose_update(_) => :compose_update("ひ")
+      :compose_end(_) => :compose_end("o\u{308}")
+      else => event.change
+    },
+  })
+}
+
+fn rekeyed(stroke: Stroke, a: Str, b: Str) -> Stroke {
+  match stroke.key.name {
+    "KeyA" => Stroke { ..stroke, key: Key(a) }
+    "KeyB" => Stroke { ..stroke, key: Key(b) }
+    else => stroke
+  }
+}
+
+// Every finding's hidden bug report. Each one's excerpt has to show its fault when pasted back.
+fn checked_reports(events: [Event]) -> List<Text> {
+  known = Set.of(findings_in(events))
+  findings_in(events).map(finding => {
+    kept = excerpt_of(events, finding, known) else panic("line {finding.line} has no excerpt")
+    hidden = Reproduction { events: kept, finding }.hidden()
+    text = write_excerpt(hidden.events)
+    expect findings_in(read_log(text).events).any(
+      found => found.fault == hidden.finding.fault
+        and found.explanation() == hidden.finding.explanation()
+    )
+    write_report(hidden.finding, text, none)
+  })
+}
+
+type FewMoves = List<(Pause, Move)> where it.size <= 24
+
+test "hidden excerpts reproduce their findings, and are the same whatever was typed" (
+  moves: FewMoves,
+) {
+  set_time_limit(2m)
+  events = events_from(moves)
+  reports = checked_reports(events)
+  for (a, b) in [("KeyB", "KeyA"), ("KeyY", "KeyX"), ("é", "VK_7")] {
+    expect checked_reports(retyped(events, a, b)) == reports
+  }
 }
