@@ -1,6 +1,8 @@
 // The recording that's open, and where the person is in it. Of two, that's the run that leads.
 import ./compare/comparison { Comparison, Side, following }
 import ./compare/differences { Difference, differences_in }
+import ./findings/excerpt { write_excerpt }
+import ./findings/hiding { Reproduction }
 import ./log/reading { read_log }
 import ./recording { Recording }
 import ./replay/player { Player }
@@ -25,6 +27,8 @@ tested claim @player.events == @recording.events
 // The finding whose excerpt is showing.
 pub var chosen: Size? = none
 pub live neighbors = @recording.findings_around(@player.position, @chosen)
+
+pub var is_typing_hidden = false
 
 // While an excerpt is open, this is the recording and the finding that it came from.
 pub data Excerpted { recording: Frozen<Recording>, index: Size }
@@ -151,12 +155,20 @@ fn end_comparison() {
   @idle_player = Player(Frozen.of([]))
 }
 
+pub fn set_typing_hidden(is_on: Bool) { @is_typing_hidden = is_on }
+
+// Whatever shows, copies or replays an excerpt takes it from here.
+pub fn as_shown(logged: Reproduction) -> Reproduction {
+  if @is_typing_hidden { logged.hidden() } else { logged }
+}
+
 // The excerpt is read back from its text, so this shows just what pasting it would.
-pub fn open_excerpt(index: Size, text: Str) {
-  fault = copy @recording.findings[index].fault
+pub fn open_excerpt(index: Size, logged: Reproduction) {
+  shown = as_shown(logged)
   @excerpted = Excerpted { recording: @recording, index }
-  excerpt = Recording("Excerpt for finding {index + 1}", read_log(text).events)
-  same = excerpt.findings.find_last_where(found => found.fault == fault)
+  excerpt =
+    Recording("Excerpt for finding {index + 1}", read_log(write_excerpt(shown.events)).events)
+  same = excerpt.findings.find_last_where(found => found.fault == shown.finding.fault)
   show(Frozen.of(excerpt), same else 0)
 }
 

@@ -211,7 +211,7 @@ pub fn caveat_for(kept: [Event], events: [Event]) -> Text? {
 }
 
 // A finding and its excerpt as Markdown, for an issue tracker.
-pub fn write_report(finding: Finding, excerpt: Str, caveat: Text?) -> Text {
+pub fn write_report(finding: Finding, excerpt: Str, caveats: [Text]) -> Text {
   report = "**{finding.title()}**\n\n{finding.explanation()}\n\n```\n{excerpt}\n```\n"
-  if caveat is some(sentence) { "{report}\n{sentence}\n" } else { report }
+  report + caveats.map(caveat => "\n{caveat}\n").join("")
 }

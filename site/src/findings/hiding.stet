@@ -25,6 +25,11 @@ pub fn Reproduction.hidden(self) -> Reproduction {
   apart
 }
 
+pub fn Reproduction.caveat(self) -> Text? {
+  if not @has_keys_apart { return none }
+  "This needs its keys told apart, so KeyX, KeyY and so on stand in for the real ones."
+}
+
 fn Reproduction.reproduces(self) -> Bool { findings_in(@events).has(@finding) }
 
 // The key that's blamed is first, so that the sentence always calls it KeyX.

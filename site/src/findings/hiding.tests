@@ -152,7 +152,7 @@ fn checked_reports(events: [Event]) -> List<Text> {
       found => found.fault == hidden.finding.fault
         and found.explanation() == hidden.finding.explanation()
     )
-    write_report(hidden.finding, text, none)
+    write_report(hidden.finding, text, [])
   })
 }
 

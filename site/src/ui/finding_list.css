@@ -1,3 +1,5 @@
+.hiding { flex: none; align-self: start; margin: 0.75rem 0.75rem 0 }
+
 ol { min-height: 0; margin: 0; padding: 0.75rem; overflow-y: auto; list-style: none }
 
 .finding { margin: 0 0 0.6rem; border: 1px solid var(--border); border-radius: var(--radius); background: var(--card) }

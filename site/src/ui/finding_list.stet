@@ -4,7 +4,7 @@ import extra/code_view
 import widgets/toasts
 import ../findings/excerpt { caveat_for, excerpt_of, short_enough, write_excerpt, write_report }
 import ../findings/finding { Finding }
-import ../log/event { Event }
+import ../findings/hiding { Reproduction }
 import ../log/times { clock }
 import ../session
 import ./following { follow_row }
@@ -16,6 +16,15 @@ pub view FindingList() {
     if session.chosen is some(index) { follow_row("findings", "{index}") }
   }
 
+  <label class="hiding">
+    <input
+      type="checkbox"
+      role="switch"
+      checked={session.is_typing_hidden}
+      on.change={session.set_typing_hidden(checked)}
+    />
+    "Hide typing"
+  </label>
   if session.recording.findings.is_empty() {
     <div class="all-clear">
       <Icon name={icons.circle_check}/>
@@ -50,21 +59,23 @@ view Excerpt(index: Size, finding: Finding) {
   live found = excerpt_of(session.recording.events, finding, Set.of(session.recording.findings))
 
   if @found is some(events) {
-    <Listing index={index} finding={finding} events={events}/>
+    <Listing index={index} logged={Reproduction { events, finding }}/>
   } else {
     <p class="excerpt muted">"No excerpt of {short_enough} events or fewer was found for this."</p>
   }
 }
 
-view Listing(index: Size, finding: Finding, events: [Event]) {
-  live text = write_excerpt(events)
-  live caveat = caveat_for(events, session.recording.events)
-  live marked = events.count(event => event.line <= finding.line)
+view Listing(index: Size, logged: Reproduction) {
+  live shown = session.as_shown(logged)
+  live text = write_excerpt(@shown.events)
+  live about_repeats = caveat_for(logged.events, session.recording.events)
+  live caveats = [@about_repeats, @shown.caveat()].filter_map(caveat => caveat)
+  live marked = @shown.events.count(event => event.line <= @shown.finding.line)
 
   action copy_report() {
     skip if running
 
-    if await Clipboard.write(write_report(finding, @text, @caveat)) {
+    if await Clipboard.write(write_report(@shown.finding, @text, @caveats)) {
       toasts.show("Copied as Markdown.", kind: :success)
     } else {
       toasts.show("This browser wouldn't copy it.", kind: :error)
@@ -74,16 +85,16 @@ view Listing(index: Size, finding: Finding, events: [Event]) {
   <div class="excerpt">
     <code_view.Code
       text={@text}
-      title="Reproduced in {events.size.with_noun("event", "events")}"
+      title="Reproduced in {@shown.events.size.with_noun("event", "events")}"
       language="shell"
       line_numbers={false}
       wrap={true}
       marked={(Int(@marked), Int(@marked))}
     />
-    if @caveat is some(caveat) { <p class="muted">{caveat}</p> }
+    for caveat in @caveats { <p class="muted">{caveat}</p> }
     <div class="row">
       if session.excerpted is none {
-        <button class="small" on.click={session.open_excerpt(index, @text)}>
+        <button class="small" on.click={session.open_excerpt(index, logged)}>
           <Icon name={icons.scissors}/>"Replay the excerpt"
         </button>
       }
