@@ -30,8 +30,9 @@ pub live neighbors = @recording.findings_around(@player.position, @chosen)
 
 pub var is_typing_hidden = false
 
-// While an excerpt is open, this is the recording and the finding that it came from.
-pub data Excerpted { recording: Frozen<Recording>, index: Size }
+// While an excerpt is open, this is the recording and the finding that it came from, and the
+// excerpt with nothing hidden.
+pub data Excerpted { recording: Frozen<Recording>, index: Size, logged: Reproduction }
 pub var excerpted: Excerpted? = none
 
 // The comparison is kept while an excerpt is open, and isn't shown.
@@ -155,17 +156,30 @@ fn end_comparison() {
   @idle_player = Player(Frozen.of([]))
 }
 
-pub fn set_typing_hidden(is_on: Bool) { @is_typing_hidden = is_on }
+// An open excerpt follows the switch. Its times don't change, so the cursor and the view can stay.
+pub fn set_typing_hidden(is_on: Bool) {
+  @is_typing_hidden = is_on
+  whole = copy @excerpted else return
+  (position, time, in_view) = (@player.position, @player.time, copy @viewport)
+  show_excerpt(whole.index, whole.logged)
+  @player.jump_to(position)
+  if @player.time != time { @player.move_to(time) }
+  @viewport = in_view
+}
 
 // Whatever shows, copies or replays an excerpt takes it from here.
 pub fn as_shown(logged: Reproduction) -> Reproduction {
   if @is_typing_hidden { logged.hidden() } else { logged }
 }
 
-// The excerpt is read back from its text, so this shows just what pasting it would.
 pub fn open_excerpt(index: Size, logged: Reproduction) {
+  @excerpted = Excerpted { recording: @recording, index, logged }
+  show_excerpt(index, logged)
+}
+
+// The excerpt is read back from its text, so this shows just what pasting it would.
+fn show_excerpt(index: Size, logged: Reproduction) {
   shown = as_shown(logged)
-  @excerpted = Excerpted { recording: @recording, index }
   excerpt =
     Recording("Excerpt for finding {index + 1}", read_log(write_excerpt(shown.events)).events)
   same = excerpt.findings.find_last_where(found => found.fault == shown.finding.fault)

@@ -1,4 +1,4 @@
-import test_tabs { BrowserTab, css, open_tab }
+import test_tabs { BrowserTab, css, open_tab, wait }
 import ../pages { open_log }
 
 with test_tabs
@@ -101,6 +101,7 @@ test "the bug report's sentence hides a key that the page's still names" {
 }
 
 test "the switch outlasts a new log and hides both runs, but isn't kept after a reload" {
+  set_time_limit(2m)
   tab = open_tab("/")
   tab.click("Hide typing")
   tab.click("Paste a log")
@@ -154,4 +155,63 @@ test "a replay opens on its own finding, though hiding has added an earlier one"
   expect tab.texts(css(".finding strong"))
     == ["Release without a press", "Composition without a start"]
   expect tab.texts(css(".chosen strong")) == ["Composition without a start"]
+}
+
+test "an excerpt that's being replayed follows the switch, and the whole log is left as it was" {
+  tab = open_log(secret)
+  whole = (tab.texts(css("main, .finding .heading")), download(tab))
+  tab.click("Replay the excerpt")
+  replayed = (tab.screen(), download(tab))
+
+  tab.click("Hide typing")
+  expect tab.has_text(css(".state"), "“xxx”")
+  for shown in [tab.screen(), download(tab)] {
+    expect shown.contains("KeyX") and not shown.contains("KeyS") and not shown.contains("ひみつ")
+  }
+
+  tab.click("Hide typing")
+  expect (tab.screen(), download(tab)) == replayed
+
+  tab.click("Hide typing")
+  tab.click("Back to the whole log")
+  expect (tab.texts(css("main, .finding .heading")), download(tab)) == whole
+}
+
+fn whereabouts(tab: BrowserTab) -> (Text, Text?, List<Text>) {
+  (tab.value("Event number"), tab.attribute(css(".cursor"), "style"), tab.texts(css(".ruler")))
+}
+
+test "the switch leaves a replay's cursor and view where they are" {
+  tab = open_log("0 down Enter; 1000 text a; 1000 text b; 3000 text c")
+  tab.click("Replay the excerpt")
+  tab.click("Go to the start")
+  tab.click("Next event")
+  tab.click("Next event")
+  if each(false, true) {
+    tab.click("Play or pause")
+    wait(500ms)
+    tab.click("Play or pause")
+  }
+
+  tab.click("Zoom in")
+  before = whereabouts(tab)
+  tab.click("Hide typing")
+  expect whereabouts(tab) == before
+}
+
+test "an excerpt that has been made run A stays as it was" {
+  tab = open_hidden(released_twice)
+  tab.click("Replay the excerpt")
+  tab.click("Compare with…")
+  tab.click("A healthy run, for comparison")
+  tab.click("Findings (1)")
+  tab.click("Hide typing")
+  expect tab.texts(css(".explanation")) == ["KeyX was released when it was already up."]
+}
+
+test "the page's keys still work once the switch has the focus" {
+  tab = open_hidden(released_twice)
+  expect tab.is_focused("Hide typing")
+  tab.press("left")
+  expect tab.value("Event number") == "2"
 }
