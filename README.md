@@ -285,7 +285,22 @@ call: it's proved that any excerpt the search gives has at most 12 events, gives
 finding, and has the log's own events in the order of their lines, with no change but a `repeat` on
 a repeat (`findings/excerpt.stet`). That it always finds one is only tested, on generated logs with
 and without long holds. If it ever found none, the page would say so. That an excerpt still works
-when it's pasted back is tested too. In a tangled log, it may show other findings as well.
+when it's pasted back is tested too. In a tangled log, or with typing hidden, it may show other
+findings as well.
+
+**With "Hide typing" on, no excerpt or bug report tells which one-character key was pressed or what
+text was typed,** except by a shortcut's name. It's proved of a hidden excerpt's events and finding
+that each such key has a stand-in for its name, each text is an `x` for each character, and nothing
+else changes (`findings/hiding_promises.stet`). The stand-in is `KeyX` for the key that's blamed, and
+for all of them unless that would lose the finding. Where all are `KeyX`, other keys and other texts
+of the same lengths give the very same events. That the letters of keys which are told apart don't
+depend on the real keys is only tested, by typing generated logs again with other keys and comparing
+the bug reports. Also only tested are which names are one character, and that the page shows, copies
+and replays the hidden excerpt. That a hidden excerpt gives its finding is checked on every call, and
+that the check never fails is tested on generated logs.
+
+**The switch never changes the open log's findings, totals or state.** Only tested, in the page. Hiding
+works on a copy of the excerpt. A replay of that copy isn't the open log, and does change.
 
 **Unless two runs are too different, each press of an ordinary key is paired once or listed as
 unpaired.** Proved for any two logs: the pairs are in order in both runs, and each is two presses of

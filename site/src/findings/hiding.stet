@@ -6,6 +6,8 @@ import ./checks { findings_in }
 import ./excerpt { short_enough }
 import ./finding { Fault, Finding }
 
+part hiding_promises
+
 // There's one for the key that's blamed, and one for each of an excerpt's events.
 const stand_ins: List<Text> = "XYZWVUTSRQPON".chars.list().map(letter => "Key{letter}")
 
@@ -16,6 +18,13 @@ pub data Reproduction { events: List<Event>, finding: Finding, has_keys_apart: B
 // own. Only then are the keys told apart.
 pub fn Reproduction.hidden(self) -> Reproduction {
   require @events.size <= short_enough
+  claim findings_in(result.events).has(result.finding)
+  claim hides_finding(result.finding, @finding)
+  claim result.events.size == @events.size and every at in 0..@events.size {
+    hides_event(result.events[at], @events[at], result.has_keys_apart)
+  }
+
+  claim result.has_keys_apart == not @with_stand_ins([]).reproduces()
 
   alike = @with_stand_ins([])
   if alike.reproduces() { return alike }
@@ -34,13 +43,18 @@ fn Reproduction.reproduces(self) -> Bool { findings_in(@events).has(@finding) }
 
 // The key that's blamed is first, so that the sentence always calls it KeyX.
 fn Reproduction.hidden_keys(self) -> List<Text> {
-  var names = Set<Text>()
-  if @finding.fault is :of_key(key, _) { names.add(key.name) }
-  for event in @events {
-    if event.stroke() is some(stroke) { names.add(stroke.key.name) }
+  claim if @finding.fault is :of_key(key, _) and is_one_character(key.name) {
+    result.first() == key.name
   }
 
-  names.keys().filter(name => is_one_character(name))
+  var names = List<Text>()
+  if @finding.fault is :of_key(key, _) and is_one_character(key.name) { names.push(key.name) }
+  for event in @events {
+    name = event.stroke()?.key.name else continue
+    if is_one_character(name) and not names.has(name) { names.push(name) }
+  }
+
+  names
 }
 
 // Each key in `apart` has a stand-in of its own. If there are none, all share the first.
