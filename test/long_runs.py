@@ -1,7 +1,7 @@
 #!/usr/bin/env python3
-"""Compares the hour-long sample with logs made from its download, in the built page.
+"""Compares the hour-long sample with logs made from its download, and hides a long log's typing.
 
-A page test's clock is simulated, so only this can tell how long comparing takes.
+A page test's clock is simulated, so only the built page can tell how long those take.
 """
 import re
 import sys
@@ -108,4 +108,31 @@ def compare_long_runs(tab, folder):
     expect(compare(tab, folder / "renamed.log", lines)[1], [1000, 1000])
 
 
-run(compare_long_runs, time_limit=300)
+def hide_long_text(tab, folder):
+    """Enter sticks after 180,000 events, and its excerpt has a paste of 120,000 characters."""
+    lines = [f"{at * 10} {'up' if at % 2 else 'down'} KeyP" for at in range(180_000)]
+    lines += ["1800000 down Enter", f'1803000 text "{"my pin" * 20_000}"']
+    path = folder / "paste.log"
+    path.write_text("\n".join(lines) + "\n", "utf-8")
+    tab.click("Paste a log")
+    choose_file(tab, path, "Open")
+    wait_for(lambda: tab.texts(".hiding"))
+
+    hiding = seconds_for(tab, lambda: tab.value("document.querySelector('.hiding').click()"))
+    print(f"{path.stem}: {hiding:.2f} s to hide its typing")
+    if hiding > MOST_EXTRA_SECONDS:
+        sys.exit(f"Hiding took over {MOST_EXTRA_SECONDS} s.")
+
+    tab.value("copied = null; navigator.clipboard.writeText = async text => { copied = text }")
+    tab.click("Copy a bug report")
+    wait_for(lambda: tab.value("copied"))
+    report = tab.value("copied")
+    expect([part in report for part in ["KeyP", "pin", f'"{"x" * 120_000}"']], [False, False, True])
+
+
+def long_runs(tab, folder):
+    compare_long_runs(tab, folder)
+    hide_long_text(tab, folder)
+
+
+run(long_runs, time_limit=300)
