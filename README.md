@@ -35,8 +35,8 @@ ways, wherever it's shown, copied or replayed, and so is the bug report, with it
 
 **An excerpt still has to reproduce its finding,** and some can't with one name for every key. If A is
 stuck while B is tapped, B's release would free it. Just in those excerpts, the keys are told apart:
-the one that's blamed is `KeyX`, and the rest take `KeyY`, `KeyZ`, `KeyW` and so on, as they first
-appear. The letters have nothing to do with the real keys, and the page and the bug report say so.
+they take `KeyX`, `KeyY`, `KeyZ`, `KeyW` and so on as they first appear, but one that's blamed goes
+first. The page and the bug report then say that those only stand in for the real keys.
 
 **Only excerpts and bug reports are hidden.** The roll, the state, the event list, each finding's own
 sentence on the page, the list of differences and the download still show the log as it is. So don't
@@ -50,8 +50,9 @@ in all of those places. One that has been made run A is a log like any other, an
 - the names of windows and shortcuts, so `Ctrl+S` tells which key came before it;
 - which of its presses were of the same key, by their repeats or where the keys are told apart.
 
-Its replay can also differ from the log's in all but its own finding. Two keys that overlap become one
-that repeats or is released twice, and `shortcut S` gets the notice, since its key is no longer S.
+A hidden excerpt keeps its own finding, but its totals and any other findings can change. Two keys that
+overlap become one that repeats or is released twice. And `shortcut S` gets the notice about unchecked
+names, since its key is no longer S.
 
 ## The log
 
@@ -291,8 +292,8 @@ findings as well.
 **With "Hide typing" on, no excerpt or bug report tells which one-character key was pressed or what
 text was typed,** except by a shortcut's name. It's proved of a hidden excerpt's events and finding
 that each such key has a stand-in for its name, each text is an `x` for each character, and nothing
-else changes (`findings/hiding_promises.stet`). The stand-in is `KeyX` for the key that's blamed, and
-for all of them unless that would lose the finding. Where all are `KeyX`, other keys and other texts
+else changes (`findings/hiding_promises.stet`). The finding's own stand-in is `KeyX`, and so are
+all of them unless that would lose the finding. Where all are `KeyX`, other keys and other texts
 of the same lengths give the very same events. That the letters of keys which are told apart don't
 depend on the real keys is only tested, by typing generated logs again with other keys and comparing
 the bug reports. Also only tested are which names are one character, and that the page shows, copies
