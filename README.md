@@ -229,108 +229,113 @@ Comparing has those limits, since it goes by the same presses and findings, and 
 
 ## The rules, and how they're checked
 
-**The state at an event is the same by stepping as by jumping.** Proved for the cursor, after any
-sequence of moves over any log (`replay/player.stet`). So is that its time keeps in step: no event
-that has happened is later than the clock, and none that's to come is earlier. A step or a jump sets
-the clock to its event's time, and moving to a time passes all the events up to it. That the controls
-ask for the right move, and that the cursor and the roll have the same log, is only tested.
+The proofs are about calls that return, and about a log's events once they've been read and put in
+order. Three gaps are shared by all the rules below.
 
-**Automatic repeats never count as new presses.** Proved for a held key's whole run, however long it
-is, in any mix of marked repeats, unmarked ones at most 2 s apart, and X11's pairs from 150 ms after
-its first `down` (`replay/runs.stet`). Any events may come in between, even a change of focus, except
-that typing another key or clearing the modifier's flag ends a run of unmarked ones. It's also proved
-for a pair whose key was up or never seen, or has just repeated that way (`replay/promises.stet`).
-The other cases of X11's pair are only tested, and "Limits" has the repeats that do count.
+- **Reading a log is only tested.** That includes which names are modifiers, and which modifiers a
+  shortcut's name needs. A modifier with a name that isn't known, such as `LEFT_SHIFT`, is taken for
+  an ordinary key.
+- **Putting events in order can change what counts as a repeat.** It's proved to change only times, and
+  to leave a log that's in order alone (`log/order.stet`). Otherwise a key event is only sure to keep
+  its time if that's later than the first event's and every earlier key event's. The `down` of an X11
+  pair isn't, so it can be moved and then count as a press (bug 2 in REVIEWS.md).
+- **What's on the screen is only tested,** including the bars, the totals and the typed text. The
+  recorder is tested with Chromium's simulated input method (`test/recorder.py`), and not a real one.
+
+**The state at an event is the same by stepping as by jumping.** Proved for any moves over any log
+(`replay/player.stet`). It's also proved that the clock keeps in step: a step or a jump sets it to
+that event's time, and moving to a time passes just the events up to it. That the controls ask for
+the right move, and that the cursor and the roll have the same log, is only tested.
+
+**Automatic repeats never count as new presses.** Proved for a hold of any length, with any mix of
+marked repeats, unmarked ones at most 2 s apart, and X11's pairs from 150 ms after the first `down`
+(`replay/runs.stet`). Other events may come in between, even a change of focus. But unmarked repeats
+aren't covered once another key is typed, or the held modifier's flag is cleared. An X11 pair is also
+proved to be a repeat if its key was up or never seen, or has just repeated that way
+(`replay/promises.stet`). Other pairs are only tested. Some repeats do count: see "Limits" and above.
 
 **Real presses aren't lost to that rule.** A `down` that isn't marked as a repeat is proved to count
 once if it's the key's first event, or comes after its release: a millisecond or more later for an
 ordinary key, and at any time for a modifier. A quick double letter is proved to count twice. A
 second press with no release is only tested.
 
-**A shortcut that uses a modifier which its keystroke says was off is reported.** Proved of the list
-of findings that the page shows, for any log, as long as no event between the two is a `focus` or a
-`blur`, or has that modifier's key or flag (`findings/promises.stet`). So is `CmdOrCtrl`, when both
-were off. A late `blur` or a second `focus` in between is tested against a slow model. Reading the
-modifiers from a shortcut's name is only tested, on generated chords in every spelling, and so is the
-notice about names that show none.
+**A shortcut is reported if it uses a modifier that its keystroke's flags say was off.** Proved of the
+list of findings, for any log, as long as no event between the two is a `focus` or a `blur`, or has
+that modifier's key or flag (`findings/promises.stet`). That includes `CmdOrCtrl`, when both were off.
+It's also proved that a shortcut is never blamed on a modifier that's shown as down, or was at its
+keystroke. That it's reported after a keystroke with no flags, a late `blur` or a second `focus` is
+only tested, and so is the notice about unchecked names.
 
 **A shortcut in the middle of a composition is reported.** Proved of the same list, as long as there
-has been no `focus` since the composition's last event. It's also proved that a shortcut is never
-blamed on a composition when there's none or the focus has come back to an unknown one, or on a
-modifier that has a key down or had one at its keystroke. When a composition becomes unknown, and
-what else it's blamed for, is tested against a slow model.
+has been no `focus` since the composition's last event. It's also proved that this is never reported
+when there's no composition, or once the focus has come back to an unknown one. When a composition
+becomes unknown, and its other findings, are only tested.
 
 **A key that's down when the focus leaves is unknown until another event settles it.** Proved of the
-state: the key becomes unknown, its own next event settles it, and nothing else does, except another
-key's flags for a modifier. Those settle it as up if they lack it, and as down if they have it and no
-other key of that modifier is down or unknown. Flags on that other key's own events leave it unknown
-(`replay/promises.stet`). That the bars match the state is tested on generated logs.
+state (`replay/promises.stet`). The key becomes unknown, and its own next event settles it. Nothing
+else does, except that another key's flags can settle a modifier. Shift is then up if they lack it,
+and down if they have it and the other Shift key is up. The other Shift key's own flags settle
+nothing. The same goes for Ctrl, Alt and Meta.
 
-**A key that has been quiet for too long when the focus leaves is reported.** Proved of the list of
-findings: a change of focus that ends such a key's hold lists it, and leaves it unknown. It's also
-proved to blame no other key (`findings/promises.stet`). Those go by the time at which the replay
-last heard of the key. That this is the right time is only tested.
+**A key that has been quiet for too long when the focus leaves is reported.** It's proved that a change
+of focus which ends such a key's hold reports it, leaves it unknown, and blames no other key
+(`findings/promises.stet`). Working out when the key went quiet is only tested.
 
-**AltGr's Ctrl key isn't blamed.** Proved for AltGraph's `down` without Ctrl's flag, and for a held
-Ctrl key's repeat or release if that comes straight after it (`findings/promises.stet`). With other
-events in between it's only tested, and so is that a second release is still reported.
+**AltGr's Ctrl key isn't blamed.** Proved where the Ctrl key is down, and AltGraph goes down with flags
+that lack Ctrl. That event doesn't blame Ctrl, and nor does Ctrl's repeat or release if it comes
+straight after (`findings/promises.stet`). Only tested are an unknown Ctrl key, other events in
+between, and that a second release is still reported. "Limits" says when it can be blamed.
 
 **What counts as an inconsistency** is otherwise only tested, by hand and against a model desktop
-that logs four kinds of repeats, with and without flags (`findings/desktop.tests`). Its healthy runs
-have to give no findings but the keys that it held quietly for too long before a switch, and with any
-of 14 faults planted, just that one more, at its line and with the time of its cause. It leaves
-out the healthy keyboards that "Limits" lists.
+that logs four kinds of repeats, with and without flags (`findings/desktop.tests`). A healthy run may
+only report keys that were held quietly for too long before a switch. With any of 14 faults planted,
+it has to report that one too, at the right line and with the time of its cause. The model leaves out
+the healthy keyboards in "Limits", and those whose modifier keys are remapped (bug 1 in REVIEWS.md).
 
-**Each inconsistency has an excerpt of at most 12 events that reproduces it.** This is checked on every
-call: it's proved that any excerpt the search gives has at most 12 events, gives the very same
-finding, and has the log's own events in the order of their lines, with no change but a `repeat` on
-a repeat (`findings/excerpt.stet`). That it always finds one is only tested, on generated logs with
-and without long holds. If it ever found none, the page would say so. That an excerpt still works
-when it's pasted back is tested too. In a tangled log, or with typing hidden, it may show other
-findings as well.
+**Each inconsistency has an excerpt of at most 12 events that reproduces it.** The size and the finding
+are checked on every call, and it's proved that no excerpt gets past that check. It's also proved that
+an excerpt has the log's own events in order, changed only by adding `repeat` to a repeat
+(`findings/excerpt.stet`). Only tested are that one is always found, and that it works when it's
+pasted back. If none were found, the page would say so. In a tangled log, or with typing hidden, an
+excerpt may show other findings as well.
 
 **With "Hide typing" on, no excerpt or bug report tells which one-character key was pressed or what
-text was typed,** except by a shortcut's name. It's proved of a hidden excerpt's events and finding
-that each such key has a stand-in for its name, each text is an `x` for each character, and nothing
-else changes (`findings/hiding_promises.stet`). The finding's own stand-in is `KeyX`, and so are
-all of them unless that would lose the finding. Where all are `KeyX`, other keys and other texts
-of the same lengths give the very same events. That the letters of keys which are told apart don't
-depend on the real keys is only tested, by typing generated logs again with other keys and comparing
-the bug reports. Also only tested are which names are one character, and that the page shows, copies
-and replays the hidden excerpt. That a hidden excerpt gives its finding is checked on every call, and
-that the check never fails is tested on generated logs.
+text was typed,** except by a shortcut's name. This goes by a key's name, so `SDLK_p`, `XK_p` and
+`GLFW_KEY_P` aren't hidden.
 
-**The switch never changes the open log's findings, totals or state.** Only tested, in the page. Hiding
-works on a copy of the excerpt. A replay of that copy isn't the open log, and does change.
+- Proved of an excerpt and its finding: each such key becomes `KeyX`, each character of text becomes
+  `x`, and nothing else changes (`findings/hiding_promises.stet`). So the same excerpt with other
+  keys, and other text of the same length, is hidden to the very same events.
+- The exception is where `KeyX` alone would lose the finding. There it's proved that each such key gets
+  a stand-in, and that the blamed one's is `KeyX`. That the other stand-ins don't give the real keys
+  away is only tested.
+- Checked on every call: the hidden excerpt still gives its finding.
+- Only tested: that this check never fails, which names are one character, and that the page and the
+  bug report use the hidden excerpt.
+
+**"Hide typing" never changes the open log's findings, totals or state.** Only tested. An excerpt
+that's being replayed isn't the open log, and does change.
 
 **Unless two runs are too different, each press of an ordinary key is paired once or listed as
-unpaired.** Proved for any two logs: the pairs are in order in both runs, and each is two presses of
-the same key (`compare/comparison.stet`). An event is listed as unpaired just if it's a press that's
-in no pair (`compare/differences.stet`), and a repeat or a modifier is never a press
-(`compare/run.stet`). Which names are the same key is only tested. So is that the pairing is the
-largest, how ties go and when runs are too different, against a search of every pairing and, for
-longer runs, a whole table.
+unpaired.** Proved for any two logs. The pairs are in order in both runs, and each is two presses of
+the same key (`compare/comparison.stet`). Nothing else is listed as unpaired
+(`compare/differences.stet`), and a repeat or a modifier is never paired (`compare/run.stet`). Only
+tested are that as many as possible are paired, how ties go, when runs are too different, and which
+names are the same key.
 
-**A run has no differences from itself.** Proved for any recording, with the switch on or off, as is
-that it's never too different from itself. What two different runs' modifiers, shortcuts, text and
-findings give, and in what order, is tested against a slow model. The wording is only tested.
+**A run has no differences from itself,** and is never too different from itself. Proved for any log,
+with "Cmd is Ctrl" on or off. For two different runs, the differences in modifiers, shortcuts, text
+and findings are only tested, and so are their order and wording.
 
 **Comparing changes neither run, and both cursors are the same by stepping as by jumping.** It's
-proved that a comparison holds the very recordings that it was given, with their findings and totals,
-and the state at either cursor is proved as it is for one log. So is that the right pair is found for
-the leader's event, and that the other cursor lands on its press in the same state, wherever it was
-before. That the page gives each cursor its own run and that pair, and keeps it in view, is only
-tested. `test/long_runs.py` checks that comparing the hour-long sample takes at most 5 s longer than
-opening the two logs.
+proved that each run keeps its events, findings and totals. It's also proved that the last pair that
+the leader has reached is found, and that the other cursor lands on that pair's press in the same
+state, wherever it was before. That the page gives each cursor its own run and that pair, and keeps
+it in view, is only tested. `test/long_runs.py` checks that comparing the hour-long sample takes at
+most 5 s longer than opening the two logs.
 
 **A log never leaves the browser, and nothing is kept.** package.stet forbids requests, links,
 storage, cookies and messages, which the compiler checks. Copy and Download are the only ways out.
-
-The proofs are about calls that return, and about a log's events as they were read. Their times are
-proved to be in order, and putting them in order is proved to change nothing but times, and none of
-a key event whose stamp is in order (`log/order.stet`). The rest of reading logs, the typed text and
-all that's on the screen are only tested. The recorder's composition listeners are tested with
-Chromium's simulated input method (`test/recorder.py`), and not with a real one.
 
 ## The code
 
