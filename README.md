@@ -283,8 +283,9 @@ of focus which ends such a key's hold reports it, leaves it unknown, and blames 
 
 **AltGr's Ctrl key isn't blamed.** Proved where the Ctrl key is down, and AltGraph goes down with flags
 that lack Ctrl. That event doesn't blame Ctrl, and nor does Ctrl's repeat or release if it comes
-straight after (`findings/promises.stet`). Only tested are an unknown Ctrl key, other events in
-between, and that a second release is still reported. "Limits" says when it can be blamed.
+straight after (`findings/promises.stet`). The proof doesn't cover a Ctrl key that's unknown. Other
+events in between are only tested, and so is that a second release is still reported. "Limits" says
+when Ctrl can be blamed.
 
 **What counts as an inconsistency** is otherwise only tested, by hand and against a model desktop
 that logs four kinds of repeats, with and without flags (`findings/desktop.tests`). A healthy run may
