@@ -79,6 +79,10 @@ class Tab:
         wait_for(lambda: self.value(f"Boolean({button})"))
         self.value(f"{button}.click()")
 
+    def wait_for_frame(self):
+        frame = "new Promise(done => requestAnimationFrame(() => setTimeout(done)))"
+        self.send("Runtime.evaluate", expression=frame, awaitPromise=True)
+
     def compose(self, draft):
         end = len(draft)
         self.send("Input.imeSetComposition", text=draft, selectionStart=end, selectionEnd=end)

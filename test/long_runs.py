@@ -17,8 +17,7 @@ def seconds_for(tab, steps):
     """Includes drawing the frame that shows what the steps did."""
     start = time.monotonic()
     steps()
-    frame = "new Promise(done => requestAnimationFrame(() => setTimeout(done)))"
-    tab.send("Runtime.evaluate", expression=frame, awaitPromise=True)
+    tab.wait_for_frame()
     return time.monotonic() - start
 
 
