@@ -17,6 +17,10 @@ Open a sample, paste or drop a log, or record your own keyboard. The samples are
 bugs that each system is known for. The recorder can open its earlier recordings again, even canceled
 ones. Nothing is kept after a reload, but any log can be downloaded.
 
+Each dialog for a log keeps its last one, to be opened again or corrected. That starts out selected, so
+a paste replaces it unless the caret has been placed in it. A paste anywhere else in the dialog replaces
+it too, and any paste replaces a log of over 200,000 bytes, which is too long to edit.
+
 Click the roll, step with ← and →, or press P to play. The panel below shows the keys, the focus, the
 composition and each window's text at the cursor. Drag to pan, and pinch or Ctrl+scroll to zoom.
 `[` and `]` move between findings, whose excerpts can be copied or replayed by themselves. An

@@ -68,5 +68,12 @@ def paste_everywhere(tab, _):
         if pasted == LONG:
             expect_replaced(tab, kept, (buttons, "just after a long paste"))
 
+    # A script can't put a file on the real clipboard.
+    tab.value("""clipboardData = new DataTransfer()
+        clipboardData.items.add(new File(["0 blur"], "run.log"))
+        document.querySelector("dialog h2")
+            .dispatchEvent(new ClipboardEvent("paste", { clipboardData, bubbles: true }))""")
+    wait_for(lambda: tab.texts(".verdict p") == ["1 event read."])
+
 
 run(paste_everywhere, time_limit=120)

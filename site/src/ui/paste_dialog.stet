@@ -1,4 +1,5 @@
 // Takes a log that's pasted, dropped or chosen, and says what can't be read before it's opened.
+import browser
 import uploads
 import extra/code_view { CodeField }
 import widgets/dialog
@@ -51,6 +52,25 @@ view LogDialog(title: Str, verb: Str, edit text: Text, on.open: Recording, on.cl
     }
   }
 
+  // A kept log starts out selected, so that a paste replaces it.
+  task select_kept_log {
+    await next_draw()
+    focused_field()?.select()
+  }
+
+  fn take_paste(event: ClipboardEvent) {
+    clipboard = event.clipboard_data else return
+    if clipboard.files.last() is some(file) { return load(file) }
+    pasted = clipboard.get_data("text/plain")
+    if pasted.is_empty() { return }
+
+    load.stop()
+    @file_error = ""
+    if is_left_to_field(pasted) { return }
+    event.prevent_default()
+    @text = pasted
+  }
+
   fn open() {
     on.open(Recording("Your log", @reading.events, caveats: @reading.caveats()))
     on.close()
@@ -58,7 +78,8 @@ view LogDialog(title: Str, verb: Str, edit text: Text, on.open: Recording, on.cl
 
   <dialog.Dialog class="paste" aria-label={title} on.close={on.close()}>
     <h2>{title}</h2>
-    <div class="halves">
+    // The dialog itself would miss a paste while nothing has the focus, as after a click on Clear.
+    <div class="halves" on.mount={document.on_paste(pasting => take_paste(pasting), capture: true)}>
       <uploads.DropZone class="entry" on.files={for file in value { load(file) }}>
         <LogField text={edit @text}/>
         if not @file_error.is_empty() { <p class="alert danger" role="alert">{@file_error}</p> }
@@ -79,9 +100,19 @@ view LogDialog(title: Str, verb: Str, edit text: Text, on.open: Recording, on.cl
   </dialog.Dialog>
 }
 
+fn focused_field() -> HTMLTextAreaElement? { document.active_element?.as<HTMLTextAreaElement>() }
+
+// The field takes a paste at its caret, but is spared laying out a whole log that's too long to
+// edit.
+fn is_left_to_field(pasted: Str) -> Bool {
+  field = focused_field() else return false
+  pasted.size <= longest_editable or field.selection_end - field.selection_start < field.text_length
+}
+
 view LogField(edit text: Text) {
   if @text.size > longest_editable {
     <p class="empty">"This log is too long to edit here, but it can be opened."</p>
+    <p class="muted">"Paste another to replace it."</p>
     return
   }
 
@@ -90,12 +121,6 @@ view LogField(edit text: Text) {
     placeholder="Paste events here, or drop a file."
     autofocus
     value={edit @text}
-    on.paste={
-      if @text.is_empty() and event.text.size > longest_editable {
-        event.prevent_default()
-        @text = event.text
-      }
-    }
   />
 }
 
