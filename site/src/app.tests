@@ -35,6 +35,20 @@ test "a key that X11 is already repeating when the focus comes is one bar, and n
   expect tab.is_visible("No inconsistencies found")
 }
 
+test "X11's repeats with late text between their halves are repeats, and so are their download's" {
+  set_time_limit(2m)
+  var log: Text = "0 down KeyA; 500 up KeyA; 502 text a; 500 down KeyA;"
+    + "533 up KeyA; 535 text a; 533 down KeyA; 560 up KeyA"
+  for _ in 0..2 {
+    tab = open_log(log)
+    tab.click("Go to the end")
+    expect tab.texts(css(".totals li"))[1..] == ["8 events", "1 press", "2 repeats"]
+    expect tab.is_visible("No inconsistencies found") and tab.texts(css(".page p")) == ["aa"]
+    tab.click("Download this log")
+    log = tab.downloads().last()?.text() else ""
+  }
+}
+
 test "a key that was pressed again in another window repeats, and then is unknown" {
   tab = open_log(
     "0 down w; 80 up w; 100 blur; 900 focus; 910 up w; 910 down w; 943 up w; 943 down w; 960 blur"

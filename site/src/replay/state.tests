@@ -62,6 +62,14 @@ test "text that a busy app stamps late changes neither the presses nor the repea
   ) == (2, 2)
 }
 
+test "text between a pair's halves changes neither the presses nor the repeats" {
+  expect counts(
+    "0 down KeyA; 500 up KeyA; 502 text a; 500 down KeyA; 533 up KeyA; 535 text a; 533 down KeyA; 560 up KeyA"
+  ) == (1, 2)
+  expect counts("0 down KeyA; 80 up KeyA; 82 text a; 80 down KeyA; 120 up KeyA") == (2, 0)
+  expect counts("0 down KeyA; 500 up KeyA; 502 text a; 501 down KeyA; 540 up KeyA") == (2, 0)
+}
+
 test "an up and a down at one instant are a repeat, unless the up ends a quick press" (
   steps: List<(Pause, Move, Bool)>,
 ) {
