@@ -30,6 +30,13 @@ pub fn in_order(events: [Event]) -> List<Event> {
     every at in 0..events.size { result[at] == events[at] }
   }
 
+  // The halves of X11's repeat stay together.
+  claim every down in 0..events.size {
+    every up in 0..down {
+      if is_one_instant(events, up, down) { result[up].time == result[down].time }
+    }
+  }
+
   var ordered = List<Event>(), trusted = 0
   for at, event in events {
     // `trusted` is the latest event that keeps its stamp for good, so only those after it can move.
@@ -71,4 +78,21 @@ spec fn is_trusted(events: [Event], at: Int) -> Bool {
       events[earlier].time < events[at].time
     }
   }
+}
+
+// Whether these are a key's `up` and its next `down`, with one stamp, and no key event or change of
+// focus between them is stamped later.
+spec fn is_one_instant(events: [Event], up: Int, down: Int) -> Bool {
+  are_halves(events, up, down) and every between in up + 1..down {
+    events[between].time <= events[up].time
+      or events[between].change is not :down(_) | :up(_) | :focus(_) | :blur(_)
+  }
+}
+
+spec fn are_halves(events: [Event], up: Int, down: Int) -> Bool {
+  events[up].change is :up(released)
+    and events[down].change is :down(pressed)
+    and released.key.name == pressed.key.name
+    and events[up].time == events[down].time
+    and every between in up + 1..down { events[between].stroke()?.key.name != pressed.key.name }
 }
