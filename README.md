@@ -89,7 +89,9 @@ is a shortcut. A key goes by its `code`, unless it's AltGr or an ordinary key th
 Times are rounded to the millisecond and counted from the first event. A time of day that steps back
 by over 2 hours is the next day's. Events keep the log's order. Where the stamps step back, a key
 event keeps its time if that's later than the first event's and every earlier key event's, and the
-others are moved to fit. The page says so, as it does if lines were left out.
+others are moved to fit. But where a key's `up` and its next `down` have one stamp, an edit, a shortcut
+or a composition event between them never moves another event, and is itself moved to fit. The page
+says how many events were moved, as it does if lines were left out.
 
 ## Comparing two runs
 
@@ -241,8 +243,10 @@ order. Three gaps are shared by all the rules below.
   an ordinary key.
 - **Putting events in order can change what counts as a repeat.** It's proved to change only times, and
   to leave a log that's in order alone (`log/order.stet`). Otherwise a key event is only sure to keep
-  its time if that's later than the first event's and every earlier key event's. The `down` of an X11
-  pair isn't, so it can be moved and then count as a press (bug 2 in REVIEWS.md).
+  its time if that's later than the first event's and every earlier key event's. A key's `up` and its
+  next `down` with one stamp are proved to keep one time, unless a key event or a change of focus between
+  them is stamped later. So no edit, shortcut or composition event parts an X11 pair. That those don't
+  move the pair's `down` to another day, and leave every count as it would be, is only tested.
 - **What's on the screen is only tested,** including the bars, the totals and the typed text. The
   recorder is tested with Chromium's simulated input method (`test/recorder.py`), and not a real one.
 

@@ -61,7 +61,12 @@ fn log_of(entries: [(Stamp, Entry)], is_time_of_day: Bool, has_app_between: Bool
             :from_app(event, is_in_milliseconds) => if has_app_between {
               lines.push("{own.written(is_time_of_day and not is_in_milliseconds)} {event.written}")
             }
-            :other(event) => lines.push("{own.written(is_time_of_day)} {event.written()}")
+            :other(event) => {
+              // If this showed a midnight, the halves would be a day apart, and no pair.
+              shows_midnight = is_time_of_day and (own.time - stamp.time).abs() > 2 * hour
+              other_time = if shows_midnight { time } else { own.written(is_time_of_day) }
+              lines.push("{other_time} {event.written()}")
+            }
           }
         }
 

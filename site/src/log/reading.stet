@@ -55,10 +55,7 @@ fn read_lines(source: Str) -> Reading {
   lines = source.lines()
   var reading = Reading {}
   for index, line in lines { reading.add(index + 1, () => read_line(line)) }
-  if reading.events.all(event => plain.has_time_of_day(lines[event.line - 1])) {
-    count_past_midnight(edit reading.events)
-  }
-
+  count_past_midnight(edit reading.events, event => plain.has_time_of_day(lines[event.line - 1]))
   reading
 }
 

@@ -30,6 +30,12 @@ test "what the app stamped late is moved back to the next key, unless that key's
     == ["0 down Alt", "400 blur", "800 focus", "800 up Alt"]
 }
 
+test "what's between a pair's halves is only moved as far as it has to be" {
+  expect as_plain("0 up A\n2 text a\n0 down A") == ["0 up A", `0 text "a"`, "0 down A"]
+  expect as_plain("0 up Tab\n600 text a\n900 focus\n0 down Tab")
+    == ["0 up Tab", `600 text "a"`, "900 focus", "900 down Tab"]
+}
+
 test "a run can go on past midnight" {
   expect as_plain("23:59:59.900 down A\n00:00:00.050 up A") == ["0 down A", "150 up A"]
 }
