@@ -270,6 +270,26 @@ test "a key that X11 repeats with no press in the log still exposes what's stuck
     == ["4 Stuck key: A went down twice, 200 ms apart. No release came between."]
 }
 
+// Z goes on repeating, and the app on undoing, after Ctrl is let go. `repeat` is a repeat at time
+// T.
+fn undoing(released: Int, repeat: Str) -> List<Event> {
+  repeats = [550, 583].map(time => "{repeat.replace("T", "{time}")}; {time + 1} shortcut Ctrl+Z;")
+  events_in(
+    "0 down ControlLeft; 50 down KeyZ; 51 shortcut Ctrl+Z; {released} up ControlLeft; {repeats.join("")} 600 up KeyZ"
+  )
+}
+
+test "a shortcut that goes on repeating is reported from 100 ms after its modifier's release" {
+  repeat = each("T down KeyZ repeat", "T down KeyZ", "T up KeyZ; T down KeyZ")
+  (released, times): (Int, List<Int>) = each((300, [551, 584]), (450, [584]), (483, []))
+  expect findings_in(undoing(released, repeat)).map(found => (found.title(), Int(found.time)))
+    == times.map(time => (Text("Stuck modifier"), time))
+}
+
+test "a repeat that has flags needs no such wait" {
+  expect findings_in(undoing(549, "T down KeyZ repeat mods=none")).size == 2
+}
+
 test "a late blur or a second focus doesn't excuse a shortcut" {
   log = "0 focus one; 1 focus two; 2 down S mods=none; 3 {each("blur one", "focus two")}; 4 shortcut Cmd+S"
   expect report(log) == [stuck(5, "Cmd+S", "Meta")]
