@@ -4,7 +4,7 @@ import ../log/event { Change, Event }
 import ../log/keys { Key, Modifier }
 import ../replay/helpers { FewKeys }
 import ./checks { findings_in }
-import ./desktop { Act, Desktop, System, busy_runs }
+import ./desktop { Act, Desktop, Place, System, busy_runs }
 import ./excerpt { excerpt_of }
 import ./finding { CompositionFault, Fault, Finding, KeyFault }
 
@@ -191,6 +191,12 @@ fn is_akin(one: Key, other: Key) -> Bool {
   one == other or (one.modifier is not none and one.modifier == other.modifier)
 }
 
+fn Desktop.show_to_be_up(edit self, key: Key) {
+  for kin in FewKeys.all.map(few => Key(few.code)).filter(other => is_akin(other, key)) {
+    if @held.has(kin) { @release(kin) } else { @tap(kin) }
+  }
+}
+
 // A third of the acts come before the fault, a third during it, and a third after.
 fn expect_found(system: System, acts: [Act], plant: Plant, key: Key) {
   third = acts.size / 3
@@ -201,10 +207,7 @@ fn expect_found(system: System, acts: [Act], plant: Plant, key: Key) {
 
   // The key starts out known to be up. Nothing else touches it, or the focus, until the fault
   // shows.
-  for kin in FewKeys.all.map(few => Key(few.code)).filter(other => is_akin(other, key)) {
-    if desktop.held.has(kin) { desktop.release(kin) } else { desktop.tap(kin) }
-  }
-
+  desktop.show_to_be_up(key)
   meanwhile = acts[third..2 * third].filter(act => match act {
     :press_or_release(other) => not is_akin(Key(other.code), key)
     :go(_) => false
@@ -241,5 +244,63 @@ test "each fault is found in a busy run, on each kind of system" (seed: Int, key
   set_time_limit(2m)
   for (system, acts) in busy_runs(seed) {
     for plant in Plant.all { expect_found(system, acts, plant, Key(key.code)) }
+  }
+}
+
+// What the focus does as a modifier is let go.
+type Switch = stays | leaves_before | leaves_after | is_away_meanwhile
+
+// Returns the time of the release.
+fn Desktop.release_during(edit self, key: Key, switch: Switch) -> Int {
+  other: Place = if @place == :main { :find } else { :main }
+  if switch == :leaves_before { @go(other) }
+  if switch == :is_away_meanwhile { @log(:blur(@place.name)) }
+  @release(key)
+  released = @now
+  if switch == :leaves_after { @go(other) }
+  if switch == :is_away_meanwhile {
+    @wait(1)
+    @refocus()
+  }
+
+  released
+}
+
+test "an app that fires at each repeat is blamed once its modifier has to be up" (
+  seed: Int,
+  held_for: u8,
+  switch: Switch,
+) {
+  set_time_limit(2m)
+  (key, modifier) = each((Key("ControlLeft"), Modifier.ctrl), (Key("AltRight"), Modifier.alt))
+  name = "{modifier.label}+C"
+  for (system, acts) in busy_runs(seed) {
+    var desktop = Desktop(system), fired = List<Int>(), expected = List<Finding>()
+    desktop.act_out(acts)
+    if desktop.place == :elsewhere { desktop.go(:main) }
+    desktop.commit()
+    desktop.show_to_be_up(key)
+    desktop.press(key)
+    since = desktop.now
+    desktop.press(typed)
+
+    // The first repeat is at 500 ms.
+    desktop.wait(350 + Int(held_for))
+    released = desktop.release_during(key, switch)
+    for _ in 0..4 {
+      desktop.wait(desktop.next_repeat - desktop.now)
+      is_sure = desktop.now - released > 100 and switch is :stays | :leaves_before
+      desktop.wait(1)
+      desktop.log(:shortcut(name))
+      fired.push(desktop.events.size)
+      if is_sure or system.flags != :absent {
+        expected.push(desktop.exposes(:of_key(key, :shortcut_after_release(name)), since))
+      }
+    }
+
+    desktop.finish()
+    findings = findings_in(desktop.events)
+    expect findings.filter(found => fired.has(found.line)) == expected
+    expect expected.all(found => excerpt_of(desktop.events, found, Set.of(findings)) is not none)
   }
 }
