@@ -167,8 +167,10 @@ in B if A has none, and that run leads.
   matter. A shortcut blames each modifier once, by its key that was seen last, or by a plain name
   such as Ctrl if the log has shown none. If the keystroke has no flags, the modifier may have been
   pressed in another window. Then it's only blamed if its key is unknown, or was seen to be up after
-  the focus last moved and before the keystroke. An unknown key isn't blamed if the keystroke has
-  its flag, and no key is if one of the modifier's was down at the keystroke.
+  the focus last moved and before the keystroke. If that keystroke is a repeat of any kind, the key has
+  to have been seen up over 100 ms before it, since an app may log its shortcuts late, or else before
+  the last press of an ordinary key. An unknown key isn't blamed if the keystroke has its flag, and no
+  key is if one of the modifier's was down at the keystroke.
 - **`CmdOrCtrl` and `CommandOrControl`** are met by either modifier. They give one finding, and only
   where the keystroke's flags would have both blamed. They add nothing to a shortcut that also names
   Ctrl or Meta.

@@ -13,6 +13,9 @@ part proofs/checks
 // People hold a modifier while they choose a window to switch to, and it may not repeat.
 const longest_window_switch = 10_000
 
+// An app may log a shortcut this late, by when its key may have repeated.
+const longest_shortcut_lag = 100
+
 data Cause { fault: Fault, since: Time }
 
 pub fn findings_in(events: [Event]) -> List<Finding> {
@@ -153,11 +156,19 @@ fn check_shortcut(state: State, shortcut: Str, modifier: Modifier) -> Cause? {
   if state.keystroke.held.has(modifier) { return none }
   (name, hold) = try likeliest_key(state.keyboard.holds, modifier)
   match hold.status {
-    :up if hold.is_overtaken => blame(name, hold, :shortcut_after_release(shortcut))
+    :up if hold.is_overtaken or is_outlasted(hold, state) =>
+      blame(name, hold, :shortcut_after_release(shortcut))
     :unknown if state.keystroke.is_here and not state.keystroke.carries.has(modifier) =>
       blame(name, hold, :shortcut_while_unknown(shortcut))
     else => none
   }
+}
+
+// Whether the keystroke is a repeat that came well after this key was seen to be up.
+fn is_outlasted(hold: Hold, state: State) -> Bool {
+  state.keystroke.is_repeat_without_flags
+    and hold.heard >= state.focus_moved
+    and state.keystroke.time - hold.heard > longest_shortcut_lag
 }
 
 // Either modifier would do, so only the keystroke's own flags can show that neither was on.

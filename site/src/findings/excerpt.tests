@@ -95,6 +95,23 @@ test "a modifier that's blamed for its last repeat needs no mark once the other 
     == ["1", "2003", "2004", "2005", "2006"]
 }
 
+test "each firing of a shortcut that outlasts its modifier has an excerpt, however long it goes on" {
+  repeat = each("T down KeyZ repeat", "T down KeyZ", "T up KeyZ; T down KeyZ")
+  firings = List.filled_by(1000, index => {
+    time = 550 + 33 * index
+    "{repeat.replace("T", "{time}")}; {time + 1} shortcut Ctrl+Z;"
+  })
+
+  events = events_in(
+    "0 down ControlLeft; 50 down KeyZ; 51 shortcut Ctrl+Z; 300 up ControlLeft;" + firings.join("")
+  )
+  findings = findings_in(events)
+  expect findings.size == 1000
+  for index in [0, 1, 151, 999] {
+    _ = checked_excerpt(events, findings[index], Set.of(findings))
+  }
+}
+
 test "every excerpt is short, in order, and shows its fault when pasted back" (
   moves: List<(Pause, Move)>,
 ) {

@@ -23,6 +23,7 @@ pub data Keystroke {
   lacks: List<Modifier> = [],
   carries: List<Modifier> = [],
   held: List<Modifier> = [],  // The modifiers that had a key down.
+  is_repeat_without_flags: Bool = false,
   // Whether an ordinary key has been down since a window last lost the focus.
   is_here: Bool = false,
 }
@@ -34,6 +35,7 @@ pub data State {
   window: Text = "",  // The window that has the focus, or else the last one that had it.
   has_focus: Bool = true,
   focus_left: Time = 0,  // When a window last lost the focus.
+  focus_moved: Time = 0,  // When the focus last left, or came back.
   documents: Map<Text, Document> = Map(),
 }
 
@@ -56,9 +58,10 @@ fn State.moves_focus_at(self, change: Change) -> Bool {
 pub fn after(take state: State, event: Event) -> State {
   if state.moves_focus_at(event.change) {
     state.keystroke = Keystroke { ..state.keystroke, lacks: [], carries: [] }
+    state.focus_moved = event.time
   }
 
-  state.keystroke.follow(event)
+  state.keystroke.follow(event, state.keyboard)
 
   if state.loses_focus_at(event.change) {
     if state.has_focus { state.move_composition(:open, :focus_away) }
@@ -95,12 +98,13 @@ fn State.move_composition(edit self, from: Standing, to: Standing) {
   }
 }
 
-fn Keystroke.follow(edit self, event: Event) {
+fn Keystroke.follow(edit self, event: Event, keyboard: Keyboard) {
   stroke = event.stroke() else return
   is_held = event.change is :down(_) or stroke.mark == :repeat
   if is_held and stroke.key.modifier is none { @is_here = true }
   if event.change is :down(_) and stroke.key.modifier is none {
     @time = event.time
+    @is_repeat_without_flags = stroke.flags is none and keyboard.is_repeat(stroke, event.time)
     @carries = stroke.flags else []
     @lacks = if stroke.flags is none { [] } else { Modifier.all }
   }
