@@ -1,18 +1,22 @@
 #!/usr/bin/env python3
 """Composes text in the built page's recorder, through Chromium's simulated input method.
 
-A page test can fire a composition event, but can't give it any text or edit the field with it.
+A page test can fire a composition event, but can't give it any text or edit the field with it. Nor
+can it press a key that's been remapped.
 """
 from chromium import expect, run, wait_for
 
 CTRL = 2
 
 
-def record(tab, folder):
-    log = folder / "keyboard-events.log"
-    wait_for(lambda: tab.texts(".finding strong"))
+def open_recorder(tab):
     tab.click("Record")
     wait_for(lambda: tab.value("document.activeElement.ariaLabel") == "Type here")
+
+
+def record_compositions(tab, folder):
+    log = folder / "keyboard-events.log"
+    open_recorder(tab)
     tab.commit("caf")
 
     # An accent, with a shortcut in the middle of it.
@@ -62,6 +66,32 @@ def record(tab, folder):
             'text "!"',
         ],
     )
+
+
+def record_remapped_keys(tab):
+    open_recorder(tab)
+    for kind, code, key in [
+        ("rawKeyDown", "AltRight", "HangulMode"),
+        ("rawKeyDown", "KeyA", "a"),
+        ("keyUp", "AltRight", "HangulMode"),
+        ("keyUp", "KeyA", "a"),
+        ("rawKeyDown", "AltRight", "AltGraph"),
+        ("keyUp", "AltRight", "Compose"),
+    ]:
+        tab.send("Input.dispatchKeyEvent", type=kind, code=code, key=key)
+
+    tab.click("Draw it")
+    wait_for(lambda: not tab.texts("dialog h2"))
+    tab.click("Go to the end")
+    tab.wait_for_frame()
+    expect(tab.texts(".explanation"), [])
+    expect(tab.texts(".facts dd")[1:], ["none", "none", "nothing", "3 presses, 0 repeats"])
+
+
+def record(tab, folder):
+    wait_for(lambda: tab.texts(".finding strong"))
+    record_compositions(tab, folder)
+    record_remapped_keys(tab)
 
 
 run(record, time_limit=120)

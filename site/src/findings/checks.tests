@@ -37,6 +37,51 @@ test "Caps Lock can serve as Ctrl" {
   expect report(log.join(";")) == []
 }
 
+// The findings' titles, the presses, and each key's status at the end.
+fn outcome(lines: [Text]) -> (List<Text>, Int, List<Text>) {
+  events = events_in(lines.join(";"))
+  var state = State {}
+  for event in events { state = after(state, event) }
+  (
+    findings_in(events).map(found => found.title()),
+    state.keyboard.presses,
+    state.keyboard.holds.map((name, hold) => "{name} {hold.status.name}"),
+  )
+}
+
+fn typed_over(code: Str, meaning: Str, flag: Str) -> List<Text> {
+  [
+    `{"type":"keydown","timeStamp":0,"code":"CODE","key":"MEANING","FLAG":false}`,
+    `{"type":"keydown","timeStamp":30,"code":"KeyA","key":"a","FLAG":false}`,
+    `{"type":"keyup","timeStamp":50,"code":"CODE","key":"MEANING","FLAG":false}`,
+    `{"type":"keyup","timeStamp":80,"code":"KeyA","key":"a","FLAG":false}`,
+  ].map(line => line.replace("CODE", code).replace("MEANING", meaning).replace("FLAG", flag))
+}
+
+test "a modifier's key can serve as an ordinary one" {
+  (code, meaning, flag) =
+    each(("ControlLeft", "CapsLock", "ctrlKey"), ("AltRight", "HangulMode", "altKey"))
+  expect outcome(typed_over(code, meaning, flag)) == ([], 2, ["{meaning} up", "KeyA up"])
+}
+
+test "but one that an input method takes is still the modifier" {
+  expect outcome(typed_over("ControlLeft", "Process", "ctrlKey")).0
+    == ["Stuck modifier", "Release without a press"]
+}
+
+test "a key is released, though it comes up with another meaning" {
+  log: List<Text> = [
+    `{"type":"keydown","timeStamp":0,"code":"AltRight","key":"AltGraph"}`,
+    `{"type":"keydown","timeStamp":50,"code":"ShiftLeft","key":"Shift"}`,
+    `{"type":"keyup","timeStamp":90,"code":"AltRight","key":"Compose"}`,
+    `{"type":"keyup","timeStamp":100,"code":"ShiftLeft","key":"`
+      + each("Shift", "GroupNext")
+      + `"}`,
+    `{"type":"input","timeStamp":3000,"data":"a"}`,
+  ]
+  expect outcome(log) == ([], 2, ["AltGraph up", "ShiftLeft up"])
+}
+
 // One AltGr character, on a keyboard whose AltGr also sends a Ctrl key.
 fn with_alt_graph(held: Str = "", typed: Str = "text @", then: Str = "") -> List<Text> {
   log = "0 down ControlLeft mods=ctrl; 0 down AltGraph mods=none; {held}; 90 down KeyQ mods=none; 91 {typed};"
