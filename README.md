@@ -84,7 +84,13 @@ don't matter there.
 
 JSON with the DOM's own names works too, as an object on each line or as one array. `window` names or
 numbers the window of a `focus` or a `blur`, and `{"type":"shortcut","name":"Ctrl+S","timeStamp":9}`
-is a shortcut. A key goes by its `code`, unless it's AltGr or an ordinary key that acts as a modifier.
+is a shortcut.
+
+There and in the recorder, a key goes by its `code`. It goes by its `key` if it's AltGr, an ordinary key
+that acts as a modifier, or a modifier whose `key` names none, as when Ctrl is made Caps Lock. A `key`
+that's missing, empty, `Process`, `Dead` or `Unidentified` doesn't count. A `keyup` releases the key
+that its `code` last pressed, whatever its own `key` says, and is named as a `keydown` would be if there
+was none. A held key's repeats keep its name too, if they're marked or come within 2 s of each other.
 
 Times are rounded to the millisecond and counted from the first event. A time of day that steps back
 by over 2 hours is the next day's. Events keep the log's order. Where the stamps step back, a key

@@ -1,20 +1,19 @@
 // Events as JSON objects with the DOM's own field names, as Electron or a web view would log them.
 import json
-import ./event { Change, Event, Stroke, Unreadable }
+import ../replay/keyboard { longest_repeat_delay }
+import ./event { Change, Event, Stroke, Time, Unreadable }
 import ./keys { Key, Modifier, modifier_of }
 import ./times { rounded }
 
 // Returns none for an event that only says again what another one says, such as keypress.
-pub fn read_object(object: json.Node) -> Event? {
+pub fn read_object(object: json.Node, edit codes: Codes) -> Event? {
   change = try read_change(object)
   stamp = object.at("timeStamp").as_float()
     else object.at("time").as_float()
     else fail Unreadable { reason: "It needs a timeStamp in milliseconds." }
 
-  Event {
-    time: rounded(stamp) else fail Unreadable { reason: "Its time is out of range." },
-    change,
-  }
+  time = rounded(stamp) else fail Unreadable { reason: "Its time is out of range." }
+  Event { time, change: codes.follow(object.at("code").as_text() else "", time, change) }
 }
 
 fn read_change(object: json.Node) -> Change? {
@@ -75,10 +74,45 @@ fn read_stroke(object: json.Node) -> Stroke {
 
 // A key is named by its place, which doesn't change with Shift. AltGr sits where the right Alt
 // does, but never sets Alt's flag, so it keeps a name of its own. So does an ordinary key that's
-// been made a modifier.
+// been made a modifier, and a modifier that's been made an ordinary key.
 pub fn key_from(code: Str, meaning: Str) -> Key {
-  is_remapped = modifier_of(code) is none and modifier_of(meaning) is not none
+  has_meaning = meaning is not "" | "Process" | "Dead" | "Unidentified"
+  is_remapped = has_meaning and (modifier_of(code) is none) != (modifier_of(meaning) is none)
   Key(if code.is_empty() or meaning == "AltGraph" or is_remapped { meaning } else { code })
+}
+
+// What a key means can change while it's held, as when Shift turns AltGr into Compose. So its
+// repeats and its release take the name that its press had.
+pub type Codes {
+  pressed: Map<Text, Key> = Map(),
+  held: Map<Text, Time> = Map(),  // Each code that's down, with the time of its last key-down.
+}
+
+pub fn Codes.new() -> Codes { Codes {} }
+
+pub fn Codes.follow(edit self, code: Str, time: Time, take change: Change) -> Change {
+  if code.is_empty() { return change }
+  match change {
+    :down(stroke) => {
+      if not @may_repeat(code, time, stroke) { @pressed[code] = stroke.key }
+      @held[code] = time
+      :down(@as_pressed(code, stroke))
+    }
+    :up(stroke) => {
+      if stroke.mark != :repeat { _ = @held.swap_remove(code) }
+      :up(@as_pressed(code, stroke))
+    }
+    else => change
+  }
+}
+
+fn Codes.may_repeat(self, code: Str, time: Time, stroke: Stroke) -> Bool {
+  last = @held.get(code) else return false
+  stroke.mark == :repeat or (stroke.mark == :unmarked and time - last <= longest_repeat_delay)
+}
+
+fn Codes.as_pressed(self, code: Str, stroke: Stroke) -> Stroke {
+  Stroke { ..stroke, key: @pressed.get(code) else stroke.key }
 }
 
 fn flag(object: json.Node, modifier: Modifier) -> Bool? { bool_in(object, "{modifier.name}Key") }

@@ -70,6 +70,23 @@ test "a key is named as it's pressed, and keeps that name until it's pressed aga
   }
 }
 
+test "an unmarked key-down that's too late to be a repeat is named anew" {
+  (time, name) = each((2000, "AltGraph"), (2001, "Compose"))
+  reading = read_log(
+    `{"type":"keydown","time":0,"code":"AltRight","key":"AltGraph"}`
+      + "\n\{\"type\":\"keydown\",\"time\":{time},\"code\":\"AltRight\",\"key\":\"Compose\"}"
+  )
+  expect reading.events[1].stroke()?.key == Key(name)
+}
+
+test "a key-down that has no code, or can't be read, names no later release" {
+  log = each(
+    `{"type":"keydown","time":0,"code":"","key":"a"};{"type":"keyup","time":1,"code":"","key":"b"}`,
+    `{"type":"keydown","code":"AltRight","key":"a"};{"type":"keyup","time":1,"code":"AltRight","key":"b"}`,
+  )
+  expect read_log(log.replace(";", "\n")).events.last()?.stroke()?.key == Key("B")
+}
+
 // Each move presses a key, or else repeats or releases it, with any meaning at all.
 test "whatever its events mean, no key is down unless one is really held" (
   moves: List<(Code, Meaning, Bool)>,

@@ -2,7 +2,7 @@
 import browser
 import widgets/dialog
 import ../log/capture { Capture }
-import ../log/dom { key_from }
+import ../log/dom { Codes, key_from }
 import ../log/event { Change, Mark, Stroke, Time }
 import ../log/keys { Key, Modifier }
 import ../log/plain { write_change, write_log }
@@ -16,16 +16,22 @@ var earlier: List<Text> = []
 
 pub view RecordDialog(on.close) {
   var capture = Capture()
+  var codes = Codes()
   live is_blank = @capture.events.all(event => event.change is :focus(_) | :blur(_))
+
+  fn add_key(code: Str, change: Change) {
+    time = now()
+    @capture.add(time, @codes.follow(code, time, change))
+  }
 
   // The markup's own key handlers don't hear the keys that an input method takes.
   fn listen(field: HTMLTextAreaElement) {
     field.on_keydown(event => {
       if would_interrupt(event) { event.prevent_default() }
-      @capture.add(now(), :down(stroke_of(event, if event.repeat { :repeat } else { :fresh })))
+      add_key(event.code, :down(stroke_of(event, if event.repeat { :repeat } else { :fresh })))
     })
 
-    field.on_keyup(event => @capture.add(now(), :up(stroke_of(event, :unmarked))))
+    field.on_keyup(event => add_key(event.code, :up(stroke_of(event, :unmarked))))
     field.on_focus(_ => @capture.add(now(), :focus("Recorder")))
     field.on_blur(_ => @capture.add(now(), :blur("Recorder")))
     field.on_input(_ => @capture.catch_up(now(), field.value))
