@@ -60,6 +60,12 @@ test "each shortcut shows a modifier, is just its keystroke's key, or is in the 
   expect notices(log.join(";")) == expected
 }
 
+test "a command's name is in the notice, though a modifier's name is part of it" {
+  name = each("open-command-palette", "toggle-super-user")
+  expect notices("0 down KeyP mods=none; 1 shortcut {name}; 50 up KeyP mods=none")
+    == ["1 shortcut wasn't checked for a stuck modifier. It's “{name}”, on line 2."]
+}
+
 test "a healthy chord has no notice" {
   expect notices("0 down KeyS; 1 shortcut {each("Ctrl+K S", "Ctrl+K, S")}") == []
 }

@@ -244,6 +244,12 @@ test "a stuck modifier is reported however its shortcut is spelled" {
   expect typed_with("shift", name) == [stuck(2, name, "Ctrl")]
 }
 
+test "a command's name isn't taken for a modifier" {
+  expect typed_with("none", each("open-command-palette", "toggle-super-user")) == []
+  expect typed_with("none", "Mod-Shift-P") == [stuck(2, "Mod-Shift-P", "Shift")]
+  expect typed_with("none", "ctrl-pagedown") == [stuck(2, "ctrl-pagedown", "Ctrl")]
+}
+
 test "⌘ is Meta" {
   name = each("⇧⌘S", "⌘+S")
   expect typed_with("shift", name) == [stuck(2, name, "Meta")]

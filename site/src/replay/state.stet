@@ -34,7 +34,7 @@ pub data State {
   keystroke: Keystroke = Keystroke {},
   window: Text = "",  // The window that has the focus, or else the last one that had it.
   has_focus: Bool = true,
-  focus_left: Time = 0,  // When a window last lost the focus.
+  focus_left: Time = 0,   // When a window last lost the focus.
   focus_moved: Time = 0,  // When the focus last left, or came back.
   documents: Map<Text, Document> = Map(),
 }
