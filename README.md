@@ -77,8 +77,13 @@ key itself may be `+` or `-`. Only a chord's last step is checked. A step ends a
 or at a space after a key of one character, so `Ctrl+K S` has two steps, and `Ctrl + S` and
 `Ctrl+Page Down` have one. Findings and excerpts keep the name as it was written.
 
-A name such as `save` or `C-s` shows no modifier that the page can read, in any of its steps. A notice
-says how many of those weren't checked for a stuck modifier, and gives the first one's name and line.
+A step that's joined only by hyphens shows no modifier if its first word isn't one, and its last is
+longer than one character. So `open-command-palette` needs none, while `Mod-Shift-P` needs Shift and
+`ctrl-pagedown` needs Ctrl. Comparing doesn't use that rule.
+
+A name such as `save`, `C-s` or `toggle-super-user` shows no modifier that the page can read, in any of
+its steps. A notice says how many of those weren't checked for a stuck modifier, and gives the first
+one's name and line.
 A name that's just its keystroke's key, such as `F5`, or `S` for KeyS, doesn't count. Case and spaces
 don't matter there.
 

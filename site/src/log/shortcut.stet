@@ -20,6 +20,8 @@ fn is_ctrl_or_meta(part: Str) -> Bool {
   part.trim().lower_ascii() is "cmdorctrl" | "commandorcontrol"
 }
 
+fn is_modifier(part: Str) -> Bool { modifier_for(part) is not none or is_ctrl_or_meta(part) }
+
 // The modifiers that a shortcut needs, once each.
 pub fn modifiers_in(shortcut: Str) -> List<Modifier> {
   var needed = List<Modifier>()
@@ -39,10 +41,7 @@ pub fn needs_ctrl_or_meta(shortcut: Str) -> Bool {
 
 // Whether any of its steps has a modifier that can be read.
 pub fn shows_modifier(shortcut: Str) -> Bool {
-  steps_of(shortcut).any(
-    step => parts_before_key(step)
-      .any(part => modifier_for(part) is not none or is_ctrl_or_meta(part))
-  )
+  steps_of(shortcut).any(step => parts_before_key(step).any(part => is_modifier(part)))
 }
 
 // Whether it's only the name of this key, as S is of KeyS, and Page Down is of PageDown.
@@ -59,11 +58,7 @@ pub data Combination {
 
 // Two names of the same shortcut have the same combinations.
 pub fn combinations_in(shortcut: Str, is_cmd_ctrl: Bool) -> List<Combination> {
-  steps = steps_of(shortcut)
-  List.filled_by(steps.size, index => {
-    step = if index < steps.size - 1 { without_comma(steps[index]) } else { steps[index] }
-    combination_of(step.trim(), is_cmd_ctrl)
-  })
+  steps_of(shortcut).map(step => combination_of(step.trim(), is_cmd_ctrl))
 }
 
 // The comma is a key in "Ctrl+, S", and only ends the step in "Ctrl+K, S" and "Ctrl++, S".
@@ -113,7 +108,7 @@ fn steps_of(shortcut: Str) -> List<Str> {
   var steps = List<Str>(), start = 0
   for at, byte in chord.bytes {
     if byte == ' ' and is_whole_step(chord[start..at]) {
-      steps.push(chord[start..at])
+      steps.push(without_comma(chord[start..at]))
       start = at + 1
     }
   }
@@ -136,7 +131,21 @@ fn is_whole_step(step: Str) -> Bool {
   is_joiner(previous) or (is_symbol(previous) and may_follow_symbol)
 }
 
-fn parts_before_key(step: Str) -> List<Text> { parts_and_key(step).0 }
+fn parts_before_key(step: Str) -> List<Text> {
+  if is_command(step) { [] } else { parts_and_key(step).0 }
+}
+
+// Whether a step is a name such as open-command-palette, whose words are no modifiers.
+fn is_command(step: Str) -> Bool {
+  if step.has('+') { return false }
+  words = step.split('-').list().map(word => word.trim())
+  first = words.first_where(word => not word.is_empty()) else return false
+
+  // A symbol that has no hyphen beside it is joined some other way.
+  not is_modifier(first)
+    and unicode.grapheme_count(words[words.size - 1]) > 1
+    and words.all(word => word.char_count() == 1 or not word.chars.any(char => is_symbol(char)))
+}
 
 // A step's last part is the key itself. A symbol is a part even with no joiner beside it.
 fn parts_and_key(step: Str) -> (List<Text>, Text) {
