@@ -101,3 +101,20 @@ test "the overview frames what's in view, and places the cursor in the whole log
   expect frame(tab) == ["left: 50%", "width: 50%"]
   expect tab.attribute(css(".needle"), "style") == "left: 94.375%;"
 }
+
+// Each ruler has two whole times or more, and none touches the next.
+fn expect_readable(tab: BrowserTab, ruler: Str = ".ruler") {
+  (strip, ticks) = (tab.bounding_box(css(ruler)), tab.bounding_boxes(css("{ruler} .tick")))
+  for at in 1..ticks.size { expect ticks[at - 1].x + ticks[at - 1].width < ticks[at].x }
+
+  // A time has 5 pixels of padding after it.
+  expect ticks.count(tick => tick.x + tick.width - 5.0 <= strip.x + strip.width) >= 2
+}
+
+test "the ruler's times don't touch on a phone" {
+  tab = open_log("0 down KeyA; 100 down KeyB; 150 up KeyB; 3000 delete 1")
+  tab.resize(390, 800)
+  expect_readable(tab)
+  tab.click("Zoom in")
+  expect_readable(tab)
+}
