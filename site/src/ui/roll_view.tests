@@ -1,4 +1,4 @@
-import test_tabs { BrowserTab, css }
+import test_tabs { BrowserTab, css, open_tab }
 import ../pages { open_log }
 
 with test_tabs
@@ -117,4 +117,24 @@ test "the ruler's times don't touch on a phone" {
   expect_readable(tab)
   tab.click("Zoom in")
   expect_readable(tab)
+}
+
+// The times are longest at the end of the hour, and a comparison's rolls are narrow in any window.
+test "the ruler's times don't touch at any zoom, in any window" {
+  set_time_limit(3m)
+  tab = open_tab("/")
+  tab.click("Samples")
+  tab.click("An hour-long soak test")
+  tab.click("Compare with…")
+  tab.click("A healthy run, for comparison")
+  tab.click("Go to the end")
+  for width in [390, 700, 1280] {
+    tab.resize(width, 800)
+    tab.click("Show the whole log")
+    loop {
+      for ruler in [".run-a .ruler", ".run-b .ruler"] { expect_readable(tab, ruler: ruler) }
+      if tab.is_disabled("Zoom in") { break }
+      tab.click("Zoom in")
+    }
+  }
 }
