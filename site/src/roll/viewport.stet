@@ -68,16 +68,42 @@ const tick_gaps = [
 
 const most_ticks = 8.0
 
-// Round times for the ruler.
-pub fn Viewport.ticks(self) -> List<Tick> {
-  var gap = tick_gaps.first_where(it => @width / F64(it) <= most_ticks) else 1_800_000
-  while @width / F64(gap) > most_ticks { gap *= 2 }
+// In pixels, with a little to spare over what roll_view.css gives a tick.
+const character_width = 7.0
+const tick_padding = 12.0
 
+// Round times for a ruler that's `room` pixels wide.
+pub fn Viewport.ticks(self, room: F64) -> List<Tick> {
+  if room < 1.0 { return [] }
+  gap = @tick_gap(room)
   var ticks = List<Tick>()
   for count in @time_at(0.0).ceil_div(gap)..=@time_at(1.0) / gap {
-    label = clock(count * gap)
-    ticks.push(Tick { time: count * gap, label: if gap < 1000 { label } else { label.cut('.').0 } })
+    ticks.push(Tick { time: count * gap, label: tick_label(count * gap, gap) })
   }
 
   ticks
+}
+
+// If the labels would touch, the gap grows by the roundest steps that leave two of them in view.
+fn Viewport.tick_gap(self, room: F64) -> Int {
+  var round = tick_gaps.first_where(it => @width / F64(it) <= most_ticks) else 1_800_000
+  while @width / F64(round) > most_ticks { round *= 2 }
+
+  var gap = round
+  for parts in [1, 2, 10] {
+    gap = round
+    while room * F64(gap) / @width < @widest_label(gap) { gap += round.ceil_div(parts) }
+    if 2.0 * room * F64(gap) / @width + @widest_label(gap) <= room { break }
+  }
+
+  gap
+}
+
+fn Viewport.widest_label(self, gap: Int) -> F64 {
+  F64(tick_label(@time_at(1.0), gap).size) * character_width + tick_padding
+}
+
+fn tick_label(time: Int, gap: Int) -> Text {
+  label = clock(time)
+  if gap % 1000 == 0 { label.cut('.').0 } else { label }
 }

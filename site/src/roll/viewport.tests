@@ -24,11 +24,36 @@ test "the view moves only for what's outside it" {
 }
 
 test "the ruler has round times" {
-  expect Viewport.near(60_000, 99_000).ticks().map(tick => tick.label)
+  expect Viewport.near(60_000, 99_000).ticks(760.0).map(tick => tick.label)
     == ["0:56", "0:58", "1:00", "1:02", "1:04"]
-  expect Viewport.showing_all(170).ticks().map(tick => tick.label)
+  expect Viewport.showing_all(170).ticks(760.0).map(tick => tick.label)
     == ["0:00.000", "0:00.050", "0:00.100", "0:00.150"]
-  expect Viewport.showing_all(1_000_000_000_000_000).ticks().size <= 9
+  expect Viewport.showing_all(1_000_000_000_000_000).ticks(760.0).size <= 9
+}
+
+test "a narrow ruler has fewer times, and one that hasn't been measured has none" {
+  expect Viewport.showing_all(3120).ticks(272.0).map(tick => tick.label)
+    == ["0:00", "0:01", "0:02", "0:03"]
+  expect Viewport.showing_all(3120).ticks(0.0) == []
+}
+
+// A phone's ruler is 272 pixels wide. On the page, a character takes 6.63 and a label 11 more.
+test "a ruler of any width has room for each time, and a phone's has two" (
+  time: u32,
+  zoom: u16,
+  room: u16,
+) {
+  var viewport = Viewport.near(time % each(2000, 4_000_000, 400_000_000), 400_000_000)
+  viewport.zoom(F64(zoom) / each(100.0, 50_000.0), 0.5)
+  for width in [F64(room), 272.0] {
+    ticks = viewport.ticks(width)
+    expect width < 272.0 or ticks.size >= 2
+    for at in 1..ticks.size {
+      between = (viewport.place_of(ticks[at].time) - viewport.place_of(ticks[at - 1].time)) * width
+      expect between > F64(ticks[at - 1].label.size) * 6.63 + 11.0
+      expect clock(ticks[at].time).strip_prefix(ticks[at].label) is some("" | ".000")
+    }
+  }
 }
 
 test "another roll has the same zoom, and lines up where it can" {

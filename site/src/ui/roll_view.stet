@@ -1,4 +1,5 @@
 // The piano roll itself.
+import browser
 import extra/gestures
 import ../compare/comparison { Side }
 import ../session
@@ -58,8 +59,15 @@ fn turn_wheel(side: Side, event: PointerEvent) {
 }
 
 view Ruler(side: Side) {
-  <Scrubber class="ruler" on.scrub={place_cursor(side, value)}>
-    for tick in session.viewport_of(side).ticks() {
+  var room = 0.0
+
+  fn measure(ruler: HTMLElement) {
+    @room = ruler.get_bounding_client_rect().width
+    ResizeObserver(_ => @room = ruler.get_bounding_client_rect().width).observe(ruler)
+  }
+
+  <Scrubber class="ruler" on.mount={measure(element)} on.scrub={place_cursor(side, value)}>
+    for tick in session.viewport_of(side).ticks(@room) {
       <span class="tick" style.left="{session.viewport_of(side).place_of(tick.time) * 100.0}%">
         {tick.label}
       </span>
