@@ -48,7 +48,8 @@ publish those, or a picture of the page. An excerpt that's being replayed follow
 in all of those places. One that has been made run A is a log like any other, and stays as it was.
 
 **A hidden excerpt can still give away**
-- keys with longer names, such as Comma, Numpad7, Space or X11's `eacute`;
+- keys with longer names, such as Comma, Numpad7, Space or X11's `eacute`, and letters that are spelled
+  in a way that the page doesn't know, such as `SDLK_p`, `Qt::Key_I` or `'p'`, with no warning;
 - a text's length, and how many characters were deleted;
 - times, flags, marks and line numbers, which show the rhythm of typing and where the capitals were;
 - the names of windows and shortcuts, so `Ctrl+S` tells which key came before it;
@@ -71,6 +72,13 @@ Each line has a time, in milliseconds or as `14:03:07.250`, and an event.
 | `text "a"`, `delete 2` | Text is added to the end of the window's, or characters are taken off it |
 | `compose-start`, `compose-update "´"`, `compose-end "é"` | A composition. Its end types the text, so don't log that again |
 | `shortcut Ctrl+S` | The app ran a shortcut |
+
+A word that begins with `#` starts a comment, and other words are joined by single spaces. So a name or a
+text needs quotes if one of its words begins with `#` or `"`, or if it has a tab, a line break, or a
+space that's doubled or at either end. A key's name needs them for any space. What's in quotes is a JSON
+string, as in `focus "Chat #general"` and `text " "`.
+
+An edit or a composition's event belongs to the window that has the focus, or last had it.
 
 A shortcut's modifiers are joined by `+` or `-`, and the symbols ⌃, ⌥, ⇧ and ⌘ need no joiner. The
 key itself may be `+` or `-`. Only a chord's last step is checked. A step ends at a comma and a space,
@@ -178,18 +186,19 @@ in B if A has none, and that run leads.
   matter. A shortcut blames each modifier once, by its key that was seen last, or by a plain name
   such as Ctrl if the log has shown none. If the keystroke has no flags, the modifier may have been
   pressed in another window. Then it's only blamed if its key is unknown, or was seen to be up after
-  the focus last moved and before the keystroke. If that keystroke is a repeat of any kind, the key has
-  to have been seen up over 100 ms before it, since an app may log its shortcuts late, or else before
-  the last press of an ordinary key. An unknown key isn't blamed if the keystroke has its flag, and no
-  key is if one of the modifier's was down at the keystroke.
+  the focus last moved and before the keystroke. Where that keystroke is a repeat of any kind, the key
+  has to have been up before the last press of an ordinary key, or else over 100 ms before the repeat,
+  since an app may log its shortcuts late. An unknown key isn't blamed if the keystroke has its flag,
+  and no key is if one of the modifier's was down at the keystroke.
 - **`CmdOrCtrl` and `CommandOrControl`** are met by either modifier. They give one finding, and only
   where the keystroke's flags would have both blamed. They add nothing to a shortcut that also names
   Ctrl or Meta.
 - **A composition that the focus leaves** is reported, and is then unknown until that window's next
   composition event. A `compose-update` resumes it, a `compose-end` types its text, and a
-  `compose-start` replaces it, and none of those is a finding, wherever the focus is. A shortcut still
-  cuts into it until the focus has come back, and after that it gives no findings. The roll has one
-  lane for compositions. That shows the current window's, or else the unknown one that began last.
+  `compose-start` replaces it, and none of those is a finding, even if no window has the focus yet. A
+  shortcut still cuts into it until the focus has come back, and after that it gives no findings. The
+  roll has one lane for compositions. That shows the current window's, or else the unknown one that
+  began last.
 - **An excerpt of a long hold.** An unmarked repeat is only known by the one before it, so no 12 of
   the log's lines can show a key still repeating a minute after its press. An excerpt leaves the
   repeats out if it can. Where the finding needs one, as after a change of focus, the excerpt adds
@@ -200,10 +209,15 @@ in B if A has none, and that run leads.
 
 In each of these the page can mislead.
 
+- **A paste can still be joined to the kept log,** once a click or a key has placed the caret in it.
+  Until then the log is selected, so typing replaces it too. Only the dialogs take a pasted log.
+- **An unquoted `#` silently ends a name or a text.** `Chat #general` and `Chat #random` are one window.
 - **Some repeats count as presses:** an X11 pair that rounds to two milliseconds, such as 500.45 and
-  500.55; every pair, when a log begins with a `down` of a key that's already repeating; an unmarked
-  repeat after over 2 s in another app; and an unmarked repeat of a Ctrl key that AltGr has settled as
-  up. A wider guess at pairs would lose some of a script's double letters.
+  500.55, or has a key event or a change of focus with a later stamp between its halves; every pair,
+  when a log begins with a `down` of a key that's already repeating; an unmarked repeat after over 2 s
+  in another app; an unmarked repeat of a Ctrl key that AltGr has settled as up; and one of any key
+  after AltGraph is pressed, which is also called stuck. A wider guess at pairs would lose some of a
+  script's double letters.
 - **`fresh` doesn't outrank a pair.** `200 up A`, `200 down A fresh` after a hold is a repeat, since a
   toolkit may not know X11's pairs.
 - **Some healthy keyboards can give a false stuck key.**
@@ -212,31 +226,50 @@ In each of these the page can mislead.
   - Alt and Meta are swapped.
   - Keys are named by their characters, so that `!` comes up as `1`.
   - JSON gives only some of the four flags, since the rest are then taken to be off.
+  - JSON has no `code`, and both Shift keys are held, since `location` is ignored.
+  - A modifier has been made an ordinary key, but its `key` is one that doesn't count, such as `Process`.
+- **A key can be misread,** with no notice. A modifier whose name isn't known, such as `LEFT_SHIFT`, is
+  an ordinary key. So is one that goes down with a `key` such as `GroupNext` or `Hyper`, even if it sets
+  its flag. Two keys that go by one `key` are taken for one. So are two letters with the same capital,
+  such as Turkish ı and i or Greek σ and ς, which can give a false finding or hide a difference.
 - **Quiet is only a guess at a lost release.** A key that's really held, but doesn't repeat, is called
   stuck once it's over the limit, even if other keys carry its flag. AltGraph has an ordinary key's
   2 s. A release that's lost within the limit before a switch goes unreported.
 - **A shortcut's name can be misread.** A step that ends in a longer key needs its comma, so
-  `Ctrl+F5 S` is one step that needs Ctrl. A command such as `open-command-palette` is taken to need
-  Meta. A word that isn't known is skipped, so `Mod-Shift-Z` is only checked for Shift, with no notice.
-  And a plain key is in the notice if its keystroke is spelled another way, as `Esc` is for Escape.
+  `Ctrl+F5 S` is one step that needs Ctrl. `Ctrl+S (Save)` is read as a chord, and goes unchecked with
+  no notice. A command that begins with a modifier's name or ends in one character, such as
+  `command-palette` or `open-command-p`, is taken to need it. `Mod-Shift-Enter` is taken for a command.
+  A word that isn't known is skipped, so `Mod-Shift-Z` is only checked for Shift, with no notice. And a
+  plain key is in the notice if its keystroke is spelled another way, as `Esc` is for Escape.
+- **A shortcut that's logged late can be blamed,** if its modifier has been let go and another keystroke
+  has come. With no flags, that's a new press, or a repeat over 100 ms after the release. Firing at an
+  earlier repeat goes unreported there, and so does any `CmdOrCtrl`. A release in the millisecond that
+  the focus comes back counts as after it.
 - **An unknown composition may really be going on.** Once the focus is back, a shortcut that cuts into
   it before its next event isn't reported.
+- **A composition can be falsely said to have no start,** if it's resumed under another window's name.
+  That happens when it began before the log's first `focus`, or only some `focus` lines have the name.
+  A commit that comes after the next window's `focus` gets the same finding, and types in that window.
+- **"Keys without focus" counts from the last `blur`,** so a second one makes the gap look too short.
 - **AltGr is only known by a `down` of `AltGraph` that has flags.** Its Ctrl key can still be blamed if
   that came in another app, or if Ctrl repeats with no repeat of AltGraph after it. A real Ctrl key
   that's held with AltGr is settled as up too, so its flag may then be called stuck, and a lost
   release of it is missed.
 - **Text is rebuilt loosely.** `delete` takes a letter with all its marks, where an app may take one
   mark. Text always goes to the window that has the focus, whatever a JSON event's `window` says, and
-  text from before the first `focus` stays in an unnamed window.
+  text from before the first `focus` stays in an unnamed window. A JSON `input` with neither
+  `inputType` nor `isComposing` is typed even if it's a draft, so composing é can give "´éé".
+- **A bug report that's copied during a replay is about the excerpt.** It has the excerpt's own lines
+  and times, and doesn't say if `repeat` was added.
 
 Comparing has those limits, since it goes by the same presses and findings, and these as well.
 
 - **Only the five kinds are compared.** Times, releases, repeats and what they type, drafts, the focus,
   the window that text goes to, and a modifier that's tapped between two pairs give no difference,
   unless they cause a finding. Findings go by their titles alone, so two stuck keys in a step match.
-- **Other names for a key don't match,** such as `VK_BACK` and `Backspace`, `.` and `Period`, or `!`
-  and `Digit1`. Their presses are listed as unpaired. The same goes for `Ctrl+Plus` and `Ctrl++`.
-  AltGraph and CapsLock are ordinary keys.
+- **Other names for a key don't match,** such as `VK_BACK` and `Backspace`, `.` and `Period`, `" "` and
+  `Space`, or `!` and `Digit1`. Their presses are listed as unpaired. The same goes for `Ctrl+Plus` and
+  `Ctrl++`. AltGraph and CapsLock are ordinary keys.
 - **Pairs go by names and order alone.** If one of a double letter is missing, the second is blamed,
   and a press may be paired with one that's far from where the test meant it. A run that stops early
   leaves all the rest of the other in its last step. Since ties go to the earlier press, one that
@@ -245,23 +278,29 @@ Comparing has those limits, since it goes by the same presses and findings, and 
   press gives two differences. So can a finding that the two runs expose at different events, and an
   input method that commits at another key.
 - **An edit after a repeat is always left out,** even if something else caused it, such as a paste.
+- **A copied list of differences leaves out the notices,** so it can say "no differences" of runs that
+  only differ on an unreadable line.
+
+A log that deletes thousands of times from one unbroken run of flag emoji or conjuncts can take a minute
+to open.
 
 ## The rules, and how they're checked
 
 The proofs are about calls that return, and about a log's events once they've been read and put in
 order. Three gaps are shared by all the rules below.
 
-- **Reading a log is only tested.** That includes which names are modifiers, and which modifiers a
-  shortcut's name needs. A modifier with a name that isn't known, such as `LEFT_SHIFT`, is taken for
-  an ordinary key.
+- **Reading a log is only tested.** That includes which names are modifiers, which modifiers a
+  shortcut's name needs, and that a `keyup` releases the key that its `code` pressed.
 - **Putting events in order can change what counts as a repeat.** It's proved to change only times, and
   to leave a log that's in order alone (`log/order.stet`). Otherwise a key event is only sure to keep
   its time if that's later than the first event's and every earlier key event's. A key's `up` and its
   next `down` with one stamp are proved to keep one time, unless a key event or a change of focus between
   them is stamped later. So no edit, shortcut or composition event parts an X11 pair. That those don't
   move the pair's `down` to another day, and leave every count as it would be, is only tested.
-- **What's on the screen is only tested,** including the bars, the totals and the typed text. The
-  recorder is tested with Chromium's simulated input method (`test/recorder.py`), and not a real one.
+- **What's on the screen is only tested,** including the bars, the totals, the typed text, and that the
+  ruler's times never overlap. So is that a paste in a dialog is never dropped, with real keys
+  (`test/pasting.py`). The recorder is tested with Chromium's simulated input method and with remapped
+  keys that are made up (`test/recorder.py`), and not with real ones.
 
 **The state at an event is the same by stepping as by jumping.** Proved for any moves over any log
 (`replay/player.stet`). It's also proved that the clock keeps in step: a step or a jump sets it to
@@ -284,8 +323,8 @@ second press with no release is only tested.
 list of findings, for any log, as long as no event between the two is a `focus` or a `blur`, or has
 that modifier's key or flag (`findings/promises.stet`). That includes `CmdOrCtrl`, when both were off.
 It's also proved that a shortcut is never blamed on a modifier that's shown as down, or was at its
-keystroke. That it's reported after a keystroke with no flags, a late `blur` or a second `focus` is
-only tested, and so is the notice about unchecked names.
+keystroke. That it's reported after a keystroke or a repeat with no flags, a late `blur` or a second
+`focus` is only tested, and so is the notice about unchecked names.
 
 **A shortcut in the middle of a composition is reported.** Proved of the same list, as long as there
 has been no `focus` since the composition's last event. It's also proved that this is never reported
@@ -312,7 +351,7 @@ when Ctrl can be blamed.
 that logs four kinds of repeats, with and without flags (`findings/desktop.tests`). A healthy run may
 only report keys that were held quietly for too long before a switch. With any of 14 faults planted,
 it has to report that one too, at the right line and with the time of its cause. The model leaves out
-the healthy keyboards in "Limits", and those whose modifier keys are remapped (bug 1 in REVIEWS.md).
+the healthy keyboards in "Limits", and those whose keys are remapped, which `log/dom.tests` draws.
 
 **Each inconsistency has an excerpt of at most 12 events that reproduces it.** The size and the finding
 are checked on every call, and it's proved that no excerpt gets past that check. It's also proved that

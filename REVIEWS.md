@@ -1,5 +1,8 @@
 # Reviews
 
+Bugs 1 to 4 and 6 have since been fixed, and so have the joined paste and `open-command-palette`. The
+rest stays as built, and README.md gives it as limits.
+
 ## 2027-01-08, of 80849f1
 
 Two bugs, both seen in the built page in Chromium. Semicolons part a log's lines.
