@@ -49,6 +49,28 @@ test "X11's repeats with late text between their halves are repeats, and so are 
   }
 }
 
+test "pairs that stand in for a press can expose a stuck modifier, but begin no new hold" {
+  (second, times): (Int, List<Text>) = each((100, ["0:00.201"]), (40, []))
+  tab = open_log(
+    "0 up w; 0 down w; {second} up w; {second} down w; 190 up Ctrl; 200 up w; 200 down w; 201 shortcut Ctrl+W"
+  )
+  tab.type("Event number", "8")
+  tab.press("enter")
+  expect tab.texts(css(".totals li"))[2..] == ["0 presses", "3 repeats"]
+  expect tab.texts(css(".when")) == times
+  expect tab.texts(css(".finding strong")) == times.map(_ => Text("Stuck modifier"))
+  expect tab.texts(css(".facts dd"))[1] == "W 201 ms"
+}
+
+test "late text from after midnight doesn't part a pair from before it" {
+  tab = open_log(
+    "23:59:59.400 down KeyA; 23:59:59.999 up KeyA; 00:00:00.001 text a; 23:59:59.999 down KeyA; 00:00:00.030 up KeyA"
+  )
+  expect tab.texts(css(".totals li")) == ["630 ms", "5 events", "1 press", "1 repeat"]
+  expect tab.is_visible("No inconsistencies found")
+  expect tab.texts(css(".summary .badge")) == ["1 event was moved to keep the log's order."]
+}
+
 test "a key that was pressed again in another window repeats, and then is unknown" {
   tab = open_log(
     "0 down w; 80 up w; 100 blur; 900 focus; 910 up w; 910 down w; 943 up w; 943 down w; 960 blur"

@@ -82,6 +82,19 @@ test "a key is released, though it comes up with another meaning" {
   expect outcome(log) == ([], 2, ["AltGraph up", "ShiftLeft up"])
 }
 
+test "a key whose release was lost is stuck under its first name, though it's pressed by another" {
+  log: List<Text> = [
+    `{"type":"keydown","timeStamp":0,"code":"AltRight","key":"AltGraph"}`,
+    `{"type":"keydown","timeStamp":100,"code":"KeyQ","key":"@"}`,
+    `{"type":"keyup","timeStamp":150,"code":"KeyQ","key":"@"}`,
+    `{"type":"keydown","timeStamp":500,"code":"AltRight","key":"Compose"}`,
+    `{"type":"keyup","timeStamp":550,"code":"AltRight","key":"Compose"}`,
+  ]
+  expect outcome(log) == (["Stuck key"], 3, ["AltGraph up", "KeyQ up"])
+  expect report(log.join(";"))
+    == ["4 Stuck key: AltGraph went down twice, 500 ms apart. No release came between."]
+}
+
 // One AltGr character, on a keyboard whose AltGr also sends a Ctrl key.
 fn with_alt_graph(held: Str = "", typed: Str = "text @", then: Str = "") -> List<Text> {
   log = "0 down ControlLeft mods=ctrl; 0 down AltGraph mods=none; {held}; 90 down KeyQ mods=none; 91 {typed};"
@@ -337,6 +350,16 @@ test "a shortcut that goes on repeating is reported from 100 ms after its modifi
     == times.map(time => (Text("Stuck modifier"), time))
 }
 
+test "a release counts against a repeating shortcut from the millisecond that the focus is back" {
+  (released, times): (Int, List<Int>) = each((300, []), (400, [551]))
+  events = events_in(
+    "0 focus Main; 10 down ControlLeft; 50 down KeyZ; 200 blur Main; {released} up ControlLeft;"
+      + "400 focus Main; 550 down KeyZ repeat; 551 shortcut Ctrl+Z; 600 up KeyZ"
+  )
+  expect findings_in(events).map(found => (found.title(), Int(found.time)))
+    == times.map(time => (Text("Stuck modifier"), time))
+}
+
 test "a repeat that has flags needs no such wait" {
   expect findings_in(undoing(549, "T down KeyZ repeat mods=none")).size == 2
 }
@@ -566,4 +589,10 @@ test "keys that arrive with no focus are reported once each time" {
     "2 Keys without focus: A key was pressed 20 ms after the focus left, while no window had it.",
   ]
   expect report("0 blur; 20 down A; 30 focus; 40 blur; 50 down B").size == 2
+}
+
+test "keys with no focus count from the last blur" {
+  expect report("0 focus A; 10 blur A; 5000 blur A; 5010 down K; 5020 up K") == [
+    "4 Keys without focus: A key was pressed 10 ms after the focus left, while no window had it.",
+  ]
 }

@@ -32,6 +32,13 @@ test "X11's pairs are repeats, even if the press isn't in the log" {
   expect counts("0 down w; 5 up w; 10 blur; 15 focus; {pairs}") == (1, 2)
 }
 
+test "a key that was held through a visit to another window goes on repeating" {
+  expect counts(
+    "0 focus Main; 10 down ControlLeft; 50 down KeyZ; 200 blur Main; {each(300, 400)} up ControlLeft;"
+      + "400 focus Main; 550 down KeyZ repeat; 551 shortcut Ctrl+Z; 600 up KeyZ"
+  ) == (2, 1)
+}
+
 test "a change of focus in the middle of X11's pair doesn't make it a press" {
   expect counts("0 down w; 500 up w; 500 focus find; 500 down w; 533 up w; 533 down w") == (1, 2)
 }

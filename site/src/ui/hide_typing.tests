@@ -1,5 +1,6 @@
 import test_tabs { BrowserTab, css, open_tab, wait }
-import ../pages { open_log }
+import ../compare/cases { cmd_undo, ctrl_undo }
+import ../pages { compare_logs, cursors, open_log }
 
 with test_tabs
 
@@ -100,6 +101,12 @@ test "the bug report's sentence hides a key that the page's still names" {
   expect tab.texts(css(".explanation")) == ["KeyQ was released when it was already up."]
 }
 
+test "a key is hidden even if the roll doesn't know its prefix in that case" {
+  tab = open_hidden("0 down Key_P; 1 shortcut P; 50 up Key_P; 200 up Key_P")
+  expect copied_by(tab, "Copy a bug report").lines()[2]
+    == "KeyX was released when it was already up."
+}
+
 test "the switch outlasts a new log and hides both runs, but isn't kept after a reload" {
   set_time_limit(2m)
   tab = open_tab("/")
@@ -175,6 +182,22 @@ test "an excerpt that's being replayed follows the switch, and the whole log is 
   tab.click("Hide typing")
   tab.click("Back to the whole log")
   expect (tab.texts(css("main, .finding .heading")), download(tab)) == whole
+}
+
+test "hiding in one run's excerpt leaves the comparison as it was" {
+  tab = compare_logs(ctrl_undo, cmd_undo)
+  tab.click("Cmd is Ctrl")
+  tab.click(css(".difference strong"))
+  tab.click("Findings (1)")
+  tab.click("Replay the excerpt")
+  tab.click("Hide typing")
+  expect tab.texts(css(".explanation"))[0].starts_with("KeyX ")
+
+  tab.click("Back to the whole log")
+  expect cursors(tab) == "A follows at 6, B leads at 6" and tab.is_checked("Cmd is Ctrl")
+  expect tab.is_visible("2 pairs, and 1 difference.")
+  expect tab.texts(css(".explanation"))[0].starts_with("KeyZ ")
+  expect excerpt(tab).contains("KeyX") and excerpt(tab).contains("KeyY")
 }
 
 fn whereabouts(tab: BrowserTab) -> (Text, Text?, List<Text>) {

@@ -21,6 +21,27 @@ test "each run has its own totals, notices and roll" {
   expect tab.downloads()[0].text().starts_with("0 down H\n")
 }
 
+test "Key_P is paired with KeyP, but has its own label, and isn't a shortcut's P" {
+  log = "0 down Key_P; 1 shortcut P; 50 up Key_P; 200 up Key_P"
+  tab = compare_logs(log, log.replace("Key_P", "KeyP"))
+  expect tab.is_visible("1 pair, and no differences.")
+  expect tab.texts(css(".lane-white_key .name")) == ["Key_P", "P"]
+  expect tab.texts(css(".run-a .badge"))
+    == ["1 shortcut wasn't checked for a stuck modifier. It's “P”, on line 2."]
+  expect tab.count(css(".run-b .badge")) == 0
+}
+
+test "a name that's taken for a command is unchecked, but is still compared by its parts" {
+  tab = compare_logs(
+    "0 down Enter; 1 shortcut Mod-Shift-Enter; 50 up Enter",
+    "0 down Return; 1 shortcut Shift+Mod+Return; 50 up Return",
+  )
+  expect tab.is_visible("1 pair, and no differences.")
+  expect tab.texts(css(".run-a .badge"))
+    == ["1 shortcut wasn't checked for a stuck modifier. It's “Mod-Shift-Enter”, on line 2."]
+  expect tab.count(css(".run-b .badge")) == 0
+}
+
 test "the other cursor is the same by stepping as by jumping, whichever run leads" {
   (tab, is_stepping) = (compare_logs(marked_hi, paired_hi), each(true, false))
   expect cursors(tab) == "A leads at 0, B follows at 0"
