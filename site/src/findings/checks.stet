@@ -2,7 +2,7 @@
 import ../log/event { Change, Event, Stroke, Time }
 import ../log/keys { Key, Modifier }
 import ../log/shortcut { modifiers_in, needs_ctrl_or_meta }
-import ../replay/keyboard { Hold, Keyboard, hides_ctrl, longest_repeat_delay }
+import ../replay/keyboard { Hold, Keyboard, excuses_ctrl, longest_repeat_delay }
 import ../replay/player { replayed, replays }
 import ../replay/state { Keystroke, State, after }
 import ./finding { CompositionFault, Fault, Finding, KeyFault }
@@ -79,7 +79,7 @@ fn Cause.exposed_by(self, event: Event, window: Str) -> Finding {
 fn check(state: State, event: Event) -> List<Cause> {
   keyboard = state.keyboard
   var causes: List<Cause> = match event.change {
-    :down(stroke) => check_flags(keyboard, stroke, spares_ctrl: hides_ctrl(stroke))
+    :down(stroke) => check_flags(keyboard, stroke, spares_ctrl: excuses_ctrl(stroke))
       + check_press(keyboard, stroke, event.time)
     :up(stroke) => check_flags(keyboard, stroke) + check_release(keyboard, stroke)
     :shortcut(name) => modifiers_in(name)
@@ -118,7 +118,7 @@ fn check_press(keyboard: Keyboard, stroke: Stroke, time: Time) -> List<Cause> {
   hold = keyboard.holds.get(name) else return []
   match hold.status {
     :down if not keyboard.is_repeat(stroke, time) => [blame(name, hold, :pressed_twice)]
-    :up if stroke.mark == :repeat and hold.heard != time and not keyboard.hidden.has(name) => [
+    :up if stroke.mark == :repeat and hold.heard != time and not keyboard.is_excused(name) => [
       blame(name, hold, :repeated_after_release),
     ]
     else => []
@@ -129,7 +129,7 @@ fn check_press(keyboard: Keyboard, stroke: Stroke, time: Time) -> List<Cause> {
 fn check_release(keyboard: Keyboard, stroke: Stroke) -> List<Cause> {
   name = stroke.key.name
   hold = keyboard.holds.get(name) else return []
-  if hold.status != :up or keyboard.hidden.has(name) { return [] }
+  if hold.status != :up or keyboard.is_excused(name) { return [] }
   [blame(name, hold, :released_twice)]
 }
 

@@ -10,9 +10,8 @@ proof fn others_leave_alone(state: State, event: Event, key: Key) {
   claim if was is some(before) and now is some(hold) {
     hold.modifier == before.modifier
       and hold.since == before.since
-      and hold.has_press == before.has_press
-      and hold.may_pair == before.may_pair
-      and (hold.heard == before.heard
+      and hold.origin == before.origin
+      and ((hold.heard == before.heard and hold.evidence == before.evidence)
         or (before.modifier is not none and before.status != :up and hold.heard == event.time))
       and (before.status != :up or hold.status == :up)
   }
@@ -76,7 +75,7 @@ proof fn stays_repeating(events: [Event], key: Key, previous: Int, count: Int) {
 
 // Whether any press that began the key's hold was by this time.
 spec fn was_pressed_by(keyboard: Keyboard, key: Key, time: Int) -> Bool {
-  if keyboard.holds.get(key.name) is some(hold) and hold.has_press { hold.since <= time }
+  if keyboard.holds.get(key.name) is some(hold) and hold.origin == :press { hold.since <= time }
 }
 
 proof fn only_presses_move_it(state: State, event: Event, key: Key, time: Int) {
@@ -112,7 +111,7 @@ proof fn stays_paired(events: [Event], key: Key, previous: Int, count: Int) {
   decreases count
   claim replayed(events, count).keyboard.latest(key.name) is some(hold)
     and hold.modifier is none
-    and hold.may_pair
+    and hold.evidence == :release
     and hold.heard == events[previous].time
 
   if count > previous + 1 {
