@@ -18,7 +18,8 @@ pub fn meaning_of(event: Event, before: State) -> Text {
     :up(stroke) if stroke.mark == :repeat => "{stroke.key.name} still held"
     :up(stroke) => "{stroke.key.name} released"
     :focus(window) => "{window_name(window)} focused"
-    :blur(window) => "{window_name(if window.is_empty() { before.window } else { window })} blurred"
+    :blur(window) =>
+      "{window_name(if window.is_empty() { before.focus.window } else { window })} blurred"
     :text(text) => "Typed “{visible(text)}”"
     :delete(count) => "Deleted {Int(count).with_noun("character", "characters")}"
     :compose_start => "Composition started"

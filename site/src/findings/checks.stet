@@ -3,8 +3,9 @@ import ../log/event { Change, Event, Stroke, Time }
 import ../log/keys { Key, Modifier }
 import ../log/shortcut { modifiers_in, needs_ctrl_or_meta }
 import ../replay/keyboard { Hold, Keyboard, excuses_ctrl, longest_repeat_delay }
+import ../replay/keystroke { Keystroke }
 import ../replay/player { replayed, replays }
-import ../replay/state { Keystroke, State, after }
+import ../replay/state { State, after }
 import ./finding { CompositionFault, Fault, Finding, KeyFault }
 
 part promises
@@ -38,7 +39,7 @@ pub fn findings_in(events: [Event]) -> List<Finding> {
 
       if cause.shows_in_every_stroke() and reported.has(cause) { continue }
       reported.add(cause)
-      findings.push(cause.exposed_by(event, state.window))
+      findings.push(cause.exposed_by(event, state.focus.window))
     }
 
     state = after(state, event)
@@ -46,7 +47,7 @@ pub fn findings_in(events: [Event]) -> List<Finding> {
 
   last = events.last() else return findings
   left_down = quiet_keys(state.keyboard, last.time, longest_repeat_delay, :never_released)
-  findings + left_down.map(cause => cause.exposed_by(last, state.window))
+  findings + left_down.map(cause => cause.exposed_by(last, state.focus.window))
 }
 
 spec fn lists(findings: [Finding], state: State, event: Event) -> Bool {
@@ -55,7 +56,7 @@ spec fn lists(findings: [Finding], state: State, event: Event) -> Bool {
 
 spec fn lists_causes(findings: [Finding], causes: [Cause], state: State, event: Event) -> Bool {
   every cause in causes {
-    cause.shows_in_every_stroke() or findings.has(cause.exposed_by(event, state.window))
+    cause.shows_in_every_stroke() or findings.has(cause.exposed_by(event, state.focus.window))
   }
 }
 
@@ -65,7 +66,7 @@ spec fn is_found(finding: Finding, events: [Event]) -> Bool {
 
 spec fn is_found_at(finding: Finding, state: State, event: Event) -> Bool {
   check(state, event) returns _
-    and any cause in check(state, event) { finding == cause.exposed_by(event, state.window) }
+    and any cause in check(state, event) { finding == cause.exposed_by(event, state.focus.window) }
 }
 
 fn Cause.shows_in_every_stroke(self) -> Bool {
@@ -85,13 +86,13 @@ fn check(state: State, event: Event) -> List<Cause> {
     :shortcut(name) => modifiers_in(name)
         .filter_map(modifier => check_shortcut(state, name, modifier))
       + check_ctrl_or_meta(state.keystroke, name)
-    change if state.loses_focus_at(change) =>
+    change if state.focus.is_lost_at(change) =>
       quiet_keys(keyboard, event.time, longest_window_switch, :quiet_when_focus_left)
     else => []
   }
 
-  if event.change is :down(_) and not state.has_focus {
-    causes.push(Cause { fault: :keys_without_focus, since: state.focus_left })
+  if event.change is :down(_) and state.focus.is_away {
+    causes.push(Cause { fault: :keys_without_focus, since: state.focus.last_lost })
   }
 
   if check_composition(state, event) is some(cause) { causes.push(cause) }
@@ -156,7 +157,7 @@ fn check_shortcut(state: State, shortcut: Str, modifier: Modifier) -> Cause? {
   if state.keystroke.held.has(modifier) { return none }
   (name, hold) = try likeliest_key(state.keyboard.holds, modifier)
   match hold.status {
-    :up if hold.is_overtaken or is_outlasted(hold, state) =>
+    :up if hold.is_overtaken or is_outlasted(hold, state.keystroke) =>
       blame(name, hold, :shortcut_after_release(shortcut))
     :unknown if state.keystroke.is_here and not state.keystroke.carries.has(modifier) =>
       blame(name, hold, :shortcut_while_unknown(shortcut))
@@ -165,10 +166,10 @@ fn check_shortcut(state: State, shortcut: Str, modifier: Modifier) -> Cause? {
 }
 
 // Whether the keystroke is a repeat that came well after this key was seen to be up.
-fn is_outlasted(hold: Hold, state: State) -> Bool {
-  state.keystroke.is_repeat_without_flags
-    and hold.heard >= state.focus_moved
-    and state.keystroke.time - hold.heard > longest_shortcut_lag
+fn is_outlasted(hold: Hold, keystroke: Keystroke) -> Bool {
+  keystroke.is_repeat_without_flags
+    and hold.heard >= keystroke.focus_moved
+    and keystroke.time - hold.heard > longest_shortcut_lag
 }
 
 // Either modifier would do, so only the keystroke's own flags can show that neither was on.
@@ -209,7 +210,7 @@ fn check_composition(state: State, event: Event) -> Cause? {
     :shortcut(name) if composition.standing != :focus_back => :shortcut(name)
     _ if composition.is_unknown() => return none
     :compose_start => :restarted
-    change if state.has_focus and state.loses_focus_at(change) => :focus_left
+    change if not state.focus.is_away and state.focus.is_lost_at(change) => :focus_left
     else => return none
   }
 

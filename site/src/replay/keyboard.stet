@@ -62,7 +62,8 @@ pub fn Keyboard.is_repeat(self, stroke: Stroke, time: Time) -> Bool {
   stroke.mark == :unmarked and not hold.is_overtaken and time - hold.heard <= longest_repeat_delay
 }
 
-pub fn Keyboard.press(edit self, stroke: Stroke, time: Time) {
+// Takes any key-down, and returns whether it was a repeat.
+pub fn Keyboard.press(edit self, stroke: Stroke, time: Time) -> Bool {
   is_repeat = @is_repeat(stroke, time)
   is_stand_in = is_repeat and @stands_in_for_press(stroke, time)
   var hold = @continued(stroke, time, :down, :key_down)
@@ -80,6 +81,7 @@ pub fn Keyboard.press(edit self, stroke: Stroke, time: Time) {
   if is_repeat { @doubt_other_side(stroke.key) }
   if stroke.key.modifier is none and (is_stand_in or not is_repeat) { @overtake_all() }
   @holds[stroke.key.name] = hold
+  is_repeat
 }
 
 pub fn Keyboard.release(edit self, stroke: Stroke, time: Time) {

@@ -83,8 +83,8 @@ pub proof fn real_presses_count(state: State, stroke: Stroke, time: Time) {
 // When the focused window is blurred, or another is focused, each key that was down is unknown.
 pub proof fn held_keys_become_unknown(state: State, event: Event, name: Text) {
   require match event.change {
-    :blur(window) => window == state.window or window == "" or state.window == ""
-    :focus(window) => window != state.window
+    :blur(window) => window == state.focus.window or window == "" or state.focus.window == ""
+    :focus(window) => window != state.focus.window
     else => false
   }
 

@@ -133,7 +133,9 @@ test "modifier flags settle an unknown modifier" {
 
 test "a late blur or a second focus changes nothing" {
   state = state_after("0 focus one; 1 focus two; 2 down A; 3 {each("blur one", "focus two")}")
-  expect state.has_focus and state.window == "two" and state.keyboard.status("A") == :down
+  expect not state.focus.is_away
+    and state.focus.window == "two"
+    and state.keyboard.status("A") == :down
 }
 
 test "a composition becomes text only when it ends" {

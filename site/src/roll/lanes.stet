@@ -1,8 +1,9 @@
 // Turns a log into lanes of spans. They follow the replayed state, and have no rules of their own.
 import ../log/event { Event, Stroke }
 import ../log/keys { Modifier, short_name }
+import ../replay/document { Composition }
 import ../replay/keyboard { Hold }
-import ../replay/state { Composition, State, after }
+import ../replay/state { State, after }
 
 pub type Look = solid | unknown
 
@@ -110,9 +111,9 @@ fn Roll.follow_key(edit self, name: Str, hold: Hold, span: Span) {
 }
 
 fn Roll.follow_focus(edit self, state: State, span: Span) {
-  if not state.has_focus { return @focus.close(span.from) }
-  if @focus.open_at(span.from)?.label == state.window { return }
-  @focus.open(Span { ..span, label: state.window })
+  if state.focus.is_away { return @focus.close(span.from) }
+  if @focus.open_at(span.from)?.label == state.focus.window { return }
+  @focus.open(Span { ..span, label: state.focus.window })
 }
 
 // The lane has the composition of the window that has the focus, or that last had it. If there's

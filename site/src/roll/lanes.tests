@@ -71,7 +71,7 @@ test "between any two events, the bars show just what the state says" (moves: Li
     }
 
     focused = roll.focus.spans.first_where(span => span.from <= event.time < span.to)
-    expect focused?.label == if state.has_focus { some(state.window) } else { none }
+    expect focused?.label == if state.focus.is_away { none } else { some(state.focus.window) }
     composing = roll.composition.spans.filter(span => span.from <= event.time < span.to)
     is_any_unknown = state.documents.any((_, it) => it.composition?.is_unknown() == true)
     looks: List<Look> = match state.composition() {

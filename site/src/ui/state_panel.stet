@@ -2,8 +2,8 @@
 import ../compare/comparison { Side }
 import ../key_caps { lit_places, rows }
 import ../log/times { length }
+import ../replay/document { Document }
 import ../replay/keyboard { Status }
-import ../replay/state { Document }
 import ../session
 import ../wording { ending_of, window_name }
 
@@ -41,8 +41,8 @@ view Facts(side: Side) {
 
   <dl class="facts">
     <dt>"Focus"</dt>
-    <dd class.focused={state.has_focus}>
-      {if state.has_focus { window_name(state.window) } else { "no window" }}
+    <dd class.focused={not state.focus.is_away}>
+      {if state.focus.is_away { "no window" } else { window_name(state.focus.window) }}
     </dd>
     <dt>"Down"</dt>
     <Keys side={side} status={:down}/>
@@ -91,7 +91,7 @@ view Documents(side: Side) {
       <DocumentView
         window={window}
         document={document}
-        is_focused={state.has_focus and window == state.window}
+        is_focused={not state.focus.is_away and window == state.focus.window}
       />
     }
     if state.documents.is_empty() { <p class="window nothing">"Nothing has been typed yet."</p> }
