@@ -2,7 +2,7 @@
 import unicode
 import ../log/event { Event }
 import ../log/keys { Modifier }
-import ../log/shortcut { Combination, combinations_in }
+import ./combination { combinations_in }
 import ./comparison { Comparison, Side }
 import ./run { Role, Run }
 
