@@ -1,5 +1,6 @@
 // Where the keys are on a small picture of a US keyboard.
-import ./log/keys { Key, short_name }
+import ./log/key_names { place_of, short_name }
+import ./log/keys { Key }
 import ./replay/keyboard { Keyboard, Status }
 
 // `width` is in quarters of a letter key.
@@ -23,14 +24,6 @@ fn cap_from(word: Str) -> Cap {
     width: parts.get(2)?.to_int() else 4,
     is_modifier: key.modifier is not none,
   }
-}
-
-// The same for each spelling of a key. A modifier that names no side is put on the left.
-fn place_of(key: Key) -> Text {
-  name = short_name(key.name).lower_ascii()
-  modifier = key.modifier else return if name == "return" { "enter" } else { name }
-  is_right = name.contains("right") or name.starts_with("r") or name.ends_with("_r")
-  "{if is_right { "right" } else { "left" }} {modifier.name}"
 }
 
 // The places whose keys are down or unknown.
@@ -64,6 +57,4 @@ pub fn lane_label(name: Str) -> Str {
 }
 
 expect rows.all(row => row.sum(cap => cap.width) == 60)
-expect place_of(Key("Shift_R")) == place_of(Key("ShiftRight"))
-expect place_of(Key("VK_LMENU")) == place_of(Key("AltLeft"))
 expect lane_label("ArrowLeft") == "←" and lane_label("KeyA") == "A"

@@ -1,6 +1,7 @@
 // Whether two names are the same shortcut.
 import ../log/chord { ModifierWord, modifier_word, needs_either, parts_and_key, steps_of }
-import ../log/keys { Modifier, common_name }
+import ../log/key_names { common_name }
+import ../log/keys { Modifier }
 
 // One step of a chord, with nothing left of how it was spelled.
 pub data Combination {

@@ -1,6 +1,7 @@
 // A recording, with the part that each of its events plays in a comparison.
 import ../log/event { Event, Stroke }
-import ../log/keys { Modifier, common_name }
+import ../log/key_names { common_name }
+import ../log/keys { Modifier }
 import ../recording { Recording }
 import ../replay/keyboard { Keyboard }
 import ../replay/player { replayed }

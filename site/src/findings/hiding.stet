@@ -1,7 +1,8 @@
 // Takes what was typed out of an excerpt, so that it can be made public.
 import unicode
 import ../log/event { Change, Event, Stroke }
-import ../log/keys { Key, is_one_character }
+import ../log/key_names { is_one_character }
+import ../log/keys { Key }
 import ./checks { findings_in }
 import ./excerpt { short_enough }
 import ./finding { Fault, Finding }

@@ -1,7 +1,8 @@
 // Builds a log from what happens in a real text field.
 import unicode
 import ./event { Change, Count, Event, Stroke, Time }
-import ./keys { Modifier, short_name }
+import ./key_names { short_name }
+import ./keys { Modifier }
 
 pub type Capture {
   pub readonly events: List<Event> = [],

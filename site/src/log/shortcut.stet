@@ -1,7 +1,8 @@
 // The modifiers that a shortcut needs, going by its name.
 import unicode
 import ./chord { ModifierWord, is_symbol, modifier_word, needs_either, parts_and_key, steps_of }
-import ./keys { Modifier, short_name }
+import ./key_names { plain_name }
+import ./keys { Modifier }
 
 // The modifiers that a shortcut needs, once each.
 pub fn modifiers_in(shortcut: Str) -> List<Modifier> {
@@ -22,8 +23,6 @@ pub fn shows_modifier(shortcut: Str) -> Bool {
 
 // Whether it's only the name of this key, as S is of KeyS, and Page Down is of PageDown.
 pub fn is_just_key(shortcut: Str, key: Str) -> Bool { plain_name(shortcut) == plain_name(key) }
-
-fn plain_name(name: Str) -> Text { unicode.lower(short_name(name)).replace(" ", "") }
 
 // A chord's earlier steps are over by the time that it fires.
 fn last_step(shortcut: Str) -> Str {

@@ -1,6 +1,7 @@
 // Turns a log into lanes of spans. They follow the replayed state, and have no rules of their own.
 import ../log/event { Event, Stroke }
-import ../log/keys { Modifier, short_name }
+import ../log/key_names { short_name }
+import ../log/keys { Modifier }
 import ../replay/document { Composition }
 import ../replay/keyboard { Hold }
 import ../replay/state { State, after }

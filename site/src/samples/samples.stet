@@ -1,6 +1,7 @@
 // The sample recordings. They're made up, to act out bugs that each system is known for.
 import ../log/event { Change, Event, Stroke }
-import ../log/keys { Key, short_name }
+import ../log/key_names { short_name }
+import ../log/keys { Key }
 import ./typist { Repeats, Typist }
 
 pub table Sample | title: Str                                  | repeats: Repeats {

@@ -1,7 +1,7 @@
 // One lane of the roll, with its name beside it.
 import ../compare/comparison { Side }
 import ../key_caps { lane_label }
-import ../log/keys { short_name }
+import ../log/key_names { short_name }
 import ../log/times { clock }
 import ../roll/lanes { Lane, Span }
 import ../roll/picture { Bar, columns, columns_of, path_through, picture_of }
