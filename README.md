@@ -402,7 +402,7 @@ storage, cookies and messages, which the compiler checks. Copy and Download are 
 
 In site/src, `log/` reads and writes events, `replay/` rebuilds the state, `findings/` checks it,
 `compare/` compares two runs, `roll/` lays a log out and `samples/` acts out the samples. None of those
-has a var or a view. `session.stet` holds what's open, and `ui/` draws it. The `proofs/` folders there
+has a var or a view. `session/` holds what's open, and `ui/` draws it. The `proofs/` folders there
 hold lemmas.
 
 The page uses Stet's look, data_table, code_view, gestures, uploads, icons, dialogs, menus, tabs,

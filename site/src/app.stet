@@ -4,7 +4,8 @@ import widgets/shortcuts
 import widgets/toasts
 import widgets/tooltips
 import ./samples/samples { Sample }
-import ./session
+import ./session/comparing
+import ./session/opening
 import ./ui/commands
 import ./ui/legend { HelpDialog }
 import ./ui/paste_dialog { CompareDialog, PasteDialog }
@@ -30,14 +31,14 @@ view Page() {
     }
   >
     <TopBar/>
-    <main class.comparing={session.compared is not none}>
-      if session.compared is some(comparison) {
+    <main class.comparing={comparing.on_screen is not none}>
+      if comparing.on_screen is some(comparison) {
         <TwoRuns comparison={comparison}/>
       } else {
-        <Summary side={session.leader}/>
+        <Summary side={comparing.leader}/>
         <Transport/>
-        <RollView side={session.leader}/>
-        <StatePanel side={session.leader}/>
+        <RollView side={comparing.leader}/>
+        <StatePanel side={comparing.leader}/>
       }
     </main>
     <SidePanel/>
@@ -66,10 +67,10 @@ view TopBar() {
       <menus.Menu>
         view label() { "Samples" <Icon name={icons.chevron_down}/> }
         for sample in Sample.all {
-          <menus.MenuItem on.click={session.open_sample(sample)}>{sample.title}</menus.MenuItem>
+          <menus.MenuItem on.click={opening.open_sample(sample)}>{sample.title}</menus.MenuItem>
         }
         <hr/>
-        <menus.MenuItem on.click={session.open_two_systems()}>
+        <menus.MenuItem on.click={opening.open_two_systems()}>
           "One test on two systems"
         </menus.MenuItem>
       </menus.Menu>
@@ -78,7 +79,7 @@ view TopBar() {
         <menus.MenuItem on.click={@dialog = :compare}>"A pasted log or a file"</menus.MenuItem>
         <hr/>
         for sample in Sample.all {
-          <menus.MenuItem on.click={session.compare_with_sample(sample)}>
+          <menus.MenuItem on.click={opening.compare_with_sample(sample)}>
             {sample.title}
           </menus.MenuItem>
         }

@@ -1,7 +1,8 @@
 // What the toolbar and the keyboard can do. One table feeds both.
 import icons { Icon }
 import widgets/shortcuts
-import ../session
+import ../session/cursor
+import ../session/playback
 
 pub table Command  | label: Str           | keys: Str | icon: icons.Drawing {
   first            | "Go to the start"    | "home"    | icons.skip_back
@@ -21,34 +22,34 @@ pub const with_keys =
 
 pub fn run(command: Command) {
   match command {
-    :first => session.jump_to(0)
-    :back => session.jump_to(session.player.position - 1)
-    :play => session.play_or_pause()
-    :forward => session.step()
-    :last => session.jump_to(session.player.events.size)
-    :previous_finding => session.choose(session.neighbors.previous else return)
-    :next_finding => session.choose(session.neighbors.next else return)
-    :zoom_out => session.zoom(0.5)
-    :zoom_in => session.zoom(2.0)
-    :show_all => session.show_all()
+    :first => cursor.jump_to(0)
+    :back => cursor.jump_to(cursor.player.position - 1)
+    :play => playback.play_or_pause()
+    :forward => cursor.step()
+    :last => cursor.jump_to(cursor.player.events.size)
+    :previous_finding => cursor.choose(cursor.neighbors.previous else return)
+    :next_finding => cursor.choose(cursor.neighbors.next else return)
+    :zoom_out => cursor.zoom(0.5)
+    :zoom_in => cursor.zoom(2.0)
+    :show_all => cursor.show_all()
   }
 }
 
 fn can_run(command: Command) -> Bool {
   match command {
-    :first | :back => session.player.position > 0
+    :first | :back => cursor.player.position > 0
     :play => true
-    :forward | :last => not session.player.is_at_end()
-    :previous_finding => session.neighbors.previous is not none
-    :next_finding => session.neighbors.next is not none
-    :zoom_out => session.viewport.can_zoom_out()
-    :zoom_in => session.viewport.can_zoom_in()
-    :show_all => not session.viewport.fits_roll()
+    :forward | :last => not cursor.player.is_at_end()
+    :previous_finding => cursor.neighbors.previous is not none
+    :next_finding => cursor.neighbors.next is not none
+    :zoom_out => cursor.viewport.can_zoom_out()
+    :zoom_in => cursor.viewport.can_zoom_in()
+    :show_all => not cursor.viewport.fits_roll()
   }
 }
 
 pub view CommandButton(command: Command) {
-  is_pausing = command == :play and session.is_playing
+  is_pausing = command == :play and playback.is_playing
 
   <button
     class="icon"

@@ -4,7 +4,7 @@ import widgets/toasts
 import ../compare/comparison { Comparison, Side }
 import ../compare/differences { Difference }
 import ../compare/report { lines_for, sentence_for, write_report }
-import ../session
+import ../session/comparing
 
 // A step can have thousands of unpaired presses, which are only all shown once it's chosen.
 const longest_heading = 160
@@ -13,7 +13,9 @@ pub view DifferenceList(comparison: Comparison) {
   action copy_list() {
     skip if running
 
-    if await Clipboard.write(write_report(comparison, session.differences, session.is_cmd_ctrl)) {
+    if await Clipboard.write(
+      write_report(comparison, comparing.differences, comparing.is_cmd_ctrl)
+    ) {
       toasts.show("Copied as text.", kind: :success)
     } else {
       toasts.show("This browser wouldn't copy it.", kind: :error)
@@ -27,21 +29,21 @@ pub view DifferenceList(comparison: Comparison) {
   </div>
   if comparison.is_too_different {
     <p class="empty">"The runs are too different, so nothing is paired or listed."</p>
-  } else if session.differences.is_empty() {
+  } else if comparing.differences.is_empty() {
     <div class="empty">
       <strong>"No differences"</strong>
       <p>"Times aren't compared, and nor are repeats or what they type."</p>
     </div>
   }
   <ol id="differences">
-    for index, difference in session.differences key index row_height 84 {
+    for index, difference in comparing.differences key index row_height 84 {
       <Card index={index} difference={difference} comparison={comparison}/>
     }
   </ol>
 }
 
 view Card(index: Size, difference: Difference, comparison: Comparison) {
-  live is_chosen = session.chosen_difference == index
+  live is_chosen = comparing.chosen_difference == index
   live sentence = sentence_for(difference, comparison)
   live is_long = @sentence.size > longest_heading
 
@@ -49,7 +51,7 @@ view Card(index: Size, difference: Difference, comparison: Comparison) {
     <button
       class="plain heading"
       aria-current={if @is_chosen { some("true") } else { none }}
-      on.click={session.choose_difference(index)}
+      on.click={comparing.choose_difference(index)}
     >
       <span class="ordinal">"{index + 1}"</span>
       <strong>

@@ -1,7 +1,7 @@
 // Every event, in a table that follows the cursor.
 import extra/data_table
 import ../event_rows { EventRow, rows_of }
-import ../session
+import ../session/cursor
 import ./following { follow_row }
 
 const columns = [
@@ -11,15 +11,15 @@ const columns = [
   data_table.column("flags", "Flags", sortable: false, width: 52),
 ]
 
-live rows = rows_of(session.recording)
+live rows = rows_of(cursor.recording)
 
 pub view EventTable() {
   live table = data_table.table(@rows, row => "{row.position}", columns, is_paged: false)
 
   task follow_cursor {
-    restart on session.player.position
+    restart on cursor.player.position
 
-    follow_row("events", "{max(session.player.position, 1)}")
+    follow_row("events", "{max(cursor.player.position, 1)}")
   }
 
   <div class="events">
@@ -40,8 +40,8 @@ view JumpButton(row: EventRow) {
   <button
     class="plain row-link"
     class.faulty={row.is_faulty}
-    aria-current={if session.player.position == row.position { some("true") } else { none }}
-    on.click={session.jump_to(row.position)}
+    aria-current={if cursor.player.position == row.position { some("true") } else { none }}
+    on.click={cursor.jump_to(row.position)}
   >
     {row.meaning}
   </button>

@@ -6,26 +6,27 @@ import ../findings/excerpt { caveat_for, excerpt_of, short_enough, write_excerpt
 import ../findings/finding { Finding }
 import ../findings/hiding { Reproduction }
 import ../log/times { clock }
-import ../session
+import ../session/cursor
+import ../session/excerpts
 import ./following { follow_row }
 
 pub view FindingList() {
   task follow_choice {
-    restart on session.chosen
+    restart on cursor.chosen
 
-    if session.chosen is some(index) { follow_row("findings", "{index}") }
+    if cursor.chosen is some(index) { follow_row("findings", "{index}") }
   }
 
   <label class="hiding">
     <input
       type="checkbox"
       role="switch"
-      checked={session.is_typing_hidden}
-      on.change={session.set_typing_hidden(checked)}
+      checked={excerpts.is_typing_hidden}
+      on.change={excerpts.set_typing_hidden(checked)}
     />
     "Hide typing"
   </label>
-  if session.recording.findings.is_empty() {
+  if cursor.recording.findings.is_empty() {
     <div class="all-clear">
       <Icon name={icons.circle_check}/>
       <strong>"No inconsistencies found"</strong>
@@ -35,17 +36,17 @@ pub view FindingList() {
     </div>
   }
   <ol id="findings">
-    for index, finding in session.recording.findings key index row_height 96 {
+    for index, finding in cursor.recording.findings key index row_height 96 {
       <Card index={index} finding={finding}/>
     }
   </ol>
 }
 
 view Card(index: Size, finding: Finding) {
-  live is_chosen = session.chosen == index
+  live is_chosen = cursor.chosen == index
 
   <li class="finding" class.chosen={@is_chosen}>
-    <button class="plain heading" aria-expanded={@is_chosen} on.click={session.choose(index)}>
+    <button class="plain heading" aria-expanded={@is_chosen} on.click={cursor.choose(index)}>
       <span class="ordinal">"{index + 1}"</span>
       <strong>{finding.title()}</strong>
       <span class="when">{clock(finding.time)}</span>
@@ -56,7 +57,7 @@ view Card(index: Size, finding: Finding) {
 }
 
 view Excerpt(index: Size, finding: Finding) {
-  live found = excerpt_of(session.recording.events, finding, Set.of(session.recording.findings))
+  live found = excerpt_of(cursor.recording.events, finding, Set.of(cursor.recording.findings))
 
   if @found is some(events) {
     <Listing index={index} logged={Reproduction { events, finding }}/>
@@ -66,9 +67,9 @@ view Excerpt(index: Size, finding: Finding) {
 }
 
 view Listing(index: Size, logged: Reproduction) {
-  live shown = session.as_shown(logged)
+  live shown = excerpts.as_shown(logged)
   live text = write_excerpt(@shown.events)
-  live about_repeats = caveat_for(logged.events, session.recording.events)
+  live about_repeats = caveat_for(logged.events, cursor.recording.events)
   live caveats = [@about_repeats, @shown.caveat()].filter_map(caveat => caveat)
   live marked = @shown.events.count(event => event.line <= @shown.finding.line)
 
@@ -93,8 +94,8 @@ view Listing(index: Size, logged: Reproduction) {
     />
     for caveat in @caveats { <p class="muted">{caveat}</p> }
     <div class="row">
-      if session.excerpted is none {
-        <button class="small" on.click={session.open_excerpt(index, logged)}>
+      if not excerpts.is_replaying {
+        <button class="small" on.click={excerpts.start_replay(index, logged)}>
           <Icon name={icons.scissors}/>"Replay the excerpt"
         </button>
       }

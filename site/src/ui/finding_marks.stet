@@ -3,15 +3,16 @@ import ../compare/comparison { Side }
 import ../findings/finding { Fault }
 import ../roll/lanes { Roll }
 import ../roll/picture { column_of, extent_of }
-import ../session
+import ../session/comparing
+import ../session/cursor
 
 // Only the first of any that would cover each other gets a pin, unless another is the chosen one.
 const columns_per_pin = 12
 
 pub fn pinned_in(side: Side) -> List<Size> {
-  (viewport, chosen) = (session.viewport_of(side), session.chosen_in(side))
+  (viewport, chosen) = (comparing.viewport_of(side), comparing.chosen_in(side))
   var indexes = List<Size>(), free_from = 0
-  for index, finding in session.recording_of(side).findings {
+  for index, finding in comparing.recording_of(side).findings {
     column = column_of(finding.time, viewport)
     if viewport.shows(finding.time) and (column >= free_from or chosen == index) {
       indexes.push(index)
@@ -24,19 +25,19 @@ pub fn pinned_in(side: Side) -> List<Size> {
 
 pub view Pins(side: Side, pinned: [Size]) {
   for index in pinned {
-    finding = session.recording_of(side).findings.get(index) else continue
+    finding = comparing.recording_of(side).findings.get(index) else continue
     <div
       class="mark"
-      class.current={session.chosen_in(side) == index}
-      style.left="{session.viewport_of(side).place_of(finding.time) * 100.0}%"
+      class.current={comparing.chosen_in(side) == index}
+      style.left="{comparing.viewport_of(side).place_of(finding.time) * 100.0}%"
     >
       <button
         class="plain"
         aria-label="Go to finding {index + 1}"
         data-tip={finding.title()}
         on.click={
-          session.lead(side)
-          session.choose(index)
+          comparing.lead(side)
+          cursor.choose(index)
         }
       >
         "{index + 1}"
@@ -48,7 +49,7 @@ pub view Pins(side: Side, pinned: [Size]) {
 // The chosen finding's cause can be in view while its pin isn't.
 pub fn outlined_in(side: Side, pinned: [Size]) -> Set<Size> {
   var outlined = Set.of(pinned)
-  if session.chosen_in(side) is some(index) { outlined.add(index) }
+  if comparing.chosen_in(side) is some(index) { outlined.add(index) }
   outlined
 }
 
@@ -71,9 +72,9 @@ fn place_of(fault: Fault, roll: Roll) -> Place? {
 // Outlines each finding that belongs in this lane, from its cause to where it's exposed.
 pub view Outlines(side: Side, outlined: Set<Size>, place: Place) {
   for index in outlined {
-    finding = session.recording_of(side).findings.get(index) else continue
-    is_here = place_of(finding.fault, session.recording_of(side).roll) == place
-    extent = extent_of(finding.since, finding.time, session.viewport_of(side))
+    finding = comparing.recording_of(side).findings.get(index) else continue
+    is_here = place_of(finding.fault, comparing.recording_of(side).roll) == place
+    extent = extent_of(finding.since, finding.time, comparing.viewport_of(side))
     if is_here and extent.width > 0.0 {
       <span class="outline" style.left="{extent.left}%" style.width="{extent.width}%"></span>
     }

@@ -5,15 +5,15 @@ import ../log/key_names { short_name }
 import ../log/times { clock }
 import ../roll/lanes { Lane, Span }
 import ../roll/picture { Bar, columns, columns_of, path_through, picture_of }
-import ../session
+import ../session/comparing
 import ../wording { visible, window_name }
 
 pub type Role = focus | shortcuts | composition | text | modifier | white_key | black_key
 
 pub view LaneView(side: Side, lane: Lane, role: Role, children: view()) {
-  live picture = picture_of(lane.spans, session.viewport_of(side))
+  live picture = picture_of(lane.spans, comparing.viewport_of(side))
   live is_down = role is :white_key | :black_key | :modifier
-    and session.player_of(side).state.keyboard.status(lane.name) == :down
+    and comparing.player_of(side).state.keyboard.status(lane.name) == :down
 
   <div class="lane lane-{role.name}" data-lane={lane.name}>
     <span class="name" class.pressed={@is_down}>{lane_label(lane.name)}</span>
@@ -21,20 +21,20 @@ pub view LaneView(side: Side, lane: Lane, role: Role, children: view()) {
       <BarView side={side} bar={bar} name={lane.name} role={role}/>
     }
     <Lines at={@picture.slivers} class="slivers"/>
-    <Lines at={columns_of(lane.repeats, session.viewport_of(side))} class="repeats"/>
+    <Lines at={columns_of(lane.repeats, comparing.viewport_of(side))} class="repeats"/>
     children()
   </div>
 }
 
 view BarView(side: Side, bar: Bar, name: Str, role: Role) {
   // A label that marks an instant would be in the wrong place if it stuck to the edge.
-  if role is :shortcuts | :text and not session.viewport_of(side).shows(bar.span.from) { return }
+  if role is :shortcuts | :text and not comparing.viewport_of(side).shows(bar.span.from) { return }
   <div
     class="bar"
     class.unknown={bar.span.look == :unknown}
     style.left="{bar.extent.left}%"
     style.width="{bar.extent.width}%"
-    data-tip={tip_for(bar.span, name, role, session.recording_of(side).roll.end)}
+    data-tip={tip_for(bar.span, name, role, comparing.recording_of(side).roll.end)}
   >
     <span>{label_for(bar.span, name, role)}</span>
   </div>

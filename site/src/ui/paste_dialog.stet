@@ -5,7 +5,8 @@ import extra/code_view { CodeField }
 import widgets/dialog
 import ../log/reading { Reading, read_log }
 import ../recording { Recording }
-import ../session
+import ../session/comparing
+import ../session/opening
 import ./format_help { FormatHelp }
 
 const problems_shown = 4
@@ -23,7 +24,7 @@ pub view PasteDialog(on.close) {
     title="Paste a log"
     verb="Open"
     text={edit @first_text}
-    on.open={session.open(value)}
+    on.open={opening.open(value)}
     on.close={on.close()}
   />
 }
@@ -33,7 +34,7 @@ pub view CompareDialog(on.close) {
     title="Compare with another log"
     verb="Compare"
     text={edit @second_text}
-    on.open={session.compare_with(value)}
+    on.open={comparing.begin(value)}
     on.close={on.close()}
   />
 }

@@ -9,7 +9,7 @@ import ../log/plain { write_change, write_log }
 import ../log/reading { read_log }
 import ../log/times { rounded }
 import ../recording { Recording }
-import ../session
+import ../session/opening
 
 // A recording can't be made again, and a stray key can press Cancel, so each is kept as a log.
 var earlier: List<Text> = []
@@ -51,7 +51,7 @@ pub view RecordDialog(on.close) {
   }
 
   fn draw(log: Str) {
-    session.open(Recording("Your keyboard", read_log(log).events))
+    opening.open(Recording("Your keyboard", read_log(log).events))
     close()
   }
 

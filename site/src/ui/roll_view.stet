@@ -2,7 +2,8 @@
 import browser
 import extra/gestures
 import ../compare/comparison { Side }
-import ../session
+import ../session/comparing
+import ../session/cursor
 import ./finding_marks { Outlines, Pins, outlined_in, pinned_in }
 import ./lane_view { LaneView, Role }
 import ./overview { Overview }
@@ -40,14 +41,14 @@ view Surface(side: Side, children: view()) {
 }
 
 fn place_cursor(side: Side, place: F64) {
-  session.lead(side)
-  session.move_to(session.viewport.time_at(place))
+  comparing.lead(side)
+  cursor.move_to(cursor.viewport.time_at(place))
 }
 
 fn follow(side: Side, motion: gestures.Motion, width: F64) {
-  session.lead(side)
-  session.pan(-motion.dx / width)
-  session.zoom_at(motion.x / width, motion.scale)
+  comparing.lead(side)
+  cursor.pan(-motion.dx / width)
+  cursor.zoom_at(motion.x / width, motion.scale)
 }
 
 // A plain turn of the wheel is left to scroll the page.
@@ -67,8 +68,8 @@ view Ruler(side: Side) {
   }
 
   <Scrubber class="ruler" on.mount={measure(element)} on.scrub={place_cursor(side, value)}>
-    for tick in session.viewport_of(side).ticks(@room) {
-      <span class="tick" style.left="{session.viewport_of(side).place_of(tick.time) * 100.0}%">
+    for tick in comparing.viewport_of(side).ticks(@room) {
+      <span class="tick" style.left="{comparing.viewport_of(side).place_of(tick.time) * 100.0}%">
         {tick.label}
       </span>
     }
@@ -76,14 +77,14 @@ view Ruler(side: Side) {
 }
 
 view Cursor(side: Side) {
-  (viewport, time) = (session.viewport_of(side), session.player_of(side).time)
+  (viewport, time) = (comparing.viewport_of(side), comparing.player_of(side).time)
 
   if not viewport.shows(time) { return }
   <div class="cursor" style.left="{viewport.place_of(time) * 100.0}%"></div>
 }
 
 view Lanes(side: Side, outlined: Set<Size>) {
-  recording = session.recording_of(side)
+  recording = comparing.recording_of(side)
   roll = recording.roll
   modifier_count = roll.keys.count((_, lane) => lane.modifier is not none)
 

@@ -1,6 +1,7 @@
 // The lists beside the roll.
 import widgets/tabs
-import ../session
+import ../session/comparing
+import ../session/cursor
 import ./difference_list { DifferenceList }
 import ./event_table { EventTable }
 import ./finding_list { FindingList }
@@ -10,13 +11,13 @@ type Tab = differences | findings | events
 
 pub view SidePanel() {
   var chosen = Tab.findings
-  live shown_tabs = Tab.all.filter(tab => tab != :differences or session.compared is not none)
+  live shown_tabs = Tab.all.filter(tab => tab != :differences or comparing.on_screen is not none)
   live shown = if @shown_tabs.has(@chosen) { @chosen } else { Tab.findings }
 
   task show_new_differences {
-    restart on session.comparisons_begun
+    restart on comparing.times_begun
 
-    if session.compared is not none { @chosen = :differences }
+    if comparing.on_screen is not none { @chosen = :differences }
   }
 
   <aside>
@@ -30,19 +31,19 @@ pub view SidePanel() {
     >
       view label(item) {
         match item {
-          :differences => "Differences ({session.differences.size.with_commas()})"
-          :findings => "Findings ({session.recording.findings.size.with_commas()})"
+          :differences => "Differences ({comparing.differences.size.with_commas()})"
+          :findings => "Findings ({cursor.recording.findings.size.with_commas()})"
           :events => "All events"
         }
       }
     </tabs.Tabs>
     <tabs.Panel id="side" class="contents">
-      if session.compared is not none and @shown != :differences {
-        <p class="muted whose">"Run {session.leader.label}: {session.recording.title}"</p>
+      if comparing.on_screen is not none and @shown != :differences {
+        <p class="muted whose">"Run {comparing.leader.label}: {cursor.recording.title}"</p>
       }
       match @shown {
-        :differences => if session.compared is some(comparison) {
-          <DifferenceList key={session.comparisons_begun} comparison={comparison}/>
+        :differences => if comparing.on_screen is some(comparison) {
+          <DifferenceList key={comparing.times_begun} comparison={comparison}/>
         }
         :findings => <FindingList/>
         :events => <EventTable/>

@@ -4,7 +4,7 @@ import ../key_caps { lit_places, rows }
 import ../log/times { length }
 import ../replay/document { Document }
 import ../replay/keyboard { Status }
-import ../session
+import ../session/comparing
 import ../wording { ending_of, window_name }
 
 const text_shown = 4000
@@ -18,7 +18,7 @@ pub view StatePanel(side: Side) {
 }
 
 view KeyboardPicture(side: Side) {
-  live lit = lit_places(session.player_of(side).state.keyboard)
+  live lit = lit_places(comparing.player_of(side).state.keyboard)
 
   <div class="keyboard" aria-hidden="true">
     for index, row in rows key index {
@@ -37,7 +37,7 @@ view KeyboardPicture(side: Side) {
 }
 
 view Facts(side: Side) {
-  state = session.player_of(side).state
+  state = comparing.player_of(side).state
 
   <dl class="facts">
     <dt>"Focus"</dt>
@@ -66,7 +66,7 @@ view Facts(side: Side) {
 }
 
 view Keys(side: Side, status: Status) {
-  holds = session.player_of(side).state.keyboard.holds
+  holds = comparing.player_of(side).state.keyboard.holds
 
   <dd>
     for name, hold in holds key name {
@@ -74,7 +74,7 @@ view Keys(side: Side, status: Status) {
       <span class="held" class.modifier={hold.modifier is not none}>
         {name}
         if status == :down {
-          <small>" {length(session.player_of(side).time - hold.since)}"</small>
+          <small>" {length(comparing.player_of(side).time - hold.since)}"</small>
         }
       </span>
       " "
@@ -84,7 +84,7 @@ view Keys(side: Side, status: Status) {
 }
 
 view Documents(side: Side) {
-  state = session.player_of(side).state
+  state = comparing.player_of(side).state
 
   <div class="documents">
     for window, document in state.documents key window {

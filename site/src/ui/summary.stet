@@ -4,17 +4,18 @@ import icons { Icon }
 import ../compare/comparison { Side }
 import ../log/plain { write_log }
 import ../log/times { length }
-import ../session
+import ../session/comparing
+import ../session/excerpts
 
 pub view Summary(side: Side) {
-  recording = session.recording_of(side)
+  recording = comparing.recording_of(side)
   keyboard = recording.roll.last_state.keyboard
-  is_compared = session.compared is not none
+  is_compared = comparing.on_screen is not none
   name = if is_compared { "run {side.label}" } else { "this log" }
 
   <div class="summary">
-    if session.excerpted is not none {
-      <button class="small" on.click={session.leave_excerpt()}>
+    if excerpts.is_replaying {
+      <button class="small" on.click={excerpts.back_to_whole_log()}>
         <Icon name={icons.arrow_left}/>"Back to the whole log"
       </button>
     }
@@ -41,7 +42,7 @@ pub view Summary(side: Side) {
           class="ghost icon small"
           aria-label="Close {name}"
           data-tip="Close {name}"
-          on.click={session.close(side)}
+          on.click={comparing.close(side)}
         >
           <Icon name={icons.x}/>
         </button>
@@ -51,9 +52,11 @@ pub view Summary(side: Side) {
 }
 
 view RunBadge(side: Side) {
-  <span class="run-badge" class.leading={side == session.leader}>{side.label}</span>
+  <span class="run-badge" class.leading={side == comparing.leader}>{side.label}</span>
 }
 
 fn download(side: Side) {
-  Files.download(File([write_log(session.recording_of(side).events) + "\n"], "keyboard-events.log"))
+  Files.download(
+    File([write_log(comparing.recording_of(side).events) + "\n"], "keyboard-events.log")
+  )
 }

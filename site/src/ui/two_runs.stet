@@ -2,7 +2,7 @@
 import ../compare/comparison { Comparison, Side }
 import ../compare/report { verdict_of }
 import ../log/times { clock }
-import ../session
+import ../session/comparing
 import ./roll_view { RollView }
 import ./state_panel { StatePanel }
 import ./summary { Summary }
@@ -11,14 +11,14 @@ import ./transport { Transport }
 pub view TwoRuns(comparison: Comparison) {
   <div class="outcome">
     <p role="status" class.warning={comparison.is_too_different}>
-      {verdict_of(comparison, session.differences)}
+      {verdict_of(comparison, comparing.differences)}
     </p>
     <label>
       <input
         type="checkbox"
         role="switch"
-        checked={session.is_cmd_ctrl}
-        on.change={session.set_cmd_is_ctrl(checked)}
+        checked={comparing.is_cmd_ctrl}
+        on.change={comparing.set_cmd_is_ctrl(checked)}
       />
       "Cmd is Ctrl"
     </label>
@@ -30,8 +30,8 @@ pub view TwoRuns(comparison: Comparison) {
           <button
             aria-label="Lead with {side.label}"
             data-tip="Lead with {side.label}"
-            aria-pressed={side == session.leader}
-            on.click={session.lead(side)}
+            aria-pressed={side == comparing.leader}
+            on.click={comparing.lead(side)}
           >
             {side.label}
           </button>
@@ -42,9 +42,9 @@ pub view TwoRuns(comparison: Comparison) {
   for side in Side.all {
     <div
       class="run run-{side.name}"
-      class.leads={side == session.leader}
+      class.leads={side == comparing.leader}
       role="presentation"
-      on.click={session.lead(side)}
+      on.click={comparing.lead(side)}
     >
       <Summary side={side}/>
       <RollView side={side}/>
@@ -57,8 +57,8 @@ pub view TwoRuns(comparison: Comparison) {
 }
 
 view Whereabouts(side: Side) {
-  player = session.player_of(side)
-  role = if side == session.leader { "leads" } else { "follows" }
+  player = comparing.player_of(side)
+  role = if side == comparing.leader { "leads" } else { "follows" }
 
   <p class="whereabouts">
     "{side.label} {role}, at event {player.position.with_commas()} · {clock(player.time)}"
