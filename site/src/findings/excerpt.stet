@@ -1,6 +1,5 @@
 // Cuts a log down to a few events that still show one of its findings.
 import ../log/event { Event, Stroke }
-import ../log/plain { write_line }
 import ../replay/keyboard { longest_repeat_delay }
 import ../replay/player { replayed }
 import ../replay/state { State, after }
@@ -12,6 +11,10 @@ pub const short_enough = 12
 
 // Avoiding new findings can take a try for each event, so that search only looks this far back.
 const nearby_lines = 64
+
+// An excerpt's events, and the finding that they reproduce. Hiding what was typed may have had to
+// tell its keys apart.
+pub data Reproduction { events: List<Event>, finding: Finding, has_keys_apart: Bool = false }
 
 // `context` has lines to keep in any case. If there's a `known`, no other findings are allowed.
 data Goal { finding: Finding, context: List<Int>, known: read Set<Finding>? }
@@ -191,27 +194,4 @@ fn Goal.without_runs(self, events: [Event], run: Size) -> List<Event> {
   }
 
   kept
-}
-
-// An excerpt as a log that can be pasted back in, with each event's line in the original.
-pub fn write_excerpt(events: [Event]) -> Text {
-  width = events.map(event => write_line(event).char_count()).max() else 0
-  events.map(event => "{write_line(event).pad_end(width)} # line {event.line}").join("\n")
-}
-
-// What a reader should know if an excerpt's lines aren't just as the log has them.
-pub fn caveat_for(kept: [Event], events: [Event]) -> Text? {
-  if kept.all(
-    event => events.get(events.partition_point(other => other.line < event.line)) == event
-  ) {
-    return none
-  }
-
-  "A run of repeats is cut short here, so “repeat” was added to those that remain."
-}
-
-// A finding and its excerpt as Markdown, for an issue tracker.
-pub fn write_report(finding: Finding, excerpt: Str, caveats: [Text]) -> Text {
-  report = "**{finding.title()}**\n\n{finding.explanation()}\n\n```\n{excerpt}\n```\n"
-  report + caveats.map(caveat => "\n{caveat}\n").join("")
 }

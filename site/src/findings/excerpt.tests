@@ -1,5 +1,6 @@
 import ../log/reading { read_log }
 import ../replay/helpers { Move, Pause, events_from, events_in }
+import ./bug_report { caveat_on_repeats, write_excerpt }
 
 fn first_excerpt(log: Str) -> List<Text> {
   events = events_in(log)
@@ -123,7 +124,7 @@ test "every excerpt is short, in order, and shows its fault when pasted back" (
 
     // With no long run of repeats, there's no call for a mark.
     expect excerpt == events.filter(event => excerpt.has(event))
-    expect caveat_for(excerpt, events) is none
+    expect caveat_on_repeats(excerpt, events) is none
   }
 }
 
@@ -146,6 +147,6 @@ test "excerpts stay short when keys are held for a long time" (steps: FewSteps) 
   known = Set.of(findings_in(events))
   for finding in known {
     excerpt = checked_excerpt(events, finding, known)
-    expect (caveat_for(excerpt, events) is none) == excerpt.all(event => events.has(event))
+    expect (caveat_on_repeats(excerpt, events) is none) == excerpt.all(event => events.has(event))
   }
 }

@@ -4,7 +4,7 @@ import ../log/event { Change, Event, Stroke }
 import ../log/key_names { is_one_character }
 import ../log/keys { Key }
 import ./checks { findings_in }
-import ./excerpt { short_enough }
+import ./excerpt { Reproduction, short_enough }
 import ./finding { Fault, Finding }
 
 part hiding_promises
@@ -12,45 +12,37 @@ part hiding_promises
 // There's one for the key that's blamed, and one for each of an excerpt's events.
 const stand_ins: List<Text> = "XYZWVUTSRQPON".chars.list().map(letter => "Key{letter}")
 
-// An excerpt's events, and the finding that they reproduce.
-pub data Reproduction { events: List<Event>, finding: Finding, has_keys_apart: Bool = false }
-
 // One name for every key can lose a finding, as when a stuck key takes another's release for its
 // own. Only then are the keys told apart.
-pub fn Reproduction.hidden(self) -> Reproduction {
-  require @events.size <= short_enough
+pub fn hide_typing(logged: Reproduction) -> Reproduction {
+  require logged.events.size <= short_enough
   claim findings_in(result.events).has(result.finding)
-  claim hides_finding(result.finding, @finding)
-  claim result.events.size == @events.size and every at in 0..@events.size {
-    hides_event(result.events[at], @events[at], result.has_keys_apart)
+  claim hides_finding(result.finding, logged.finding)
+  claim result.events.size == logged.events.size and every at in 0..logged.events.size {
+    hides_event(result.events[at], logged.events[at], result.has_keys_apart)
   }
 
-  claim result.has_keys_apart == not @with_stand_ins([]).reproduces()
+  claim result.has_keys_apart == not reproduces(with_stand_ins(logged, []))
 
-  alike = @with_stand_ins([])
-  if alike.reproduces() { return alike }
+  alike = with_stand_ins(logged, [])
+  if reproduces(alike) { return alike }
 
-  apart = @with_stand_ins(@hidden_keys())
-  if not apart.reproduces() { panic("the checks never go by which character a key is") }
+  apart = with_stand_ins(logged, hidden_keys(logged))
+  if not reproduces(apart) { panic("the checks never go by which character a key is") }
   apart
 }
 
-pub fn Reproduction.caveat(self) -> Text? {
-  if not @has_keys_apart { return none }
-  "This needs its keys told apart, so KeyX, KeyY and so on stand in for the real ones."
-}
-
-fn Reproduction.reproduces(self) -> Bool { findings_in(@events).has(@finding) }
+fn reproduces(shown: Reproduction) -> Bool { findings_in(shown.events).has(shown.finding) }
 
 // The key that's blamed is first, so that the sentence always calls it KeyX.
-fn Reproduction.hidden_keys(self) -> List<Text> {
-  claim if @finding.fault is :of_key(key, _) and is_one_character(key.name) {
+fn hidden_keys(logged: Reproduction) -> List<Text> {
+  claim if logged.finding.fault is :of_key(key, _) and is_one_character(key.name) {
     result.first() == key.name
   }
 
   var names = List<Text>()
-  if @finding.fault is :of_key(key, _) and is_one_character(key.name) { names.push(key.name) }
-  for event in @events {
+  if logged.finding.fault is :of_key(key, _) and is_one_character(key.name) { names.push(key.name) }
+  for event in logged.events {
     name = event.stroke()?.key.name else continue
     if is_one_character(name) and not names.has(name) { names.push(name) }
   }
@@ -59,10 +51,10 @@ fn Reproduction.hidden_keys(self) -> List<Text> {
 }
 
 // Each key in `apart` has a stand-in of its own. If there are none, all share the first.
-fn Reproduction.with_stand_ins(self, apart: [Text]) -> Reproduction {
+fn with_stand_ins(logged: Reproduction, apart: [Text]) -> Reproduction {
   Reproduction {
-    events: @events.map(event => Event { ..event, change: hide_change(event.change, apart) }),
-    finding: Finding { ..@finding, fault: hide_fault(@finding.fault, apart) },
+    events: logged.events.map(event => Event { ..event, change: hide_change(event.change, apart) }),
+    finding: Finding { ..logged.finding, fault: hide_fault(logged.finding.fault, apart) },
     has_keys_apart: not apart.is_empty(),
   }
 }

@@ -2,13 +2,14 @@ import ../log/plain { write_line }
 import ../log/reading { read_log }
 import ../replay/helpers { Move, Pause, events_from, events_in }
 import ../replay/state { State, after }
-import ./excerpt { excerpt_of, write_excerpt, write_report }
+import ./bug_report { write_excerpt, write_report }
+import ./excerpt { excerpt_of }
 
 fn first_hidden(log: Str) -> Reproduction {
   events = events_in(log)
   findings = findings_in(events)
   kept = excerpt_of(events, findings[0], Set.of(findings)) else panic("it has no excerpt")
-  Reproduction { events: kept, finding: findings[0] }.hidden()
+  hide_typing(Reproduction { events: kept, finding: findings[0] })
 }
 
 fn Reproduction.log(self) -> Text { @events.map(write_line).join("; ") }
@@ -114,7 +115,7 @@ test "keys read alike if the finding survives, even where that adds another" {
 
 test "the longest excerpt has a stand-in for each of its keys" {
   events = events_in(List.filled_by(12, at => "{at * 300} down {Char(u8(97 + at))}").join(";"))
-  hidden = Reproduction { events, finding: findings_in(events)[1] }.hidden()
+  hidden = hide_typing(Reproduction { events, finding: findings_in(events)[1] })
   expect Set.of(hidden.events.filter_map(event => event.stroke()?.key.name)).size == 12
 }
 
@@ -146,7 +147,7 @@ fn checked_reports(events: [Event]) -> List<Text> {
   known = Set.of(findings_in(events))
   findings_in(events).map(finding => {
     kept = excerpt_of(events, finding, known) else panic("line {finding.line} has no excerpt")
-    hidden = Reproduction { events: kept, finding }.hidden()
+    hidden = hide_typing(Reproduction { events: kept, finding })
     text = write_excerpt(hidden.events)
     expect findings_in(read_log(text).events).any(
       found => found.fault == hidden.finding.fault

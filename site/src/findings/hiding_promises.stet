@@ -38,7 +38,7 @@ spec fn hides_finding(shown: Finding, logged: Finding) -> Bool {
 pub proof fn typing_leaves_no_trace(one: Reproduction, other: Reproduction) {
   require one.events.size == other.events.size and one.events.size <= short_enough
   require every at in 0..one.events.size { differ_only_in_typing(one.events[at], other.events[at]) }
-  claim if one.hidden() returns shown and other.hidden() returns also {
+  claim if hide_typing(one) returns shown and hide_typing(other) returns also {
     shown.has_keys_apart or also.has_keys_apart or shown.events == also.events
   }
 }

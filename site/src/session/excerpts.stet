@@ -1,6 +1,7 @@
 // Whether excerpts hide what was typed, and the one that's being replayed in place of its log.
-import ../findings/excerpt { write_excerpt }
-import ../findings/hiding { Reproduction }
+import ../findings/bug_report { write_excerpt }
+import ../findings/excerpt { Reproduction }
+import ../findings/hiding { hide_typing }
 import ../log/reading { read_log }
 import ../recording { Recording }
 import ./cursor
@@ -21,7 +22,7 @@ pub fn set_typing_hidden(is_on: Bool) {
 
 // Whatever shows, copies or replays an excerpt takes it from here.
 pub fn as_shown(logged: Reproduction) -> Reproduction {
-  if @is_typing_hidden { logged.hidden() } else { logged }
+  if @is_typing_hidden { hide_typing(logged) } else { logged }
 }
 
 pub fn start_replay(index: Size, logged: Reproduction) {

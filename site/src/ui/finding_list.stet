@@ -2,9 +2,9 @@
 import icons { Icon }
 import extra/code_view
 import widgets/toasts
-import ../findings/excerpt { caveat_for, excerpt_of, short_enough, write_excerpt, write_report }
+import ../findings/bug_report { caveat_on_keys, caveat_on_repeats, write_excerpt, write_report }
+import ../findings/excerpt { Reproduction, excerpt_of, short_enough }
 import ../findings/finding { Finding }
-import ../findings/hiding { Reproduction }
 import ../log/times { clock }
 import ../session/cursor
 import ../session/excerpts
@@ -69,8 +69,8 @@ view Excerpt(index: Size, finding: Finding) {
 view Listing(index: Size, logged: Reproduction) {
   live shown = excerpts.as_shown(logged)
   live text = write_excerpt(@shown.events)
-  live about_repeats = caveat_for(logged.events, cursor.recording.events)
-  live caveats = [@about_repeats, @shown.caveat()].filter_map(caveat => caveat)
+  live about_repeats = caveat_on_repeats(logged.events, cursor.recording.events)
+  live caveats = [@about_repeats, caveat_on_keys(@shown)].filter_map(caveat => caveat)
   live marked = @shown.events.count(event => event.line <= @shown.finding.line)
 
   action copy_report() {
