@@ -1,10 +1,10 @@
 // What two runs did differently.
 import icons { Icon }
-import widgets/toasts
 import ../compare/comparison { Comparison, Side }
 import ../compare/differences { Difference }
 import ../compare/report { lines_for, sentence_for, write_report }
 import ../session/comparing
+import ./copying { copy_as }
 
 // A step can have thousands of unpaired presses, which are only all shown once it's chosen.
 const longest_heading = 160
@@ -13,13 +13,7 @@ pub view DifferenceList(comparison: Comparison) {
   action copy_list() {
     skip if running
 
-    if await Clipboard.write(
-      write_report(comparison, comparing.differences, comparing.is_cmd_ctrl)
-    ) {
-      toasts.show("Copied as text.", kind: :success)
-    } else {
-      toasts.show("This browser wouldn't copy it.", kind: :error)
-    }
+    await copy_as("text", write_report(comparison, comparing.differences, comparing.is_cmd_ctrl))
   }
 
   <div class="tools">

@@ -83,6 +83,7 @@ test "the list can be copied" {
     "0 down Y; 10 up Y; 200 down X; 210 up X",
   )
   tab.click("Copy the list")
+  expect tab.is_visible("Copied as text.")
   expect tab.copied() == """
     Run A: Your log
     Run B: Your log

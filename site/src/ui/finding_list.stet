@@ -1,13 +1,13 @@
 // The findings, and the excerpt of the one that's chosen.
 import icons { Icon }
 import extra/code_view
-import widgets/toasts
 import ../findings/bug_report { caveat_on_keys, caveat_on_repeats, write_excerpt, write_report }
 import ../findings/excerpt { Reproduction, excerpt_of, short_enough }
 import ../findings/finding { Finding }
 import ../log/times { clock }
 import ../session/cursor
 import ../session/excerpts
+import ./copying { copy_as }
 import ./following { follow_row }
 
 pub view FindingList() {
@@ -76,11 +76,7 @@ view Listing(index: Size, logged: Reproduction) {
   action copy_report() {
     skip if running
 
-    if await Clipboard.write(write_report(@shown.finding, @text, @caveats)) {
-      toasts.show("Copied as Markdown.", kind: :success)
-    } else {
-      toasts.show("This browser wouldn't copy it.", kind: :error)
-    }
+    await copy_as("Markdown", write_report(@shown.finding, @text, @caveats))
   }
 
   <div class="excerpt">

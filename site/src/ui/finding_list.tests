@@ -23,6 +23,7 @@ test "an excerpt can be copied, replayed by itself, and left again" {
   tab = open_log(log)
   tab.click("Next finding")
   tab.click("Copy a bug report")
+  expect tab.is_visible("Copied as Markdown.")
   expect tab.copied() == """
     **Stuck modifier**
 
