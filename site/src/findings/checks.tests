@@ -1,5 +1,5 @@
 import ../log/event { Mark }
-import ../replay/helpers { Move, Pause, events_from, events_in }
+import ../replay/helpers { Move, Pause, events_from, events_in, replay }
 
 fn report(log: Str) -> List<Text> {
   findings_in(events_in(log)).map(found => "{found.line} {found.title()}: {found.explanation()}")
@@ -40,8 +40,7 @@ test "Caps Lock can serve as Ctrl" {
 // The findings' titles, the presses, and each key's status at the end.
 fn outcome(lines: [Text]) -> (List<Text>, Int, List<Text>) {
   events = events_in(lines.join(";"))
-  var state = State {}
-  for event in events { state = after(state, event) }
+  state = replay(events)
   (
     findings_in(events).map(found => found.title()),
     state.keyboard.presses,

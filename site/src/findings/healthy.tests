@@ -3,8 +3,7 @@ import ../log/event { Event }
 import ../log/keys { Key }
 import ../log/plain { write_log }
 import ../log/reading { read_log }
-import ../replay/helpers { events_in }
-import ../replay/player { Player }
+import ../replay/helpers { counts_in, events_in, replay }
 import ./checks { findings_in }
 import ./desktop { Act, Desktop, System, Wait, alt_graph, busy_runs }
 
@@ -16,7 +15,7 @@ fn expect_healthy(system: System, acts: [Act]) {
 
   // Without marks, what was done to a key in another app can only be guessed.
   if system.repeats == :marked or not acts.has(:go(:elsewhere)) {
-    expect counts(desktop.events) == (desktop.presses, desktop.repeats)
+    expect counts_in(replay(desktop.events)) == (desktop.presses, desktop.repeats)
   }
 }
 
@@ -32,12 +31,6 @@ test "so has a busy one, on each kind of system" (seed: Int) {
   for (system, acts) in busy_runs(seed) { expect_healthy(system, acts) }
 }
 
-fn counts(events: [Event]) -> (Int, Int) {
-  var player = Player(Frozen.of(events))
-  player.jump_to(events.size)
-  (player.state.keyboard.presses, player.state.keyboard.repeats)
-}
-
 test "however late the app stamps its own events, the same presses and repeats are read" (
   seed: Int,
   lag: Wait,
@@ -51,7 +44,7 @@ test "however late the app stamps its own events, the same presses and repeats a
       if is_prompt { event } else { Event { ..event, time: event.time + lag.length } }
     })
 
-    expect counts(read_log(write_log(late)).events) == counts(desktop.events)
+    expect counts_in(replay(read_log(write_log(late)).events)) == counts_in(replay(desktop.events))
   }
 }
 

@@ -1,11 +1,11 @@
-import ../replay/state { State, after }
+import ../replay/helpers { replay }
 import ./keys { Key }
 import ./plain { write_change }
 
 test "a replay types what the field held, whatever the edits were" (versions: List<Text>) {
-  var capture = Capture(), state = State {}
+  var capture = Capture()
   for version in versions { capture.catch_up(0, version) }
-  for event in capture.events { state = after(state, event) }
+  state = replay(capture.events)
   expect (state.documents.get("")?.text else "") == (versions.last() else "")
 }
 

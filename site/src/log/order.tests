@@ -1,5 +1,4 @@
-import ../replay/helpers { FewKeys }
-import ../replay/state { State, after }
+import ../replay/helpers { FewKeys, counts_in, replay_each }
 import ./reading { read_log }
 
 // Some of these are far enough apart to look like another day, if they're written as times of day.
@@ -79,15 +78,13 @@ fn log_of(entries: [(Stamp, Entry)], is_time_of_day: Bool, has_app_between: Bool
 }
 
 // The time of each key event, with the presses and repeats so far.
-fn counted(log: Str) -> List<(Int, Int, Int)> {
+fn counted(log: Str) -> List<(Int, (Int, Int))> {
   reading = read_log(log)
   expect reading.problems.is_empty()
-  var state = State {}, counts = List<(Int, Int, Int)>()
-  for event in reading.events {
-    state = after(state, event)
-    if event.stroke() is none { continue }
-    counts.push((event.time, state.keyboard.presses, state.keyboard.repeats))
-  }
+  var counts = List<(Int, (Int, Int))>()
+  _ = replay_each(reading.events, (event, state) => {
+    if event.stroke() is not none { counts.push((event.time, counts_in(state))) }
+  })
 
   counts
 }

@@ -1,6 +1,8 @@
+// How the tests write a log, generate one and replay it.
 import ../log/event { Change, Event, Mark, Stroke }
 import ../log/keys { Key, Modifier }
 import ../log/reading { read_log }
+import ./state { State, after }
 
 // Reads a log whose lines are separated by semicolons.
 pub fn events_in(log: Str) -> List<Event> {
@@ -8,6 +10,26 @@ pub fn events_in(log: Str) -> List<Event> {
   expect reading.problems.is_empty()
   reading.events
 }
+
+// Calls `look` with each event and the state just after it, and returns the last state.
+pub fn replay_each(events: [Event], look: fn(Event, State)) -> State {
+  var state = State {}
+  for event in events {
+    state = after(state, event)
+    look(event, state)
+  }
+
+  state
+}
+
+pub fn replay(events: [Event]) -> State {
+  replay_each(events, (_, _) => {})
+}
+
+pub fn state_after(log: Str) -> State { replay(events_in(log)) }
+
+// The presses and the repeats so far.
+pub fn counts_in(state: State) -> (Int, Int) { (state.keyboard.presses, state.keyboard.repeats) }
 
 // Generated logs have few keys and windows, so that their events often bear on each other.
 pub table FewKeys | code: Str {

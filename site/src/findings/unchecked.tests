@@ -1,5 +1,6 @@
-import ./replay/helpers { events_in }
-import ./samples/samples { Sample }
+import ../recording { Recording }
+import ../replay/helpers { events_in }
+import ../samples/samples { Sample }
 
 fn notices(log: Str) -> List<Text> { Recording("", events_in(log)).caveats }
 
