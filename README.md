@@ -309,10 +309,10 @@ the right move, and that the cursor and the roll have the same log, is only test
 
 **Automatic repeats never count as new presses.** Proved for a hold of any length, with any mix of
 marked repeats, unmarked ones at most 2 s apart, and X11's pairs from 150 ms after the first `down`
-(`replay/runs.stet`). Other events may come in between, even a change of focus. But unmarked repeats
+(`replay/promises/repeats.stet`). Other events may come in between, even a change of focus. But unmarked repeats
 aren't covered once another key is typed, or the held modifier's flag is cleared. An X11 pair is also
-proved to be a repeat if its key was up or never seen, or has just repeated that way
-(`replay/promises.stet`). Other pairs are only tested. Some repeats do count: see "Limits" and above.
+proved to be a repeat if its key was up or never seen, or has just repeated that way.
+Other pairs are only tested. Some repeats do count: see "Limits" and above.
 
 **Real presses aren't lost to that rule.** A `down` that isn't marked as a repeat is proved to count
 once if it's the key's first event, or comes after its release: a millisecond or more later for an
@@ -321,7 +321,7 @@ second press with no release is only tested.
 
 **A shortcut is reported if it uses a modifier that its keystroke's flags say was off.** Proved of the
 list of findings, for any log, as long as no event between the two is a `focus` or a `blur`, or has
-that modifier's key or flag (`findings/promises.stet`). That includes `CmdOrCtrl`, when both were off.
+that modifier's key or flag (`findings/promises/`). That includes `CmdOrCtrl`, when both were off.
 It's also proved that a shortcut is never blamed on a modifier that's shown as down, or was at its
 keystroke. That it's reported after a keystroke or a repeat with no flags, a late `blur` or a second
 `focus` is only tested, and so is the notice about unchecked names.
@@ -332,18 +332,18 @@ when there's no composition, or once the focus has come back to an unknown one. 
 becomes unknown, and its other findings, are only tested.
 
 **A key that's down when the focus leaves is unknown until another event settles it.** Proved of the
-state (`replay/promises.stet`). The key becomes unknown, and its own next event settles it. Nothing
+state (`replay/promises/unknown_keys.stet`). The key becomes unknown, and its own next event settles it. Nothing
 else does, except that another key's flags can settle a modifier. Shift is then up if they lack it,
 and down if they have it and the other Shift key is up. The other Shift key's own flags settle
 nothing. The same goes for Ctrl, Alt and Meta.
 
 **A key that has been quiet for too long when the focus leaves is reported.** It's proved that a change
 of focus which ends such a key's hold reports it, leaves it unknown, and blames no other key
-(`findings/promises.stet`). Working out when the key went quiet is only tested.
+(`findings/promises/`). Working out when the key went quiet is only tested.
 
 **AltGr's Ctrl key isn't blamed.** Proved where the Ctrl key is down, and AltGraph goes down with flags
 that lack Ctrl. That event doesn't blame Ctrl, and nor does Ctrl's repeat or release if it comes
-straight after (`findings/promises.stet`). The proof doesn't cover a Ctrl key that's unknown. Other
+straight after (`findings/promises/`). The proof doesn't cover a Ctrl key that's unknown. Other
 events in between are only tested, and so is that a second release is still reported. "Limits" says
 when Ctrl can be blamed.
 
@@ -365,7 +365,7 @@ text was typed,** except by a shortcut's name. This goes by a key's name, so `SD
 `GLFW_KEY_P` aren't hidden.
 
 - Proved of an excerpt and its finding: each such key becomes `KeyX`, each character of text becomes
-  `x`, and nothing else changes (`findings/hiding_promises.stet`). So the same excerpt with other
+  `x`, and nothing else changes (`findings/promises/hiding.stet`). So the same excerpt with other
   keys, and other text of the same length, is hidden to the very same events.
 - The exception is where `KeyX` alone would lose the finding. There it's proved that each such key gets
   a stand-in, and that the blamed one's is `KeyX`. That the other stand-ins don't give the real keys

@@ -8,8 +8,8 @@ import ../replay/player { replayed, replays }
 import ../replay/state { State, after }
 import ./finding { CompositionFault, Fault, Finding, KeyFault }
 
-part promises
-part proofs/checks
+part promises/quiet_keys, promises/alt_graph, promises/shortcuts
+part proofs/quiet_keys, proofs/shortcuts
 
 // People hold a modifier while they choose a window to switch to, and it may not repeat.
 const longest_window_switch = 10_000
@@ -67,6 +67,10 @@ spec fn is_found(finding: Finding, events: [Event]) -> Bool {
 spec fn is_found_at(finding: Finding, state: State, event: Event) -> Bool {
   check(state, event) returns _
     and any cause in check(state, event) { finding == cause.exposed_by(event, state.focus.window) }
+}
+
+spec fn is_at(finding: Finding, event: Event) -> Bool {
+  finding.line == event.line and finding.time == event.time
 }
 
 fn Cause.shows_in_every_stroke(self) -> Bool {

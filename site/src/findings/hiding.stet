@@ -7,7 +7,7 @@ import ./checks { findings_in }
 import ./excerpt { Reproduction, short_enough }
 import ./finding { Fault, Finding }
 
-part hiding_promises
+part promises/hiding
 
 // There's one for the key that's blamed, and one for each of an excerpt's events.
 const stand_ins: List<Text> = "XYZWVUTSRQPON".chars.list().map(letter => "Key{letter}")

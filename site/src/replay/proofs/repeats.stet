@@ -1,5 +1,5 @@
-// The lemmas behind runs.stet. Each follows one fact about a key through the log.
-part of runs
+// The lemmas behind promises/repeats.stet. Each follows one fact about a key through the log.
+part of promises
 
 proof fn others_leave_alone(state: State, event: Event, key: Key) {
   require not names(event, key)

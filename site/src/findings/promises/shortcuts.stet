@@ -1,49 +1,5 @@
-// The rules about quiet keys, AltGr and shortcuts, proved of the findings that are listed for any
-// log.
+// What's proved of shortcuts: first which are reported, and then which never are.
 part of checks
-
-// No change of focus takes a key that has been quiet for too long off the roll without a finding.
-pub proof fn quiet_keys_are_listed(events: [Event], at: Int, name: Text) {
-  require 0 <= at < events.size and replays(events) and events[at].stroke() is none
-  require is_overdue(replayed(events, at), name, events[at].time)
-  require replayed(events, at + 1).keyboard.status(name) != :down
-  claim replayed(events, at + 1).keyboard.status(name) == :unknown
-  claim if findings_in(events) returns findings {
-    any finding in findings { is_at(finding, events[at]) and blames(finding.fault, name) }
-  }
-
-  if findings_in(events) returns _ {
-    what_is_overdue_is_blamed(replayed(events, at), events[at], name)
-  }
-}
-
-// Nor does it blame any other key. So a key that it has made unknown isn't blamed by the next.
-pub proof fn only_quiet_keys_are_blamed(state: State, event: Event, name: Text) {
-  require event.change is :focus(_) | :blur(_)
-  claim every cause in check(state, event) {
-    if blames(cause.fault, name) {
-      is_overdue(state, name, event.time) and after(state, event).keyboard.status(name) == :unknown
-    }
-  }
-}
-
-// AltGraph without Ctrl's flag settles a held Ctrl key as up. Neither that nor the key's next event
-// blames Ctrl, whether it's a repeat or a release.
-pub proof fn alt_graph_spares_ctrl(state: State, alt_graph: Event, ctrl: Event, name: Text) {
-  require state.keyboard.holds.get(name) is some(hold)
-    and hold.modifier == :ctrl
-    and hold.status == :down
-  require is_typed_without(alt_graph, :ctrl) and alt_graph.stroke()?.key.name == "AltGraph"
-  require ctrl.stroke()?.key == Key { name, modifier: :ctrl }
-
-  // No log makes AltGraph itself a Ctrl key.
-  require name != "AltGraph" and state.keyboard.holds.get("AltGraph")?.modifier != :ctrl
-
-  spec settled = after(state, alt_graph)
-  claim settled.keyboard.status(name) == :up
-  claim every cause in check(state, alt_graph) { not blames_ctrl(cause.fault) }
-  claim every cause in check(settled, ctrl) { not blames_ctrl(cause.fault) }
-}
 
 // Whatever came before a keystroke, its shortcut can't use a modifier that its flags say is off.
 pub proof fn stuck_modifiers_are_reported(
@@ -179,16 +135,6 @@ pub proof fn held_modifiers_are_not_blamed(
   what_was_held_is_spared(replayed(events, at), events[at], modifier)
 }
 
-spec fn is_overdue(state: State, name: Text, time: Int) -> Bool {
-  state.keyboard.holds.get(name) is some(hold)
-    and hold.status == :down
-    and time - hold.heard > if hold.modifier is none { 2000 } else { 10_000 }
-}
-
-spec fn blames(fault: Fault, name: Text) -> Bool { fault is :of_key(key, _) and key.name == name }
-
-spec fn blames_ctrl(fault: Fault) -> Bool { fault is :of_key(key, _) and key.modifier == :ctrl }
-
 spec fn spares(fault: Fault, modifier: Modifier) -> Bool {
   match fault {
     :of_key(key, :shortcut_after_release(_) | :shortcut_while_unknown(_)) =>
@@ -200,10 +146,6 @@ spec fn spares(fault: Fault, modifier: Modifier) -> Bool {
 
 spec fn is_keystroke(event: Event) -> Bool {
   event.change is :down(stroke) and stroke.key.modifier is none
-}
-
-spec fn is_at(finding: Finding, event: Event) -> Bool {
-  finding.line == event.line and finding.time == event.time
 }
 
 spec fn is_typed_without(event: Event, modifier: Modifier) -> Bool {

@@ -1,12 +1,7 @@
-// The rule about repeats, proved over the whole run of a held key. What's supposed of the run is
-// all in the log's own terms, and none of it comes from the code that counts presses.
-import ../log/event { Event, Stroke, is_by_time }
-import ../log/keys { Key }
-import ./keyboard { Keyboard }
-import ./player { replayed, replays }
-import ./state { State, after }
-
-part proofs/runs
+// Repeats never count as presses, and real presses aren't lost to that rule. It's proved first over
+// whole logs, where all that's supposed is in the log's own terms, and none of it comes from the
+// code that counts presses. Then come the cases that hold from any state.
+part of promises
 
 // From a key-down at `first` to just before `end`, a key that only repeats adds no presses. That's
 // however long it's held, whichever ways its repeats come, and whatever else happens meanwhile.
@@ -43,6 +38,82 @@ pub proof fn later_presses_count(events: [Event], key: Key, released: Int, at: I
   claim presses_at(events, at) == 1
 
   stays_released(events, key, released, at)
+}
+
+// Only a key-down can count as a press, and never one that's marked as a repeat.
+pub proof fn marked_repeats_are_not_presses(state: State, event: Event) {
+  spec may_count = event.change is :down(stroke) and stroke.mark != :repeat
+  claim if not may_count {
+    after(state, event).keyboard.presses == state.keyboard.presses
+  }
+}
+
+// Holding a key doesn't add presses in a log that doesn't mark its repeats.
+pub proof fn unmarked_repeats_are_not_presses(
+  state: State,
+  stroke: Stroke,
+  first: Time,
+  next: Time,
+) {
+  require stroke.mark == :unmarked and next - first <= 2000
+
+  spec held = after(state, Event { time: first, change: :down(stroke) })
+  claim after(held, Event { time: next, change: :down(stroke) }).keyboard.presses
+    == held.keyboard.presses
+}
+
+// The release and press that X11 sends for each repeat add no press.
+pub proof fn paired_repeats_are_not_presses(state: State, stroke: Stroke, time: Time) {
+  require stroke.key.modifier is none and stroke.mark != :repeat
+  require state.keyboard.holds.get(stroke.key.name) is some(hold) and time - hold.since >= 150
+
+  spec released = after(state, Event { time, change: :up(stroke) })
+  claim after(released, Event { time, change: :down(stroke) }).keyboard.presses
+    == state.keyboard.presses
+}
+
+// That holds with no press in the log too, whatever the focus does between the pair's halves.
+pub proof fn pairs_need_no_press(state: State, stroke: Stroke, time: Time, between: Change) {
+  require stroke.key.modifier is none and state.keyboard.status(stroke.key.name) == :up
+  require between is not :down(_) | :up(_)
+
+  spec released = after(state, Event { time, change: :up(stroke) })
+  spec moved = after(released, Event { time, change: between })
+  claim after(moved, Event { time, change: :down(stroke) }).keyboard.presses
+    == state.keyboard.presses
+}
+
+// Once a pair has been a repeat, so is the next, however soon it comes.
+pub proof fn pairs_go_on_repeating(state: State, stroke: Stroke, first: Time, next: Time) {
+  require stroke.key.modifier is none and first <= next
+
+  spec once = after_pair(state, stroke, first)
+  claim if once.keyboard.presses == state.keyboard.presses {
+    after_pair(once, stroke, next).keyboard.presses == state.keyboard.presses
+  }
+}
+
+// But a script's double letter is two presses.
+pub proof fn double_letters_count(state: State, stroke: Stroke, first: Time, next: Time) {
+  require stroke.mark != :repeat and next - first < 150
+
+  spec once = after(state, Event { time: first, change: :down(stroke) })
+  claim if once.keyboard.presses > state.keyboard.presses {
+    after_pair(once, stroke, next).keyboard.presses == state.keyboard.presses + 2
+  }
+}
+
+// A real press isn't lost to those rules. A key that was up a moment ago counts once, and so does
+// a modifier that was let go at this very instant.
+pub proof fn real_presses_count(state: State, stroke: Stroke, time: Time) {
+  require stroke.mark != :repeat and state.keyboard.status(stroke.key.name) == :up
+  require stroke.key.modifier is not none or state.keyboard.latest(stroke.key.name)?.heard != time
+  claim after(state, Event { time, change: :down(stroke) }).keyboard.presses
+    == state.keyboard.presses + 1
+}
+
+fn after_pair(state: State, stroke: Stroke, time: Time) -> State {
+  after(after(state, Event { time, change: :up(stroke) }), Event { time, change: :down(stroke) })
 }
 
 spec fn presses_at(events: [Event], at: Int) -> Int {
