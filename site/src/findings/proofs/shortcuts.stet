@@ -1,6 +1,12 @@
 // The lemmas behind promises/shortcuts.stet.
 part of checks
 
+proof fn is_left_off(state: State, event: Event, modifier: Modifier) {
+  require is_typed_without(event, modifier)
+    or (state.keystroke.lacks.has(modifier) and leaves_off(event, modifier))
+  claim after(state, event).keystroke.lacks.has(modifier)
+}
+
 proof fn stays_off(events: [Event], keystroke: Int, count: Int, modifier: Modifier) {
   require replays(events)
     and 0 <= keystroke < count <= events.size
@@ -10,6 +16,7 @@ proof fn stays_off(events: [Event], keystroke: Int, count: Int, modifier: Modifi
   claim replayed(events, count).keystroke.lacks.has(modifier)
 
   if count > keystroke + 1 { stays_off(events, keystroke, count - 1, modifier) }
+  is_left_off(replayed(events, count - 1), events[count - 1], modifier)
 }
 
 proof fn what_is_off_is_blamed(state: State, event: Event, name: Text, modifier: Modifier) {
@@ -81,6 +88,16 @@ spec fn was_held(state: State, modifier: Modifier) -> Bool {
   state.keystroke.held.has(modifier) and not state.keystroke.lacks.has(modifier)
 }
 
+proof fn is_left_held(state: State, event: Event, modifier: Modifier) {
+  require if is_keystroke(event) {
+    is_down(after(state, event), modifier) and is_up_if_off(after(state, event))
+  } else {
+    was_held(state, modifier)
+  }
+
+  claim was_held(after(state, event), modifier)
+}
+
 proof fn stays_held(events: [Event], keystroke: Int, count: Int, modifier: Modifier) {
   require replays(events) and 0 <= keystroke < count <= events.size
   require is_keystroke(events[keystroke]) and is_down(replayed(events, keystroke + 1), modifier)
@@ -93,6 +110,8 @@ proof fn stays_held(events: [Event], keystroke: Int, count: Int, modifier: Modif
   } else {
     what_is_off_is_up(events, count)
   }
+
+  is_left_held(replayed(events, count - 1), events[count - 1], modifier)
 }
 
 proof fn what_was_held_is_spared(state: State, event: Event, modifier: Modifier) {
