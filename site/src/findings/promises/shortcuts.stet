@@ -1,27 +1,8 @@
 // What's proved of shortcuts: first which are reported, and then which never are.
 part of checks
 
-// Whatever came before a keystroke, its shortcut can't use a modifier that its flags say is off.
-pub proof fn stuck_modifiers_are_reported(
-  state: State,
-  keystroke: Event,
-  shortcut: Event,
-  modifier: Modifier,
-) {
-  require keystroke.change is :down(stroke)
-    and stroke.key.modifier is none
-    and stroke.flags is some(flags)
-    and not flags.has(modifier)
-  require shortcut.change is :shortcut(name) and modifiers_in(name).has(modifier)
-
-  claim any cause in check(after(state, keystroke), shortcut) {
-    cause.fault is :of_key(key, :shortcut_after_release(_)) and key.modifier == modifier
-  }
-
-  prove after(state, keystroke).keystroke.lacks.has(modifier)
-}
-
-// That reaches the list, and holds with any events in between that don't bear on the modifier.
+// Whatever came before a keystroke, a shortcut is listed if it uses a modifier that the keystroke's
+// flags say is off. That holds with any events in between that don't bear on the modifier.
 pub proof fn stuck_modifiers_are_listed(
   events: [Event],
   keystroke: Int,

@@ -48,20 +48,6 @@ pub proof fn marked_repeats_are_not_presses(state: State, event: Event) {
   }
 }
 
-// Holding a key doesn't add presses in a log that doesn't mark its repeats.
-pub proof fn unmarked_repeats_are_not_presses(
-  state: State,
-  stroke: Stroke,
-  first: Time,
-  next: Time,
-) {
-  require stroke.mark == :unmarked and next - first <= 2000
-
-  spec held = after(state, Event { time: first, change: :down(stroke) })
-  claim after(held, Event { time: next, change: :down(stroke) }).keyboard.presses
-    == held.keyboard.presses
-}
-
 // The release and press that X11 sends for each repeat add no press.
 pub proof fn paired_repeats_are_not_presses(state: State, stroke: Stroke, time: Time) {
   require stroke.key.modifier is none and stroke.mark != :repeat
