@@ -351,7 +351,7 @@ when Ctrl can be blamed.
 that logs four kinds of repeats, with and without flags (`findings/desktop.tests`). A healthy run may
 only report keys that were held quietly for too long before a switch. With any of 14 faults planted,
 it has to report that one too, at the right line and with the time of its cause. The model leaves out
-the healthy keyboards in "Limits", and those whose keys are remapped, which `log/dom.tests` draws.
+the healthy keyboards in "Limits", and those whose keys are remapped, which `log/browser_keys.tests` draws.
 
 **Each inconsistency has an excerpt of at most 12 events that reproduces it.** The size and the finding
 are checked on every call, and it's proved that no excerpt gets past that check. It's also proved that

@@ -1,25 +1,33 @@
 // Events as JSON objects with the DOM's own field names, as Electron or a web view would log them.
 import json
-import ../replay/keyboard { longest_repeat_delay }
-import ./event { Change, Event, Stroke, Time, Unreadable }
-import ./keys { Key, Modifier, modifier_of }
+import ./browser_keys { BrowserKey, KeyNamer }
+import ./event { Change, Event, Time, Unreadable }
+import ./keys { Modifier }
 import ./times { rounded }
 
 // Returns none for an event that only says again what another one says, such as keypress.
-pub fn read_object(object: json.Node, edit codes: Codes) -> Event? {
-  change = try read_change(object)
+pub fn read_object(object: json.Node, edit namer: KeyNamer) -> Event? {
+  kind = required(object, "type")
+  if kind is "keydown" | "keyup" {
+    key = read_key(object, kind == "keydown")
+    time = read_stamp(object)
+    return Event { time, change: namer.change_for(key, time) }
+  }
+
+  change = try read_change(object, kind)
+  Event { time: read_stamp(object), change }
+}
+
+fn read_stamp(object: json.Node) -> Time {
   stamp = object.at("timeStamp").as_float()
     else object.at("time").as_float()
     else fail Unreadable { reason: "It needs a timeStamp in milliseconds." }
 
-  time = rounded(stamp) else fail Unreadable { reason: "Its time is out of range." }
-  Event { time, change: codes.follow(object.at("code").as_text() else "", time, change) }
+  rounded(stamp) else fail Unreadable { reason: "Its time is out of range." }
 }
 
-fn read_change(object: json.Node) -> Change? {
-  match required(object, "type") {
-    "keydown" => :down(read_stroke(object))
-    "keyup" => :up(read_stroke(object))
+fn read_change(object: json.Node, kind: Str) -> Change? {
+  match kind {
     "focus" => :focus(read_window(object))
     "blur" => :blur(read_window(object))
     "input" => read_input(object)
@@ -52,16 +60,18 @@ fn read_input(object: json.Node) -> Change? {
   }
 }
 
-fn read_stroke(object: json.Node) -> Stroke {
-  key = key_from(text_in(object, "code") else "", text_in(object, "key") else "")
-  if key.name.is_empty() { fail Unreadable { reason: "The key has no name." } }
+fn read_key(object: json.Node, is_down: Bool) -> BrowserKey {
+  (code, meaning) = (text_in(object, "code") else "", text_in(object, "key") else "")
+  if code.is_empty() and meaning.is_empty() { fail Unreadable { reason: "The key has no name." } }
 
   has_flags = Modifier.all.any(modifier => flag(object, modifier) is not none)
-  Stroke {
-    key,
+  BrowserKey {
+    is_down,
+    code,
+    meaning,
     mark: match bool_in(object, "repeat") {
       some(true) => :repeat
-      some(false) if object.at("type").as_text() == "keydown" => :fresh
+      some(false) if is_down => :fresh
       else => :unmarked
     },
     flags: if has_flags {
@@ -70,49 +80,6 @@ fn read_stroke(object: json.Node) -> Stroke {
       none
     },
   }
-}
-
-// A key is named by its place, which doesn't change with Shift. AltGr sits where the right Alt
-// does, but never sets Alt's flag, so it keeps a name of its own. So does an ordinary key that's
-// been made a modifier, and a modifier that's been made an ordinary key.
-pub fn key_from(code: Str, meaning: Str) -> Key {
-  has_meaning = meaning is not "" | "Process" | "Dead" | "Unidentified"
-  is_remapped = has_meaning and (modifier_of(code) is none) != (modifier_of(meaning) is none)
-  Key(if code.is_empty() or meaning == "AltGraph" or is_remapped { meaning } else { code })
-}
-
-// What a key means can change while it's held, as when Shift turns AltGr into Compose. So its
-// repeats and its release take the name that its press had.
-pub type Codes {
-  pressed: Map<Text, Key> = Map(),
-  held: Map<Text, Time> = Map(),  // Each code that's down, with the time of its last key-down.
-}
-
-pub fn Codes.new() -> Codes { Codes {} }
-
-pub fn Codes.follow(edit self, code: Str, time: Time, take change: Change) -> Change {
-  if code.is_empty() { return change }
-  match change {
-    :down(stroke) => {
-      if not @may_repeat(code, time, stroke) { @pressed[code] = stroke.key }
-      @held[code] = time
-      :down(@as_pressed(code, stroke))
-    }
-    :up(stroke) => {
-      if stroke.mark != :repeat { _ = @held.swap_remove(code) }
-      :up(@as_pressed(code, stroke))
-    }
-    else => change
-  }
-}
-
-fn Codes.may_repeat(self, code: Str, time: Time, stroke: Stroke) -> Bool {
-  last = @held.get(code) else return false
-  stroke.mark == :repeat or (stroke.mark == :unmarked and time - last <= longest_repeat_delay)
-}
-
-fn Codes.as_pressed(self, code: Str, stroke: Stroke) -> Stroke {
-  Stroke { ..stroke, key: @pressed.get(code) else stroke.key }
 }
 
 fn flag(object: json.Node, modifier: Modifier) -> Bool? { bool_in(object, "{modifier.name}Key") }

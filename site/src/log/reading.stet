@@ -1,6 +1,7 @@
 // Reads a whole log, in either format.
 import json
-import ./dom { Codes }
+import ./browser_keys { KeyNamer }
+import ./dom
 import ./event { Event, Unreadable, is_by_time }
 import ./order { count_past_midnight, in_order }
 import ./plain
@@ -53,16 +54,16 @@ fn Reading.count_from_start(edit self) {
 
 fn read_lines(source: Str) -> Reading {
   lines = source.lines()
-  var reading = Reading {}, codes = Codes()
-  for index, line in lines { reading.add(index + 1, () => read_line(line, edit codes)) }
+  var reading = Reading {}, namer = KeyNamer()
+  for index, line in lines { reading.add(index + 1, () => read_line(line, edit namer)) }
   count_past_midnight(edit reading.events, event => plain.has_time_of_day(lines[event.line - 1]))
   reading
 }
 
-fn read_line(line: Str, edit codes: Codes) -> Event? {
+fn read_line(line: Str, edit namer: KeyNamer) -> Event? {
   if not line.trim().starts_with("\{") { return plain.read_line(line) }
   document = json.parse(line) catch _ { fail Unreadable { reason: "It isn't valid JSON." } }
-  dom.read_object(document.root(), edit codes)
+  dom.read_object(document.root(), edit namer)
 }
 
 // An array's items are numbered as if each were on a line of its own.
@@ -72,10 +73,10 @@ fn read_array(source: Str) -> Reading {
   }
 
   document = json.parse(source) catch _ { return broken }
-  var reading = Reading {}, codes = Codes(), number = 0
+  var reading = Reading {}, namer = KeyNamer(), number = 0
   for object in document.root().as_list() else return broken {
     number += 1
-    reading.add(number, () => dom.read_object(object, edit codes))
+    reading.add(number, () => dom.read_object(object, edit namer))
   }
 
   reading

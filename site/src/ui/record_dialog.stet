@@ -1,10 +1,10 @@
 // Records the person's own keyboard, as this browser reports it.
 import browser
 import widgets/dialog
+import ../log/browser_keys { BrowserKey, KeyNamer }
 import ../log/capture { Capture }
-import ../log/dom { Codes, key_from }
-import ../log/event { Change, Mark, Stroke, Time }
-import ../log/keys { Key, Modifier }
+import ../log/event { Mark, Time }
+import ../log/keys { Modifier }
 import ../log/plain { write_change, write_log }
 import ../log/reading { read_log }
 import ../log/times { rounded }
@@ -16,22 +16,22 @@ var earlier: List<Text> = []
 
 pub view RecordDialog(on.close) {
   var capture = Capture()
-  var codes = Codes()
+  var namer = KeyNamer()
   live is_blank = @capture.events.all(event => event.change is :focus(_) | :blur(_))
 
-  fn add_key(code: Str, change: Change) {
+  fn add_key(key: BrowserKey) {
     time = now()
-    @capture.add(time, @codes.follow(code, time, change))
+    @capture.add(time, @namer.change_for(key, time))
   }
 
   // The markup's own key handlers don't hear the keys that an input method takes.
   fn listen(field: HTMLTextAreaElement) {
     field.on_keydown(event => {
       if would_interrupt(event) { event.prevent_default() }
-      add_key(event.code, :down(stroke_of(event, if event.repeat { :repeat } else { :fresh })))
+      add_key(key_of(event))
     })
 
-    field.on_keyup(event => add_key(event.code, :up(stroke_of(event, :unmarked))))
+    field.on_keyup(event => add_key(key_of(event)))
     field.on_focus(_ => @capture.add(now(), :focus("Recorder")))
     field.on_blur(_ => @capture.add(now(), :blur("Recorder")))
     field.on_input(_ => @capture.catch_up(now(), field.value))
@@ -99,7 +99,9 @@ fn would_interrupt(event: KeyboardEvent) -> Bool {
   event.key == "Escape" or (event.key == "s" and (event.ctrl_key or event.meta_key))
 }
 
-fn stroke_of(event: KeyboardEvent, mark: Mark) -> Stroke {
+fn key_of(event: KeyboardEvent) -> BrowserKey {
+  is_down = event.type == "keydown"
+  mark: Mark = if not is_down { :unmarked } else if event.repeat { :repeat } else { :fresh }
   flags = Modifier.all.filter(modifier => match modifier {
     :ctrl => event.ctrl_key
     :alt => event.alt_key
@@ -107,5 +109,5 @@ fn stroke_of(event: KeyboardEvent, mark: Mark) -> Stroke {
     :meta => event.meta_key
   })
 
-  Stroke { key: key_from(event.code, event.key), mark, flags }
+  BrowserKey { is_down, code: event.code, meaning: event.key, mark, flags }
 }

@@ -1,4 +1,5 @@
 import ../replay/state { State, after }
+import ./event { Event }
 import ./reading { read_log }
 
 table Code | written: Str  | is_modifier: Bool {
