@@ -14,7 +14,7 @@ const day = 24 * hour
 // of summer time.
 pub fn count_past_midnight(edit events: List<Event>, has_time_of_day: fn(Event) -> Bool) {
   // An event inside a pair has no say in whether this is a log of times of day, or in which day it
-  // is. If it's stamped just after midnight, it would put the pair's `down` a day after its `up`.
+  // is. If it's stamped hours late, it would put the pair's `down` a day after its `up`.
   inside = inside_pairs(events)
   for at, event in events {
     if not inside[at] and not has_time_of_day(event) { return }
