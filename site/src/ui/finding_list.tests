@@ -45,6 +45,29 @@ test "an excerpt can be copied, replayed by itself, and left again" {
   expect tab.count(css(".finding")) == 3 and tab.texts(css(".chosen strong")) == ["Stuck modifier"]
 }
 
+test "README.md's first log gives the finding and the bug report that it shows" {
+  tab = open_log(
+    "0    focus Editor;100  down AltLeft mods=alt;300  blur Editor;2000 focus Editor;"
+      + "2500 down KeyF mods=none;2501 shortcut Alt+F;2560 up KeyF mods=none"
+  )
+  expect tab.texts(css(".finding strong, .when")) == ["Stuck modifier", "0:02.501"]
+  tab.click("Copy a bug report")
+  expect tab.copied() == """
+    **Stuck modifier**
+
+    Alt+F fired while AltLeft was up. The app seems to have missed its release.
+
+    ```
+    100 down AltLeft mods=alt # line 2
+    300 blur Editor           # line 3
+    2000 focus Editor         # line 4
+    2500 down KeyF mods=none  # line 5
+    2501 shortcut Alt+F       # line 6
+    ```
+
+    """
+}
+
 test "opening a healthy log from an excerpt leaves nothing of either behind" {
   tab = open_log(log)
   tab.click("Replay the excerpt")
