@@ -2,7 +2,6 @@
 import unicode
 import ./event { Change, Count, Event, Stroke, Time }
 import ./key_names { short_name }
-import ./keys { Modifier }
 
 pub type Capture {
   pub readonly events: List<Event> = [],
