@@ -130,7 +130,7 @@ fn check_press(keyboard: Keyboard, stroke: Stroke, time: Time) -> List<Cause> {
   }
 }
 
-// A key that hasn't been seen since the focus moved may have been pressed in another window.
+// A key that hasn't been seen since the focus was lost may have been pressed in another window.
 fn check_release(keyboard: Keyboard, stroke: Stroke) -> List<Cause> {
   name = stroke.key.name
   hold = keyboard.holds.get(name) else return []

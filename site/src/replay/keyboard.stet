@@ -24,9 +24,9 @@ pub data Hold {
 }
 
 pub data Keyboard {
-  // A key that's up is here only if it was seen to be up since the focus last moved.
+  // A key that's up is here only if it was seen to be up since the focus was last lost.
   holds: Map<Text, Hold> = Map(),
-  // The keys that a move of the focus took out of `holds`, as they were then.
+  // The keys that a loss of the focus took out of `holds`, as they were then.
   earlier: Map<Text, Hold> = Map(),
   // The Ctrl keys that AltGraph settled as up, each until its next release or press.
   excused_ctrl_keys: Set<Text> = Set(),
@@ -47,7 +47,7 @@ pub fn Keyboard.held_modifiers(self) -> List<Modifier> {
   )
 }
 
-// What was last known of a key, even from before the focus moved.
+// What was last known of a key, even from before the focus was lost.
 pub spec fn Keyboard.latest(self, name: Text) -> Hold? {
   if @holds.has(name) { @holds.get(name) } else { @earlier.get(name) }
 }
